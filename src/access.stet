@@ -1,0 +1,74 @@
+// Who is calling, and what they may do. A statement takes each table from one of these functions,
+// and those that allow a write ask for the caller who may make it.
+
+import error
+import json { Json }
+import keys
+import sql { Row }
+import server/auth
+import server/http { SignedIn, Staff }
+import server/row_ids
+import server/tables
+import server/verbs
+
+// ## Callers
+
+// The roles are separate duties, and none includes another. The admin comes last because the
+// library takes the highest number for its Staff.
+pub type Role = analyst | reviewer | admin
+pub Role is Json
+pub Role is Row
+
+pub check Analyst {}
+
+pub Analyst is verbs.Caller<Text> {
+  checks = ["analyst"]
+  fn admit(take by: SignedIn<Text>, _given: (), edit _tx: verbs.NoDatabase) -> Analyst {
+    if by.role != Int(Role.analyst) { fail error.forbidden() }
+    Analyst {}
+  }
+}
+
+// The first migration adds this account.
+const admin_id: Str = "1"
+
+data TokenOwner is Row { id: Int, role: Role }
+
+// The admin's token is a setting. Every other is stored, as its hash.
+pub fn sign_in(request: http.SignInRequest, admin_token: keys.Key) -> auth.SignIn<Text> {
+  proof = auth.verify_key("ADMIN_TOKEN", request.bearer(), admin_token) catch e {
+    return auth.key_unavailable(e)
+  }
+
+  if proof is not none {
+    return auth.by_proof_lookup(proof, _ => :found(copy admin_id, Int(Role.admin)))
+  }
+
+  auth.by_hash(request.bearer(), hash => {
+    owner = Accounts.whole().find_by_token<TokenOwner>("token_hash", hash) else return :unknown
+    :found("{owner.id}", Int(owner.role))
+  })
+}
+
+// ## Tables
+
+pub type Accounts {}
+
+Accounts is tables.OfMember {
+  name = "account"
+  member_column = "id"
+}
+
+pub fn editable_accounts(admin: Staff<Text>) -> sql.Writable<Accounts, sql.Everyone> {
+  Accounts.whole().for_staff(admin)
+}
+
+pub type Companies {}
+Companies is tables.Shared { name = "company" }
+
+pub Companies is row_ids.Table {
+  Key = Int
+  fn column() -> row_ids.Column { Companies.whole().ids_in("id") }
+}
+
+pub fn editable_companies(_: Analyst) -> sql.Writable<Companies, sql.Everyone> { Companies.rows() }

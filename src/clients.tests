@@ -1,0 +1,19 @@
+// Helpers that call the server's routes from a test.
+import json
+import server/scenarios { TestClient, as_user }
+
+pub const admin_token: Str = "the admin's token for tests"
+
+fn with_token(name: Str, token: Str) -> TestClient {
+  as_user(name).with_header("authorization", "Bearer {token}")
+}
+
+pub fn admin() -> TestClient { with_token("admin", admin_token) }
+
+pub fn new_account(role: Str) -> TestClient {
+  body = json.object().put("name", role).put("role", role).finish()
+  id = admin().post("/accounts", body).int_at("id")
+  with_token("{role}{id}", admin().post("/accounts/{id}/token", "").text_at("token"))
+}
+
+pub fn named(name: Str) -> Text { json.object().put("name", name).finish() }

@@ -71,4 +71,18 @@ pub Companies is row_ids.Table {
   fn column() -> row_ids.Column { Companies.whole().ids_in("id") }
 }
 
+pub fn companies(_: SignedIn<Text>) -> sql.Rows<Companies> { Companies.rows().read_only() }
+
 pub fn editable_companies(_: Analyst) -> sql.Writable<Companies, sql.Everyone> { Companies.rows() }
+
+pub type People {}
+People is tables.Shared { name = "person" }
+
+pub People is row_ids.Table {
+  Key = Int
+  fn column() -> row_ids.Column { People.whole().ids_in("id") }
+}
+
+pub fn people(_: SignedIn<Text>) -> sql.Rows<People> { People.rows().read_only() }
+
+pub fn editable_people(_: Analyst) -> sql.Writable<People, sql.Everyone> { People.rows() }

@@ -1,25 +1,56 @@
 // The routes for companies.
+import error
 import json { Json }
 import sql { Row }
-import server/db { Tx }
-import server/http { Created }
+import server/db { Page, Tx }
+import server/http { Created, SignedIn }
+import server/owned
 import server/row
 import server/row_ids { Id }
 import server/verbs { Verbs }
 import ./access { Analyst, Companies }
-import ./names { Name }
+import ./names { Named, Search }
 
-pub fn add_routes(edit router: http.Router<Text>) { router.change("POST /companies", add_company) }
+pub fn add_routes(edit router: http.Router<Text>) {
+  router.read("GET /companies", list_companies)
+  router.change("POST /companies", add_company)
+  router.query("GET /companies/:id", show_company)
+  router.change("PATCH /companies/:id", rename_company)
+  router.change("DELETE /companies/:id", delete_company)
+}
 
 pub data Company is Json, Row { id: Id<Companies>, name: Text }
-data Details is Json { name: Name }
 
-fn add_company(analyst: Analyst, edit tx: Tx, details: Details) -> Created<Company> {
-  Created(
-    row.required(
-      tx.execute_one<Company>(
-        "insert into {access.editable_companies(analyst)} (name) values ({details.name}) returning *"
-      )
-    )
+fn list_companies(
+  caller: SignedIn<Text>,
+  search: Search,
+  paging: owned.Wanted<100>,
+) -> Page<Company> {
+  var rows = access.companies(caller)
+  if search.name is some(part) {
+    rows = rows.where("name ilike '%' || {db.escape_like(part)} || '%'")
+  }
+
+  db.page<Company>(rows, "id", paging.page())
+}
+
+fn add_company(analyst: Analyst, edit tx: Tx, new: Named) -> Created<Company> {
+  rows = access.editable_companies(analyst)
+  added = tx.execute_one<Company>("insert into {rows} (name) values ({new.name}) returning *")
+  Created(row.required(added))
+}
+
+fn show_company(caller: SignedIn<Text>, edit tx: Tx, id: Int) -> Company {
+  error.found(tx.find<Company>(access.companies(caller), id))
+}
+
+fn rename_company(analyst: Analyst, edit tx: Tx, id: Int, new: Named) -> Company {
+  rows = access.editable_companies(analyst)
+  error.found(
+    tx.execute_one<Company>("update {rows} set name = {new.name} where id = {id} returning *")
   )
+}
+
+fn delete_company(analyst: Analyst, edit tx: Tx, id: Int) {
+  tx.must_change("delete from {access.editable_companies(analyst)} where id = {id}")
 }

@@ -25,5 +25,6 @@ pub Migrations is db.Schema {
       "create_company",
       "create table company (id bigserial primary key, name text not null)",
     ),
+    db.step("create_person", "create table person (id bigserial primary key, name text not null)"),
   ]
 }

@@ -12,10 +12,12 @@ import ./access { Role }
 import ./accounts
 import ./companies
 import ./database
+import ./people
 
 fn add_routes(edit router: http.Router<Text>) {
   accounts.add_routes(edit router)
   companies.add_routes(edit router)
+  people.add_routes(edit router)
   router.health("/healthz", () => true)
 }
 

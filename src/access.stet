@@ -86,3 +86,23 @@ pub People is row_ids.Table {
 pub fn people(_: SignedIn<Text>) -> sql.Rows<People> { People.rows().read_only() }
 
 pub fn editable_people(_: Analyst) -> sql.Writable<People, sql.Everyone> { People.rows() }
+
+pub type ShareClasses {}
+
+ShareClasses is tables.Shared {
+  name = "share_class"
+  fixed = ["company_id"]
+}
+
+pub ShareClasses is row_ids.Table {
+  Key = Int
+  fn column() -> row_ids.Column { ShareClasses.whole().ids_in("id") }
+}
+
+pub fn share_classes(_: SignedIn<Text>) -> sql.Rows<ShareClasses> {
+  ShareClasses.rows().read_only()
+}
+
+pub fn editable_share_classes(_: Analyst) -> sql.Writable<ShareClasses, sql.Everyone> {
+  ShareClasses.rows()
+}

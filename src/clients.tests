@@ -17,3 +17,23 @@ pub fn new_account(role: Str) -> TestClient {
 }
 
 pub fn named(name: Str) -> Text { json.object().put("name", name).finish() }
+
+pub fn add_company(analyst: TestClient, name: Str) -> Int {
+  analyst.post("/companies", named(name)).int_at("id")
+}
+
+pub fn add_class(
+  analyst: TestClient,
+  company: Int,
+  issued: Int,
+  name: Str = "Ordinary",
+  votes: Int = 1,
+  capital: Int = 1,
+) -> Int {
+  body = json.object()
+    .put("name", name)
+    .put("issued", issued)
+    .put("votes_per_share", votes)
+    .put("capital_per_share", capital)
+  analyst.post("/companies/{company}/share-classes", body.finish()).int_at("id")
+}

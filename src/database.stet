@@ -26,5 +26,18 @@ pub Migrations is db.Schema {
       "create table company (id bigserial primary key, name text not null)",
     ),
     db.step("create_person", "create table person (id bigserial primary key, name text not null)"),
+    db.step(
+      "create_share_class",
+      """
+        create table share_class (
+          id bigserial primary key,
+          company_id bigint not null references company,
+          name text not null,
+          issued bigint not null check (issued between 1 and 1000000000000000),
+          votes_per_share bigint not null check (votes_per_share between 0 and 1000000),
+          capital_per_share bigint not null check (capital_per_share between 0 and 1000000),
+          constraint class_named_once unique (company_id, name))
+        """,
+    ),
   ]
 }

@@ -13,11 +13,13 @@ import ./accounts
 import ./companies
 import ./database
 import ./people
+import ./share_classes
 
 fn add_routes(edit router: http.Router<Text>) {
   accounts.add_routes(edit router)
   companies.add_routes(edit router)
   people.add_routes(edit router)
+  share_classes.add_routes(edit router)
   router.health("/healthz", () => true)
 }
 

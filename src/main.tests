@@ -3,7 +3,7 @@ import keys { FakeKeys }
 import server/db { Schema }
 import server/scenarios { anonymous }
 import server/test_db
-import ./clients { admin, admin_token, named, new_account }
+import ./clients { add_class, add_company, admin, admin_token, named, new_account }
 
 with scenarios
 
@@ -55,6 +55,57 @@ test "companies and people can be found, renamed and deleted" {
       expect ann.patch(path, named("Elm")).status() == 404
       expect rex.get(list).int_at("items.size") == 2
     }
+  })
+}
+
+// ## Share classes
+
+test "a share carries one vote and one unit of capital unless its class says otherwise" {
+  with_server(() => {
+    ann = new_account("analyst")
+    classes = "/companies/{add_company(ann, "Acme")}/share-classes"
+    added = ann.post(classes, `{"name":"A","issued":100}`)
+    expect added.int_at("votes_per_share") == 1 and added.int_at("capital_per_share") == 1
+
+    path = "/share-classes/{added.int_at("id")}"
+    expect ann.patch(path, `{"votes_per_share":10}`).int_at("issued") == 100
+    expect ann.patch(path, `{"issued":200}`).int_at("votes_per_share") == 10
+    expect ann.patch(path, `{}`).body == ann.get(path).body
+    expect ann.get(classes).int_at("items.0.issued") == 200
+  })
+}
+
+test "a share class needs a company, a name of its own and numbers in range" {
+  with_server(() => {
+    ann = new_account("analyst")
+    acme = add_company(ann, "Acme")
+    classes = "/companies/{acme}/share-classes"
+    path = "/share-classes/{add_class(ann, acme, 100, name: "A")}"
+    for body in [
+      `{"name":"B","issued":0}`,
+      `{"name":"B","issued":1.5}`,
+      `{"name":"B","issued":1000000000000001}`,
+      `{"name":"B","issued":1,"votes_per_share":-1}`,
+      `{"name":"B","issued":1,"capital_per_share":1000001}`,
+      `{"name":"B","issued":1,"company_id":1}`,
+    ] {
+      expect ann.post(classes, body).status() == 400 and ann.patch(path, body).status() == 400
+    }
+
+    expect ann.post(classes, `{"name":"A","issued":1}`).status() == 409
+    expect ann.post("/companies/99/share-classes", `{"name":"A","issued":1}`).status() == 404
+    expect ann.get("/companies/99/share-classes").status() == 404
+  })
+}
+
+test "a company can't be deleted before its share classes" {
+  with_server(() => {
+    ann = new_account("analyst")
+    acme = add_company(ann, "Acme")
+    class = add_class(ann, acme, 100)
+    expect ann.delete("/companies/{acme}").status() == 409
+    expect ann.delete("/share-classes/{class}").status() == 204
+    expect ann.delete("/companies/{acme}").status() == 204
   })
 }
 

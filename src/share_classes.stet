@@ -1,0 +1,77 @@
+// The routes for a company's share classes.
+import error
+import json { Json }
+import sql { Row }
+import server/db { Page, Tx }
+import server/http { Created, SignedIn }
+import server/owned
+import server/row
+import server/row_ids { Id }
+import server/verbs { Verbs }
+import ./access { Analyst, ShareClasses }
+import ./companies { Company }
+import ./names { Name }
+import ./structure { Shares, Weight }
+
+pub fn add_routes(edit router: http.Router<Text>) {
+  router.query("GET /companies/:id/share-classes", list_classes)
+  router.change("POST /companies/:id/share-classes", add_class)
+  router.query("GET /share-classes/:id", show_class)
+  router.change("PATCH /share-classes/:id", change_class)
+  router.change("DELETE /share-classes/:id", delete_class)
+}
+
+pub data ShareClass is Json, Row {
+  id: Id<ShareClasses>,
+  company_id: Int,
+  name: Text,
+  issued: Shares,
+  votes_per_share: Weight,
+  capital_per_share: Weight,
+}
+
+// What an analyst may set.
+data Terms is Json, Row {
+  name: Name,
+  issued: Shares,
+  votes_per_share: Weight = 1,
+  capital_per_share: Weight = 1,
+}
+
+fn list_classes(
+  caller: SignedIn<Text>,
+  edit tx: Tx,
+  id: Int,
+  paging: owned.Wanted<100>,
+) -> Page<ShareClass> {
+  _ = error.found(tx.find<Company>(access.companies(caller), id))
+  rows = access.share_classes(caller).where("company_id = {id}")
+  tx.page<ShareClass>(rows, "id", paging.page())
+}
+
+fn add_class(analyst: Analyst, edit tx: Tx, id: Int, terms: Terms) -> Created<ShareClass> {
+  _ = error.found(tx.find<Company>(access.editable_companies(analyst), id))
+  Created(row.required(tx.execute_one<ShareClass>("""
+    insert into {access.editable_share_classes(analyst)}
+      (company_id, name, issued, votes_per_share, capital_per_share)
+    values ({id}, {terms.name}, {terms.issued}, {terms.votes_per_share}, {terms.capital_per_share})
+    returning *
+    """)))
+}
+
+fn show_class(caller: SignedIn<Text>, edit tx: Tx, id: Int) -> ShareClass {
+  error.found(tx.find<ShareClass>(access.share_classes(caller), id))
+}
+
+data Editable is Row { id: Int, terms: Terms }
+
+fn change_class(analyst: Analyst, edit tx: Tx, id: Int, patch: http.Patch<Terms>) -> ShareClass {
+  rows = access.editable_share_classes(analyst)
+  current = error.found(tx.find_for_update<Editable>(rows, id))
+  tx.save(rows, current, Editable { id, terms: patch.applied_to(current.terms) })
+  row.required(tx.find<ShareClass>(rows, id))
+}
+
+fn delete_class(analyst: Analyst, edit tx: Tx, id: Int) {
+  tx.must_change("delete from {access.editable_share_classes(analyst)} where id = {id}")
+}

@@ -106,3 +106,14 @@ pub fn share_classes(_: SignedIn<Text>) -> sql.Rows<ShareClasses> {
 pub fn editable_share_classes(_: Analyst) -> sql.Writable<ShareClasses, sql.Everyone> {
   ShareClasses.rows()
 }
+
+pub type Holdings {}
+
+Holdings is tables.Shared {
+  name = "holding"
+  fixed = ["share_class_id", "holder_person_id", "holder_company_id"]
+}
+
+pub fn holdings(_: SignedIn<Text>) -> sql.Rows<Holdings> { Holdings.rows().read_only() }
+
+pub fn editable_holdings(_: Analyst) -> sql.Writable<Holdings, sql.Everyone> { Holdings.rows() }

@@ -1,6 +1,6 @@
 // Helpers that call the server's routes from a test.
 import json
-import server/scenarios { TestClient, as_user }
+import server/scenarios { Reply, TestClient, as_user }
 
 pub const admin_token: Str = "the admin's token for tests"
 
@@ -36,4 +36,14 @@ pub fn add_class(
     .put("votes_per_share", votes)
     .put("capital_per_share", capital)
   analyst.post("/companies/{company}/share-classes", body.finish()).int_at("id")
+}
+
+pub fn add_person(analyst: TestClient, name: Str) -> Int {
+  analyst.post("/people", named(name)).int_at("id")
+}
+
+// `kind` is "person" or "company".
+pub fn hold(analyst: TestClient, class: Int, kind: Str, holder: Int, shares: Int) -> Reply {
+  body = json.object().object("holder", json.object().put(kind, holder)).put("shares", shares)
+  analyst.post("/share-classes/{class}/holdings", body.finish())
 }

@@ -1,5 +1,6 @@
 // The tables.
 import server/db
+import server/db_rules
 import server/idempotency_sql
 
 pub type Migrations {}
@@ -38,6 +39,27 @@ pub Migrations is db.Schema {
           capital_per_share bigint not null check (capital_per_share between 0 and 1000000),
           constraint class_named_once unique (company_id, name))
         """,
+    ),
+    db.step(
+      "create_holding",
+      """
+        create table holding (
+          id bigserial primary key,
+          share_class_id bigint not null references share_class,
+          holder_person_id bigint references person,
+          holder_company_id bigint references company,
+          shares bigint not null check (shares > 0),
+          constraint one_holder check ((holder_person_id is null) <> (holder_company_id is null)),
+          constraint person_holds_once unique (holder_person_id, share_class_id),
+          constraint company_holds_once unique (holder_company_id, share_class_id));
+        create index holding_by_class on holding (share_class_id, id)
+        """,
+    ),
+    db_rules.always(
+      "held_within_issued",
+      "share_class",
+      "issued >= (select coalesce(sum(shares), 0) from holding where share_class_id = share_class.id)",
+      message: "The holdings in this class would exceed the shares issued.",
     ),
   ]
 }

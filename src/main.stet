@@ -14,12 +14,14 @@ import ./companies
 import ./database
 import ./people
 import ./share_classes
+import ./holdings
 
 fn add_routes(edit router: http.Router<Text>) {
   accounts.add_routes(edit router)
   companies.add_routes(edit router)
   people.add_routes(edit router)
   share_classes.add_routes(edit router)
+  holdings.add_routes(edit router)
   router.health("/healthz", () => true)
 }
 

@@ -29,6 +29,16 @@ pub Analyst is verbs.Caller<Text> {
   }
 }
 
+pub check Reviewer { pub id: Int }
+
+pub Reviewer is verbs.Caller<Text> {
+  checks = ["reviewer"]
+  fn admit(take by: SignedIn<Text>, _given: (), edit _tx: verbs.NoDatabase) -> Reviewer {
+    if by.role != Int(Role.reviewer) { fail error.forbidden() }
+    Reviewer { id: by.id.to_int() else panic("sign_in gives an account's number") }
+  }
+}
+
 // The first migration adds this account.
 const admin_id: Str = "1"
 
@@ -117,3 +127,16 @@ Holdings is tables.Shared {
 pub fn holdings(_: SignedIn<Text>) -> sql.Rows<Holdings> { Holdings.rows().read_only() }
 
 pub fn editable_holdings(_: Analyst) -> sql.Writable<Holdings, sql.Everyone> { Holdings.rows() }
+
+pub type Thresholds {}
+
+Thresholds is tables.Shared {
+  name = "threshold"
+  fixed = ["percent", "set_by", "set_at"]
+}
+
+pub fn thresholds(_: SignedIn<Text>) -> sql.Rows<Thresholds> { Thresholds.rows().read_only() }
+
+pub fn editable_thresholds(_: Reviewer) -> sql.Writable<Thresholds, sql.Everyone> {
+  Thresholds.rows()
+}

@@ -61,5 +61,15 @@ pub Migrations is db.Schema {
       "issued >= (select coalesce(sum(shares), 0) from holding where share_class_id = share_class.id)",
       message: "The holdings in this class would exceed the shares issued.",
     ),
+    db.step(
+      "create_threshold",
+      """
+        create table threshold (
+          id bigserial primary key,
+          percent numeric(7, 4) not null check (percent > 0 and percent <= 100),
+          set_by bigint not null references account,
+          set_at timestamptz not null default now())
+        """,
+    ),
   ]
 }

@@ -15,6 +15,7 @@ import ./database
 import ./people
 import ./share_classes
 import ./holdings
+import ./thresholds
 
 fn add_routes(edit router: http.Router<Text>) {
   accounts.add_routes(edit router)
@@ -22,6 +23,7 @@ fn add_routes(edit router: http.Router<Text>) {
   people.add_routes(edit router)
   share_classes.add_routes(edit router)
   holdings.add_routes(edit router)
+  thresholds.add_routes(edit router)
   router.health("/healthz", () => true)
 }
 

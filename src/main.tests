@@ -202,6 +202,32 @@ test "a retry doesn't enter a holding twice, even if a reply is lost" {
   })
 }
 
+// ## The threshold
+
+test "the threshold is 25% until a reviewer sets it, and nobody else can" {
+  with_server(() => {
+    (ann, rex) = (new_account("analyst"), new_account("reviewer"))
+    for other in [ann, admin()] {
+      expect other.put("/threshold", `{"percent":90}`).status() == 403
+    }
+
+    expect ann.get("/threshold").body == `{"percent":25.0000,"set_by":null,"set_at":null}`
+
+    expect rex.put("/threshold", `{"percent":100}`).status() == 200
+    expect rex.put("/threshold", `{"percent":10.5}`).status() == 200
+    expect ann.get("/threshold").contains(`"percent":10.5000,"set_by":3,"set_at":"2027-03-01`)
+  })
+}
+
+test "a threshold is above 0 and at most 100, and is never rounded" {
+  with_server(() => {
+    rex = new_account("reviewer")
+    for percent in ["0", "-1", "100.0001", "25.00001", "1e30", "null"] {
+      expect rex.put("/threshold", "\{\"percent\":{percent}}").status() == 400
+    }
+  })
+}
+
 // ## Accounts
 
 test "only an admin hands out tokens, and a new token ends the last one" {

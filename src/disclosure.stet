@@ -1,0 +1,33 @@
+// When a stake calls for disclosure.
+import big { Nat }
+import ./fraction { Fraction }
+
+pub type Percent = Decimal(4)
+pub type Threshold = Percent where 0 < it <= 100
+
+// A Percent's units are ten-thousandths of a percent.
+const units_in_whole = 1_000_000
+
+// This applies until a reviewer sets another.
+pub const default_threshold: Threshold = 25
+
+pub fn must_disclose(stake: Fraction, threshold: Threshold) -> Bool {
+  claim result
+    == (100 * 10_000 * stake.numerator.value() >= threshold.units * stake.denominator.value())
+
+  // No threshold lets a sole owner go unnamed, or names someone who owns nothing.
+  claim if stake.numerator.value() == stake.denominator.value() { result }
+  claim if stake.numerator.value() == 0 { not result }
+
+  needed = stake.denominator.mul(Nat.from_u64(u64(threshold.units)))
+  stake.numerator.mul(Nat.from_u64(units_in_whole)).compare(needed) >= 0
+}
+
+// It rounds down, so a stake that's just short of a threshold is never shown as reaching it.
+pub fn percent(stake: Fraction) -> Percent {
+  claim every threshold: Threshold { (result >= threshold) == must_disclose(stake, threshold) }
+
+  scaled = stake.numerator.mul(Nat.from_u64(units_in_whole))
+  division = scaled.div_rem(stake.denominator) else panic("a denominator isn't zero")
+  Percent.units(division.quotient.to_integer().to_int() else panic("a stake is at most one"))
+}

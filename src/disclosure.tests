@@ -1,0 +1,7 @@
+fn of(numerator: u64, denominator: u64) -> Fraction {
+  Fraction(Nat.from_u64(numerator), Nat.from_u64(denominator))
+}
+
+expect must_disclose(of(1, 4), 25) and not must_disclose(of(249_999_999_999, 1_000_000_000_000), 25)
+expect must_disclose(of(1, 3), 33.3333) and not must_disclose(of(1, 3), 33.3334)
+expect percent(of(2, 3)) == 66.6666 and percent(of(1, 1)) == 100

@@ -47,3 +47,8 @@ pub fn hold(analyst: TestClient, class: Int, kind: Str, holder: Int, shares: Int
   body = json.object().object("holder", json.object().put(kind, holder)).put("shares", shares)
   analyst.post("/share-classes/{class}/holdings", body.finish())
 }
+
+// Enters a holding that has to be accepted.
+pub fn give(analyst: TestClient, class: Int, kind: Str, holder: Int, shares: Int) {
+  expect hold(analyst, class, kind, holder, shares).status() == 201
+}

@@ -16,6 +16,7 @@ import ./people
 import ./share_classes
 import ./holdings
 import ./thresholds
+import ./control_report
 
 fn add_routes(edit router: http.Router<Text>) {
   accounts.add_routes(edit router)
@@ -24,6 +25,7 @@ fn add_routes(edit router: http.Router<Text>) {
   share_classes.add_routes(edit router)
   holdings.add_routes(edit router)
   thresholds.add_routes(edit router)
+  control_report.add_routes(edit router)
   router.health("/healthz", () => true)
 }
 

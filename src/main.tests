@@ -2,10 +2,10 @@
 import keys { FakeKeys }
 import tasks
 import server/db { Schema }
-import server/scenarios { anonymous }
+import server/scenarios { TestClient, anonymous }
 import server/test_db
 import ./clients {
-  add_class, add_company, add_person, admin, admin_token, hold, named, new_account,
+  add_class, add_company, add_person, admin, admin_token, give, hold, named, new_account,
 }
 
 with scenarios
@@ -225,6 +225,54 @@ test "a threshold is above 0 and at most 100, and is never rounded" {
     for percent in ["0", "-1", "100.0001", "25.00001", "1e30", "null"] {
       expect rex.put("/threshold", "\{\"percent\":{percent}}").status() == 400
     }
+  })
+}
+
+// ## Reports
+
+// Pia has few of Acme's shares, but they carry ten votes each, and she has 51% of Parent. Quinn has
+// most of the capital, in shares that carry no votes. Returns Acme's id.
+fn enter_dual_class_group(ann: TestClient) -> Int {
+  (parent, acme) = (add_company(ann, "Parent"), add_company(ann, "Acme"))
+  (quinn, pia) = (add_person(ann, "Quinn"), add_person(ann, "Pia"))
+  give(ann, add_class(ann, acme, 10, name: "Founder", votes: 10), "person", pia, 6)
+  give(ann, add_class(ann, acme, 100), "company", parent, 50)
+  give(
+    ann,
+    add_class(ann, acme, 145, name: "Preferred", votes: 0, capital: 2),
+    "person",
+    quinn,
+    145,
+  )
+  parent_class = add_class(ann, parent, 100)
+  give(ann, parent_class, "person", pia, 51)
+  give(ann, parent_class, "person", quinn, 49)
+  acme
+}
+
+test "the control report names the controller, and the votes that were pooled" {
+  with_server(() => {
+    ann = new_account("analyst")
+    report = ann.get("/companies/{enter_dual_class_group(ann)}/control")
+    expect report.text_at("controller.name") == "Pia" and report.text_at("total_votes") == "200"
+    expect report.json_at("blocs") == `[{"person":{"id":2,"name":"Pia"},"votes":"110"}]`
+    expect report.text_at("unattributed_votes") == "90"
+    expect report.int_at("steps.size") == 2 and report.text_at("steps.0.company.name") == "Parent"
+    expect report.text_at("steps.1.own_votes") == "60"
+    expect report.json_at("steps.1.through")
+      == `[{"company":{"id":1,"name":"Parent"},"votes":"50"}]`
+  })
+}
+
+test "control ends as soon as a majority further up does" {
+  with_server(() => {
+    ann = new_account("analyst")
+    acme = enter_dual_class_group(ann)
+    expect ann.patch("/holdings/4", `{"shares":50}`).status() == 200
+    report = ann.get("/companies/{acme}/control")
+    expect report.json_at("controller") == "null" and report.json_at("steps") == "[]"
+    expect report.text_at("blocs.0.votes") == "60" and report.text_at("unattributed_votes") == "140"
+    expect ann.get("/companies/99/control").status() == 404
   })
 }
 

@@ -1,4 +1,6 @@
 // Small structures for tests, in which each company has one class of ordinary shares.
+import random
+import ./register { Party, Structure }
 import ./structure { CapTable, Holder, Holding, ShareClass }
 
 pub fn company(issued: Int, held: [(Holder, Int)]) -> CapTable {
@@ -11,27 +13,35 @@ pub fn company(issued: Int, held: [(Holder, Int)]) -> CapTable {
 pub const company_count = 5
 pub const person_count = 3
 
-type Position = Int where 0 <= it < company_count
-type Party = Int where 0 <= it < company_count + person_count
-type Few = Int where 0 <= it <= 4
-
-// There are few parties and few shares, so that loops and ties are common.
-pub data Sketch { holdings: List<(Position, Party, Few)>, unrecorded: [Few; company_count] }
+// A random structure. It has few parties and few shares, so that loops, ties and gaps are common.
+pub data Sketch { seed: u64 }
 
 pub fn Sketch.tables(self) -> List<CapTable> {
-  List.filled_by(company_count, at => {
+  var rng = random.new(@seed), tables = List<CapTable>()
+  for _ in 0..company_count {
     var held = List<(Holder, Int)>()
-    for (issuer, party, shares) in @holdings {
-      if issuer != at or shares == 0 { continue }
+    for _ in 0..rng.below(5) {
+      party = rng.below(company_count + person_count)
       holder: Holder = if party < company_count {
         :company(party)
       } else {
         :person(party - company_count)
       }
 
-      held.push((holder, shares))
+      held.push((holder, 1 + rng.below(4)))
     }
 
-    company(held.sum(pair => pair.1) + @unrecorded[at], held)
-  })
+    unrecorded = if rng.below(3) == 0 { 1 + rng.below(3) } else { 0 }
+    tables.push(company(held.sum(pair => pair.1) + unrecorded, held))
+  }
+
+  tables
+}
+
+pub fn Sketch.structure(self) -> Structure {
+  Structure {
+    companies: List.filled_by(company_count, id => Party { id, name: "Company {id}" }),
+    people: List.filled_by(person_count, id => Party { id, name: "Person {id}" }),
+    tables: @tables(),
+  }
 }

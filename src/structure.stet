@@ -6,8 +6,11 @@ pub type Shares = Int where 1 <= it <= 1_000_000_000_000_000
 // How much of a company's votes or capital one share carries, next to a share of another class.
 pub type Weight = Int where 0 <= it <= 1_000_000
 
-// A position in a Structure's `people` or `companies`.
+// People and companies go by their positions in a report's lists.
 pub type Holder = person(Size) | company(Size)
+
+// The position of the company that a report is about.
+pub const customer: Size = 0
 
 pub data Holding { holder: Holder, shares: Shares }
 

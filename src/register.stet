@@ -1,0 +1,97 @@
+// Reads the part of the register that stands above one company.
+import error
+import json { Json }
+import sql { Row }
+import server/db { Tx }
+import server/http { SignedIn }
+import ./access
+import ./holdings { HoldingRow }
+import ./share_classes
+import ./structure { CapTable, Holder, Holding, Right, ShareClass }
+
+// A company or a person, as a report names them.
+pub data Party is Json, Row { id: Int, name: Text }
+
+// A customer, and every company and person with a chain of holdings that leads to it.
+pub type Extract {
+  customer_id: Int,
+  companies: List<Party>,
+  people: List<Party>,
+  classes: List<share_classes.ShareClass>,
+  holdings: List<HoldingRow>,
+}
+
+// Fails with 404 if there's no such company. It reads one snapshot, so a report never mixes the
+// register before a change with the register after it.
+pub fn extract(caller: SignedIn<Text>, edit tx: Tx, customer_id: Int) -> Extract {
+  companies = tx.all<Party>("""
+    with recursive above (id) as (
+      select {customer_id}::bigint
+      union
+      select holding.holder_company_id
+      from above
+        join {access.share_classes(caller)} on share_class.company_id = above.id
+        join {access.holdings(caller)} on holding.share_class_id = share_class.id
+      where holding.holder_company_id is not null)
+    select * from {access.companies(caller)} where company.id in (select id from above)
+    """)
+  if companies.is_empty() { fail error.not_found() }
+
+  company_ids = companies.map(company => company.id)
+  classes = tx.all<share_classes.ShareClass>(
+    "select * from {access.share_classes(caller)} where company_id = any({company_ids}) order by id"
+  )
+
+  class_ids = classes.map(class => class.id.value)
+  held = tx.all<HoldingRow>(
+    "select * from {access.holdings(caller)} where share_class_id = any({class_ids}) order by id"
+  )
+
+  person_ids = held.filter_map(holding => holding.holder_person_id)
+  people =
+    tx.all<Party>("select * from {access.people(caller)} where id = any({person_ids}) order by id")
+  Extract { customer_id, companies, people, classes, holdings: held }
+}
+
+// The same, with positions in place of ids. The customer is the first company, and each other comes
+// after one that it holds. `tables` has an item for each company.
+pub data Structure { companies: List<Party>, people: List<Party>, tables: List<CapTable> }
+
+pub fn Extract.structure(self, right: Right) -> Structure {
+  classes_of = @classes.group_by(class => class.company_id)
+  holdings_of = @holdings.group_by(holding => holding.share_class_id)
+  person_at = Map.of_pairs(List.filled_by(@people.size, at => (@people[at].id, at)))
+
+  var company_ids: List<Int> = [@customer_id], company_at = Map.of_pairs([(@customer_id, 0)])
+  var tables = List<CapTable>()
+  while tables.size < company_ids.size {
+    var classes = List<ShareClass>()
+    for class in classes_of.get(company_ids[tables.size]) else [] {
+      var held = List<Holding>()
+      for row in holdings_of.get(class.id.value) else [] {
+        holder: Holder = match row.holder() {
+          :person(id) => :person(person_at.get(id) else panic("each holder was read"))
+          :company(id) => {
+            if not company_at.has(id) { company_ids.push(id) }
+            :company(company_at.get_or_insert(id, company_ids.size - 1))
+          }
+        }
+
+        held.push(Holding { holder, shares: row.shares })
+      }
+
+      classes.push(ShareClass {
+        issued: class.issued,
+        votes_per_share: class.votes_per_share,
+        capital_per_share: class.capital_per_share,
+        holdings: held,
+      })
+    }
+
+    tables.push(structure.cap_table(classes, right))
+  }
+
+  by_id = Map.of(@companies, company => (company.id, company))
+  companies = company_ids.map(id => by_id.get(id) else panic("each holder was read"))
+  Structure { companies, people: @people, tables }
+}

@@ -1,4 +1,5 @@
 // Who holds which shares, as plain values.
+import big { Integer, Nat }
 
 // A count of shares. The limit keeps it exact for clients that read JSON numbers as floats.
 pub type Shares = Int where 1 <= it <= 1_000_000_000_000_000
@@ -34,11 +35,19 @@ fn ShareClass.weight(self, right: Right) -> Weight {
 // Shares times their weight.
 pub type Amount = i128 where it >= 0
 
+pub fn nat(amount: Amount) -> Nat {
+  claim result.value() == amount
+
+  Integer.from_i128(amount).magnitude
+}
+
 // Who has a company's votes, or its capital, over all of its classes. What `held` leaves of `total`
 // has no recorded holder.
 pub type CapTable { pub readonly total: Amount = 0, pub readonly held: Map<Holder, Amount> = Map() }
   claim @held.values().sum() <= @total
   claim every _, amount in @held { amount > 0 }
+
+pub fn CapTable.unrecorded(self) -> Amount { @total - @held.values().sum() }
 
 spec fn shares_of(holder: Holder, holdings: [Holding]) -> Int {
   holdings.sum(holding => if holding.holder == holder { holding.shares } else { 0 })

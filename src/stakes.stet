@@ -1,0 +1,205 @@
+// Shares the customer out among people and unexplained gaps. look_through.stet proposes what each
+// company is worth, and nothing here trusts it: worths that don't balance are a panic.
+import big { Nat }
+import ./fraction { Fraction }
+import ./look_through
+import ./structure { CapTable, Holder, customer }
+
+// Each number is a numerator over `whole`. There's a gap for each company: the part of the customer
+// that reaches it and goes no further.
+pub type Stakes { whole: Nat, people: List<Nat>, gaps: List<Nat> }
+  claim @whole.value() > 0
+  claim sum(@people) + sum(@gaps) == @whole.value()
+
+spec fn sum(parts: [Nat]) -> Int { parts.sum(part => part.value()) }
+
+spec fn equals(part: Fraction, numerator: Int, denominator: Int) -> Bool {
+  part.numerator.value() * denominator == numerator * part.denominator.value()
+}
+
+pub fn Stakes.of_person(self, person: Size) -> Fraction {
+  claim equals(result, @people[person].value(), @whole.value())
+
+  Fraction(@people[person], @whole)
+}
+
+pub fn Stakes.gap_at(self, company: Size) -> Fraction { Fraction(@gaps[company], @whole) }
+
+pub fn Stakes.unexplained(self) -> Fraction {
+  claim equals(result, @whole.value() - sum(@people), @whole.value())
+
+  var total = Nat.zero()
+  for at, gap in @gaps {
+    invariant total.value() == sum(@gaps[..at])
+
+    total = total.add(gap)
+  }
+
+  Fraction(total, @whole)
+}
+
+// Takes each company's table of capital.
+pub fn find(tables: [CapTable], person_count: Size) -> Stakes {
+  worths = look_through.unit_worths(tables)
+  var whole = Nat.from_u64(1)
+  for worth in worths {
+    if worth is some(part) {
+      whole = fraction.least_common_multiple(whole, part.denominator)
+    }
+  }
+
+  numerators = worths.map(worth => worth?.numerator_over(whole) else Nat.zero())
+  apportion(
+    tables,
+    person_count,
+    whole,
+    numerators,
+    is_dead_end: worths.map(worth => worth is none),
+  )
+}
+
+// What a holder's shares in all of these companies are worth.
+spec fn holdings_worth(holder: Holder, tables: [CapTable], worths: [Nat], count: Int) -> Int {
+  range_list(0, count).sum(company => worth_in(holder, tables, worths, company))
+}
+
+spec fn worth_in(holder: Holder, tables: [CapTable], worths: [Nat], company: Int) -> Int {
+  if 0 <= company < tables.size and company < worths.size {
+    worths[company].value() * (tables[company].held.get(holder) else 0)
+  } else {
+    0
+  }
+}
+
+fn apportion(
+  tables: [CapTable],
+  person_count: Size,
+  whole: Nat,
+  worths: [Nat],
+  is_dead_end: [Bool],
+) -> Stakes {
+  require not whole.is_zero(),
+    customer < tables.size,
+    worths.size == tables.size,
+    is_dead_end.size == tables.size
+  claim result.whole.value() == whole.value() and result.people.size == person_count
+
+  // A person's stake is what their own shares are worth.
+  claim every person in 0..person_count {
+    result.people[person].value() == holdings_worth(:person(person), tables, worths, tables.size)
+  }
+
+  // A company's shares are together worth what its own holdings are, unless it's a dead end.
+  claim every company in 0..tables.size {
+    is_dead_end[company]
+      or worths[company].value() * tables[company].total
+        == holdings_worth(:company(company), tables, worths, tables.size)
+          + if company == customer { whole.value() } else { 0 }
+  }
+
+  var people = List.filled(person_count, Nat.zero())
+  var received = List.filled(tables.size, Nat.zero())
+  received[customer] = whole
+  for company, table in tables {
+    invariant people.size == person_count and received.size == tables.size
+    invariant sum(people) + sum(received) == whole.value() + passed_on(tables, worths, company)
+    invariant every person in 0..person_count {
+      people[person].value() == holdings_worth(:person(person), tables, worths, company)
+    }
+
+    invariant every other in 0..tables.size {
+      received[other].value()
+        == holdings_worth(:company(other), tables, worths, company)
+          + if other == customer { whole.value() } else { 0 }
+    }
+
+    pass_on(table, worths[company], edit people, edit received)
+  }
+
+  var gaps = List<Nat>()
+  for company, table in tables {
+    invariant gaps.size == company
+    invariant sum(gaps) + passed_on(tables, worths, company) == sum(received[..company])
+    invariant every done in 0..company {
+      is_dead_end[done] or worths[done].value() * tables[done].total == received[done].value()
+    }
+
+    gaps.push(gap(table, worths[company], received[company], company, is_dead_end))
+  }
+
+  Stakes { whole, people, gaps }
+}
+
+// What the recorded holdings in the first `count` companies are worth.
+spec fn passed_on(tables: [CapTable], worths: [Nat], count: Int) -> Int {
+  range_list(0, count).sum(company => {
+    if 0 <= company < tables.size and company < worths.size {
+      worths[company].value() * tables[company].held.values().sum()
+    } else {
+      0
+    }
+  })
+}
+
+// Credits each of a company's holders with what their units are worth.
+fn pass_on(table: CapTable, worth: Nat, edit people: [Nat], edit received: [Nat]) {
+  claim sum(people) + sum(received)
+    == sum(old people) + sum(old received) + worth.value() * table.held.values().sum()
+  claim every person in 0..people.size {
+    people[person].value()
+      == (old people)[person].value() + worth.value() * (table.held.get(:person(person)) else 0)
+  }
+
+  claim every company in 0..received.size {
+    received[company].value()
+      == (old received)[company].value()
+        + worth.value() * (table.held.get(:company(company)) else 0)
+  }
+
+  for holder, units in table.held {
+    invariant every person in 0..people.size {
+      people[person].value()
+        == (old people)[person].value()
+          + if _rest.has(:person(person)) {
+            0
+          } else {
+            worth.value() * (table.held.get(:person(person)) else 0)
+          }
+    }
+
+    invariant every company in 0..received.size {
+      received[company].value()
+        == (old received)[company].value()
+          + if _rest.has(:company(company)) {
+            0
+          } else {
+            worth.value() * (table.held.get(:company(company)) else 0)
+          }
+    }
+
+    part = worth.mul(structure.nat(units))
+    match holder {
+      :person(person) => people[person] = people[person].add(part)
+      :company(company) => received[company] = received[company].add(part)
+    }
+  }
+}
+
+// Returns what a company received and didn't pass on, and panics if its worth is wrong.
+fn gap(table: CapTable, worth: Nat, received: Nat, company: Size, is_dead_end: [Bool]) -> Nat {
+  claim result.value() + worth.value() * table.held.values().sum() == received.value()
+  claim is_dead_end[company] or worth.value() * table.total == received.value()
+
+  if is_dead_end[company] {
+    leads_nowhere =
+      table.held.all((holder, _) => holder is :company(parent) and is_dead_end[parent])
+    if not worth.is_zero() or not leads_nowhere { panic("a dead end has no chain to a person") }
+    return received
+  }
+
+  if worth.mul(structure.nat(table.total)).compare(received) != 0 {
+    panic("a company's shares are worth what its holdings are")
+  }
+
+  worth.mul(structure.nat(table.unrecorded()))
+}

@@ -17,6 +17,7 @@ import ./share_classes
 import ./holdings
 import ./thresholds
 import ./control_report
+import ./owners_report
 
 fn add_routes(edit router: http.Router<Text>) {
   accounts.add_routes(edit router)
@@ -26,6 +27,7 @@ fn add_routes(edit router: http.Router<Text>) {
   holdings.add_routes(edit router)
   thresholds.add_routes(edit router)
   control_report.add_routes(edit router)
+  owners_report.add_routes(edit router)
   router.health("/healthz", () => true)
 }
 

@@ -276,6 +276,77 @@ test "control ends as soon as a majority further up does" {
   })
 }
 
+test "stakes go by capital, so the largest owner needn't be the controller" {
+  with_server(() => {
+    ann = new_account("analyst")
+    report = ann.get("/companies/{enter_dual_class_group(ann)}/owners")
+    expect report.int_at("owners.size") == 2 and report.text_at("owners.0.person.name") == "Quinn"
+    expect report.json_at("owners.0.stake") == `{"fraction":"629/800","percent":78.6250}`
+    expect report.json_at("owners.1.stake") == `{"fraction":"63/800","percent":7.8750}`
+    expect report.json_at("unexplained") == `{"fraction":"27/200","percent":13.5000}`
+    expect report.int_at("gaps.size") == 1 and report.text_at("gaps.0.company.name") == "Acme"
+    expect ann.get("/companies/99/owners").status() == 404
+  })
+}
+
+test "a stake calls for disclosure once it reaches the reviewer's threshold" {
+  with_server(() => {
+    (ann, rex) = (new_account("analyst"), new_account("reviewer"))
+    path = "/companies/{enter_dual_class_group(ann)}/owners"
+    expect ann.get(path).json_at("owners.0.must_disclose") == "true"
+    expect ann.get(path).json_at("owners.1.must_disclose") == "false"
+    expect rex.put("/threshold", `{"percent":7.875}`).status() == 200
+    expect ann.get(path).json_at("owners.1.must_disclose") == "true"
+    expect rex.put("/threshold", `{"percent":7.8751}`).status() == 200
+    expect ann.get(path).json_at("owners.1.must_disclose") == "false"
+  })
+}
+
+test "each gap says where it is and why, and votes alone make nobody an owner" {
+  with_server(() => {
+    ann = new_account("analyst")
+    (acme, shell, ring) =
+      (add_company(ann, "Acme"), add_company(ann, "Shell"), add_company(ann, "Ring"))
+    class = add_class(ann, acme, 10)
+    give(ann, class, "company", shell, 3)
+    give(ann, class, "company", ring, 5)
+    give(ann, add_class(ann, ring, 7), "company", ring, 7)
+    give(ann, add_class(ann, shell, 1, capital: 0), "person", add_person(ann, "Pia"), 1)
+
+    report = ann.get("/companies/{acme}/owners")
+    expect report.json_at("owners") == "[]" and report.text_at("unexplained.fraction") == "1/1"
+    gaps = List.filled_by(report.int_at("gaps.size"), at => {
+      ["company.name", "reason", "stake.fraction"]
+        .map(field => report.text_at("gaps.{at}.{field}"))
+        .join(" ")
+    })
+
+    expect gaps == ["Ring closed_loop 1/2", "Shell no_capital 3/10", "Acme unrecorded_holders 1/5"]
+  })
+}
+
+test "a report that races changes shows the register as it once was" {
+  with_server(() => {
+    (ann, bo) = (new_account("analyst"), new_account("analyst"))
+    (acme, parent) = (add_company(ann, "Acme"), add_company(ann, "Parent"))
+    class = add_class(ann, acme, 10)
+    give(ann, add_class(ann, parent, 1), "person", add_person(ann, "Pia"), 1)
+    _ = simulate(only: [], () => tasks.map_index(2, i => {
+      if i == 0 {
+        expect bo.patch("/share-classes/{class}", `{"issued":40}`).status() == 200
+        give(bo, class, "company", parent, 30)
+      } else {
+        for _ in 0..3 {
+          expect ann.get("/companies/{acme}/owners").text_at("unexplained.fraction") is "1/1"
+            | "1/4"
+        }
+      }
+
+      i
+    }))
+  })
+}
+
 // ## Accounts
 
 test "only an admin hands out tokens, and a new token ends the last one" {

@@ -17,6 +17,19 @@ spec fn equals(part: Fraction, numerator: Int, denominator: Int) -> Bool {
   part.numerator.value() * denominator == numerator * part.denominator.value()
 }
 
+// Returns the people who have a stake, with the largest first.
+pub fn Stakes.owners(self) -> List<Size> { largest_first(@people) }
+
+pub fn Stakes.companies_with_gaps(self) -> List<Size> { largest_first(@gaps) }
+
+// Returns the positions of the parts that aren't zero. Equal parts keep their order.
+fn largest_first(parts: [Nat]) -> List<Size> {
+  var order = List<Size>.filled_by(parts.size, at => at)
+  order.retain(at => not parts[at].is_zero())
+  order.sort_with((a, b) => parts[a].compare(parts[b]) > 0)
+  order
+}
+
 pub fn Stakes.of_person(self, person: Size) -> Fraction {
   claim equals(result, @people[person].value(), @whole.value())
 

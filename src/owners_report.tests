@@ -1,0 +1,31 @@
+import big { Nat }
+import ./samples { Sketch }
+
+// Reads a fraction back as a client would.
+fn Portion.exact(self) -> Fraction {
+  [top, bottom] = @fraction.split('/').list() else panic("a fraction has one slash")
+  Fraction(
+    Nat.parse_decimal(top) else panic("it's digits"),
+    Nat.parse_decimal(bottom) else panic("it's digits"),
+  )
+}
+
+fn total(portions: [Portion]) -> Fraction {
+  var sum = fraction.zero()
+  for each in portions { sum = sum.add(each.exact()) }
+  sum
+}
+
+test "the printed stakes and gaps total exactly one" (sketch: Sketch, threshold: Threshold) {
+  found = report(sketch.structure(), threshold)
+  expect total(found.owners.map(owner => owner.stake)).add(found.unexplained.exact())
+    == fraction.one()
+  expect total(found.gaps.map(gap => gap.stake)) == found.unexplained.exact()
+  for at, owner in found.owners {
+    expect owner.must_disclose == (owner.stake.percent >= threshold)
+    expect not owner.stake.exact().is_zero()
+    if at > 0 {
+      expect not owner.stake.exact().is_above(found.owners[at - 1].stake.exact())
+    }
+  }
+}

@@ -347,6 +347,25 @@ test "a report that races changes shows the register as it once was" {
   })
 }
 
+test "an owner's chains run down to the customer, and the rest of the stake is shown" {
+  with_server(() => {
+    ann = new_account("analyst")
+    path = "/companies/{enter_dual_class_group(ann)}/owners"
+    report = ann.get(path)
+    expect report.int_at("owners.1.chains.size") == 2
+    expect report.text_at("owners.1.chains.0.stake.fraction") == "51/800"
+    expect report.json_at("owners.1.chains.0.links.0")
+      == `{"company":{"id":1,"name":"Parent"},"share":"51/100"}`
+    expect report.json_at("owners.1.chains.0.links.1")
+      == `{"company":{"id":2,"name":"Acme"},"share":"1/8"}`
+    expect report.text_at("owners.1.other_chains.fraction") == "0/1"
+
+    expect ann.get("{path}?chains=1").text_at("owners.1.other_chains.fraction") == "3/200"
+    expect ann.get("{path}?chains=0").text_at("owners.1.other_chains.fraction") == "63/800"
+    expect ann.get("{path}?chains=101").status() == 400
+  })
+}
+
 // ## Accounts
 
 test "only an admin hands out tokens, and a new token ends the last one" {

@@ -3,6 +3,7 @@ import json { Json }
 import server/db
 import server/http { SignedIn }
 import server/verbs { Verbs }
+import ./chains
 import ./disclosure { Percent, Threshold }
 import ./fraction { Fraction }
 import ./register { Party, Structure }
@@ -14,12 +15,25 @@ pub fn add_routes(edit router: http.Router<Text>) {
   router.read("GET /companies/:id/owners", show_owners)
 }
 
-fn show_owners(caller: SignedIn<Text>, request: http.Request, id: Int) -> http.Response {
+type ChainCount = Int where 0 <= it <= 100
+
+// `chains` is the most that are listed for each owner. It doesn't affect the stakes.
+data Detail is http.Query { chains: ChainCount = 5 }
+
+fn show_owners(
+  caller: SignedIn<Text>,
+  request: http.Request,
+  id: Int,
+  detail: Detail,
+) -> http.Response {
   (extract, threshold) = db.snapshot(tx => {
     (register.extract(caller, edit tx, id), thresholds.current(caller, edit tx).percent)
   })
 
-  http.json(200, request.compute(() => json.encode(report(extract.structure(:capital), threshold))))
+  body = request.compute(
+    () => json.encode(report(extract.structure(:capital), threshold, detail.chains))
+  )
+  http.json(200, body)
 }
 
 data Report is Json {
@@ -37,21 +51,35 @@ fn portion(part: Fraction) -> Portion {
   Portion { fraction: "{part}", percent: disclosure.percent(part) }
 }
 
-data Owner { person: Party, stake: Portion, must_disclose: Bool }
+data Owner {
+  person: Party,
+  stake: Portion,
+  must_disclose: Bool,
+  chains: List<Chain>,
+  // What the chains that aren't listed add to the stake.
+  other_chains: Portion,
+}
+
+data Chain { stake: Portion, links: List<Link> }
+data Link { company: Party, share: Text }
 
 // Where some of the unexplained portion stops, which is where an analyst has to look next.
 data Gap { company: Party, reason: Reason, stake: Portion }
 
 type Reason = unrecorded_holders | no_capital | closed_loop
 
-fn report(group: Structure, threshold: Threshold) -> Report {
+fn report(group: Structure, threshold: Threshold, most_chains: ChainCount) -> Report {
   found = stakes.find(group.tables, group.people.size)
+  strongest = chains.strongest(group.tables, most_chains)
   owners = found.owners().map(person => {
     stake = found.of_person(person)
+    listed = strongest.of_person(person)
     Owner {
       person: group.people[person],
       stake: portion(stake),
       must_disclose: disclosure.must_disclose(stake, threshold),
+      chains: listed.map(chain => describe(chain, group)),
+      other_chains: portion(unlisted(stake, listed)),
     }
   })
 
@@ -68,6 +96,20 @@ fn report(group: Structure, threshold: Threshold) -> Report {
     unexplained: portion(found.unexplained()),
     gaps,
   }
+}
+
+fn describe(chain: chains.Chain, group: Structure) -> Chain {
+  links =
+    chain.links.map(link => Link { company: group.companies[link.company], share: "{link.share}" })
+  Chain { stake: portion(chain.stake), links }
+}
+
+fn unlisted(take stake: Fraction, listed: [chains.Chain]) -> Fraction {
+  for chain in listed {
+    stake = stake.checked_sub(chain.stake) else panic("a stake is the sum of all its chains")
+  }
+
+  stake
 }
 
 // A company whose capital is all recorded only has a gap if it's in a closed loop.

@@ -17,12 +17,14 @@ fn total(portions: [Portion]) -> Fraction {
 }
 
 test "the printed stakes and gaps total exactly one" (sketch: Sketch, threshold: Threshold) {
-  found = report(sketch.structure(), threshold)
+  found = report(sketch.structure(), threshold, 3)
   expect total(found.owners.map(owner => owner.stake)).add(found.unexplained.exact())
     == fraction.one()
   expect total(found.gaps.map(gap => gap.stake)) == found.unexplained.exact()
   for at, owner in found.owners {
     expect owner.must_disclose == (owner.stake.percent >= threshold)
+    expect total(owner.chains.map(chain => chain.stake) + [owner.other_chains])
+      == owner.stake.exact()
     expect not owner.stake.exact().is_zero()
     if at > 0 {
       expect not owner.stake.exact().is_above(found.owners[at - 1].stake.exact())

@@ -1,19 +1,28 @@
-// An admin adds accounts, and hands out their tokens.
+// An admin adds accounts, and hands out and revokes their tokens.
 import json { Json }
 import sql { Row }
 import server/auth
-import server/db { Tx }
+import server/db { Page, Tx }
 import server/http { Created, Staff }
+import server/owned
 import server/row
 import server/verbs { Verbs }
 import ./access { Role }
 import ./names { Name }
 
 pub fn add_routes(edit router: http.Router<Text>) {
+  router.read("GET /accounts", list_accounts)
   router.change("POST /accounts", add_account)
 
   // A token is never stored, so a retry can't be sent the same one. It gets a new one.
   router.change("POST /accounts/:id/token", replace_token, key: :ignored)
+  router.change("DELETE /accounts/:id/token", revoke_token)
+}
+
+data Account is Json, Row { id: Int, name: Text, role: Role }
+
+fn list_accounts(admin: Staff<Text>, paging: owned.Wanted<100>) -> Page<Account> {
+  db.page<Account>(access.editable_accounts(admin), "id", paging.page())
 }
 
 data NewAccount is Json { name: Name, role: Role }
@@ -33,4 +42,9 @@ fn replace_token(admin: Staff<Text>, edit tx: Tx, id: Int) -> http.Response {
     "update {access.editable_accounts(admin)} set token_hash = {token.hash} where id = {id}"
   )
   http.json_with_token(201, "token", token)
+}
+
+// The account stays, since a threshold may name it.
+fn revoke_token(admin: Staff<Text>, edit tx: Tx, id: Int) {
+  tx.must_change("update {access.editable_accounts(admin)} set token_hash = null where id = {id}")
 }

@@ -1,6 +1,7 @@
 // These tests run the real server beside an empty database, on a simulated network and clock.
 import keys { FakeKeys }
 import tasks
+import server/access_test { Customer }
 import server/db { Schema }
 import server/scenarios { TestClient, anonymous }
 import server/test_db
@@ -375,5 +376,55 @@ test "only an admin hands out tokens, and a new token ends the last one" {
     expect ann.post("/accounts/2/token", "").status() == 403
     expect admin().post("/accounts/2/token", "").status() == 201
     expect ann.post("/companies", named("Acme")).status() == 401
+  })
+}
+
+test "an admin can find an account and revoke its token" {
+  with_server(() => {
+    ann = new_account("analyst")
+    expect admin().get("/accounts").json_at("items.1")
+      == `{"id":2,"name":"analyst","role":"analyst"}`
+    expect ann.get("/companies").status() == 200
+    expect admin().delete("/accounts/2/token").status() == 204
+    expect ann.get("/companies").status() == 401
+  })
+}
+
+fn set_up_team(name: Str) -> Customer {
+  (ann, rex) = (new_account("analyst"), new_account("reviewer"))
+  company = add_company(ann, name)
+  give(ann, add_class(ann, company, 100, name), "person", add_person(ann, name), 60)
+  _ = rex.put("/threshold", `{"percent":20}`)
+
+  // These can be deleted, since nothing refers to them.
+  _ = (add_company(ann, name), add_person(ann, name), add_class(ann, company, 1))
+  Customer {
+    people: [ann, rex],
+    staff: [admin()],
+    staff_only: ["/accounts/*"],
+    refused: [
+      (ann, "PUT /threshold"),
+      (rex, "POST PUT PATCH DELETE /* except /threshold"),
+      (admin(), "POST PUT PATCH DELETE /* except /accounts/*"),
+    ],
+  }
+}
+
+// This finds each route by itself, so it covers those that are added later.
+test "each route keeps the roles to their duties" {
+  set_time_limit(5m)
+  access_test.run(with_server, set_up_team, [:shared("/*")])
+}
+
+test "a stranger can't read anything" {
+  with_server(() => {
+    _ = enter_dual_class_group(new_account("analyst"))
+    for path in [
+      "/accounts", "/threshold", "/people", "/people/1", "/companies", "/companies/1",
+      "/companies/1/owners", "/companies/1/control", "/companies/1/share-classes",
+      "/share-classes/1", "/share-classes/1/holdings", "/holdings/1",
+    ] {
+      expect admin().get(path).status() == 200 and anonymous().get(path).status() == 401
+    }
   })
 }

@@ -1,0 +1,55 @@
+#!/usr/bin/env python3
+"""Races two copies of the server on one database, and then kills and restarts them."""
+from concurrent.futures import ThreadPoolExecutor
+from fractions import Fraction
+
+from service import PORT, Client, exact, new_analyst, running
+
+
+def race_for_shares(ann):
+    company = ann.add("/companies", name="Acme")
+    share_class = ann.add(f"/companies/{company}/share-classes", name="A", issued=100)
+    people = [ann.add("/people", name=f"Person {n}") for n in range(40)]
+
+    def hold(person):
+        body = {"holder": {"person": person}, "shares": 7}
+        client = Client(ann.token, PORT + person % 2)
+        return client.call("POST", f"/share-classes/{share_class}/holdings", body)[0]
+
+    with ThreadPoolExecutor(20) as pool:
+        statuses = sorted(pool.map(hold, people))
+    assert statuses == [201] * 14 + [409] * 26, statuses
+    return company
+
+
+def read_while_changing(ann):
+    """A report that mixed two moments could see 30 shares held of 10 issued."""
+    company, person = ann.add("/companies", name="Birch"), ann.add("/people", name="Pia")
+    share_class = ann.add(f"/companies/{company}/share-classes", name="A", issued=10)
+    path = f"/share-classes/{share_class}"
+
+    def change():
+        other = Client(ann.token, PORT + 1)
+        for _ in range(100):
+            other.must("PATCH", path, {"issued": 40})
+            holding = other.add(f"{path}/holdings", holder={"person": person}, shares=30)
+            other.must("DELETE", f"/holdings/{holding}")
+            other.must("PATCH", path, {"issued": 10})
+
+    with ThreadPoolExecutor(1) as pool:
+        changes = pool.submit(change)
+        while not changes.done():
+            report = ann.must("GET", f"/companies/{company}/owners")
+            assert exact(report["unexplained"]) in (1, Fraction(1, 4)), report
+        changes.result()
+
+
+with running(), running(PORT + 1):
+    analyst = new_analyst()
+    acme = race_for_shares(analyst)
+    read_while_changing(analyst)
+
+with running():
+    report = Client(analyst.token).must("GET", f"/companies/{acme}/owners")
+    assert [exact(owner["stake"]) for owner in report["owners"]] == [Fraction(7, 100)] * 14
+    assert exact(report["unexplained"]) == Fraction(2, 100)

@@ -24,15 +24,18 @@ pub type Extract {
 // Fails with 404 if there's no such company. It reads one snapshot, so a report never mixes the
 // register before a change with the register after it.
 pub fn extract(caller: SignedIn<Text>, edit tx: Tx, customer_id: Int) -> Extract {
+  // The arrays make Postgres look each company's holders up by index. With joins, it may scan the
+  // tables once for every layer.
   companies = tx.all<Party>("""
     with recursive above (id) as (
       select {customer_id}::bigint
       union
-      select holding.holder_company_id
-      from above
-        join {access.share_classes(caller)} on share_class.company_id = above.id
-        join {access.holdings(caller)} on holding.share_class_id = share_class.id
-      where holding.holder_company_id is not null)
+      select unnest(array(
+        select holding.holder_company_id from {access.holdings(caller)}
+        where holding.holder_company_id is not null and holding.share_class_id = any(array(
+          select share_class.id from {access.share_classes(caller)}
+          where share_class.company_id = above.id))))
+      from above)
     select * from {access.companies(caller)} where company.id in (select id from above)
     """)
   if companies.is_empty() { fail error.not_found() }

@@ -18,3 +18,13 @@ SPEC.md is silent on these. Each says what the service does until the owner deci
 6. Only a reviewer sets the threshold, only an analyst changes the register, and a stranger sees nothing.
 
 ## Other rules
+- Shares that a company holds in itself are a loop like any other, so the other holders' stakes grow to cover them.
+- Someone whose shares carry votes but no capital isn't an owner, though they can be the controller.
+- Only a person is ever an owner or a controller. A company at the top, with no holders entered, is a gap.
+- A closed loop's gap is shown at the company where the stake enters the loop.
+- Owners, gaps and blocs are listed largest first. Owners and blocs that tie are in the order that the people were entered.
+- Two people or two companies may have the same name. A company's classes may not.
+- A holder appears once in a class. To move shares, lower one holding and then raise or add the other. In between, those shares have no recorded holder.
+- A company, a person or a class can't be deleted while a class or a holding refers to it.
+- The register keeps no history, so a report is about the present. Each threshold is kept with who set it and when, and the routes show the last.
+- An account's role can't be changed. A new token ends its last one, and ADMIN_TOKEN ends only when that setting changes.

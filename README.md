@@ -1,3 +1,98 @@
 # Who Owns This Company
 
-An HTTP service on Postgres that works out who ultimately owns a company, and who controls it by votes. SPEC.md has the brief, and NOTES.md has the rules.
+An HTTP service on Postgres that finds the people behind a business customer. Analysts enter companies, people, share classes and holdings. The service multiplies the holdings through every chain, including companies that hold each other, to give each person's exact stake. Separately, it works out who controls the company by votes. NOTES.md has the rules and the open questions.
+
+## Running it
+Postgres 14 or later has to be installed.
+
+    export ADMIN_TOKEN=$(openssl rand -hex 16)
+    stet run        # serves http://127.0.0.1:8080, on a development database
+
+`stet release` builds it into out/. That program takes its database from DATABASE_URL, and also reads HOST, PORT and HOSTS (the names that it answers to).
+
+## An example
+On an empty database, in a shell with the same ADMIN_TOKEN. Acme and Birch each hold half of the other. Pia has the rest of Acme, and Quinn has 40 of Birch's 100 shares.
+
+    api() { route=$1; shift; curl -s -w '\n' -H "Authorization: Bearer $TOKEN" "127.0.0.1:8080$route" "$@"; }
+    TOKEN=$ADMIN_TOKEN
+    api /accounts --json '{"name": "Ann", "role": "analyst"}'
+    TOKEN=$(api /accounts/2/token -X POST | cut -d '"' -f 4)
+
+    api /companies --json '{"name": "Acme"}'
+    api /companies --json '{"name": "Birch"}'
+    api /people --json '{"name": "Pia"}'
+    api /people --json '{"name": "Quinn"}'
+    api /companies/1/share-classes --json '{"name": "Ordinary", "issued": 100}'
+    api /companies/2/share-classes --json '{"name": "Ordinary", "issued": 100}'
+    api /share-classes/1/holdings --json '{"holder": {"person": 1}, "shares": 50}'
+    api /share-classes/1/holdings --json '{"holder": {"company": 2}, "shares": 50}'
+    api /share-classes/2/holdings --json '{"holder": {"company": 1}, "shares": 50}'
+    api /share-classes/2/holdings --json '{"holder": {"person": 2}, "shares": 40}'
+
+    api '/companies/1/owners?chains=1'
+    api /companies/1/control
+
+Pia owns 2/3 of Acme and Quinn 4/15, and 1/15 is unexplained at Birch. Nobody controls it, since Pia has only half of the votes.
+
+## Routes
+Send a token as a bearer. Any account may use the GET routes, apart from /accounts. The last column says who may use the others.
+
+| Path | Methods | Body | Who changes it |
+|-|-|-|-|
+| /companies, /people | GET (`?name=` searches), POST | `name` | analyst |
+| /companies/:id, /people/:id | GET, PATCH, DELETE | `name` | analyst |
+| /companies/:id/share-classes | GET, POST | `name`, `issued`, `votes_per_share`, `capital_per_share` | analyst |
+| /share-classes/:id | GET, PATCH, DELETE | any of those | analyst |
+| /share-classes/:id/holdings | GET, POST | `holder`, `shares` | analyst |
+| /holdings/:id | GET, PATCH, DELETE | `shares` | analyst |
+| /threshold | GET, PUT | `percent`, above 0 and up to 100, with at most 4 places | reviewer |
+| /companies/:id/owners | GET (`?chains=`) | | |
+| /companies/:id/control | GET | | |
+| /accounts | GET, POST | `name`, and a `role` of analyst, reviewer or admin | admin |
+| /accounts/:id/token | POST, DELETE | | admin |
+
+- A count of shares is 1 to 10^15. `votes_per_share` and `capital_per_share` are 0 to 1,000,000, and 1 if left out. They weigh a share against those of the company's other classes, for control and for stakes respectively.
+- A change that would put more shares in a class than were issued gets 409.
+- A list has up to 100 `items`. Pass its `next` as `?after=` for more.
+- A change that's sent again with the same `idempotency-key` header is made once, except on a token.
+- /healthz needs no token.
+
+**The owners report** gives each part of the company as an exact `fraction`, and a `percent` that's rounded down.
+- `owners` has each person's `stake`, and whether they `must_disclose`.
+- An owner's `chains` are the strongest 5, or up to 100 by `?chains=`. A chain's `links` run from the person down to the customer, each with the `share` held of that company. Each trip round a loop is another chain, so `other_chains` gives what the unlisted ones add.
+- `unexplained` is the rest of the company, and `gaps` says where it stops. The reason is `unrecorded_holders`, `no_capital` (no class with capital has been entered) or `closed_loop` (companies that hold all of each other).
+
+**The control report** gives counts of votes as strings, since they can pass 2^53.
+- `controller` is a person, or null.
+- `blocs` has each person's own and controlled votes in the customer, and `unattributed_votes` has the rest.
+- `steps` shows the majority in each company that control rests on, ending with the customer.
+
+## Size
+A report gets 30 seconds and 256 MiB, and past those it fails with 504 or 507. It's never approximated. The cost is in the fractions' length, so these times are for the worst share counts, which have 15 digits and differ in every company. The control report took under 0.1 s on each.
+
+| Above the customer | The owners report |
+|-|-|
+| 10,000 direct holders | 0.1 s |
+| A tree of 2,047 companies | 1.4 s |
+| A tower of 1,000 | 5 s |
+| A ring of 200 | 6 s, or 0.4 s with `?chains=0`. It fails with `?chains=100` |
+| 60 that all hold each other | 3 s, and 24 s for 100 |
+| A tower of 3,000, or a tree of 8,191 | Fails |
+
+## What's proved, and what isn't
+The proofs are about the calculations, given the share classes and holdings. Reading those from the database, and putting the results into a reply, are only tested.
+
+**Proved**
+- A holder's votes and capital in a company are their shares times each class's weight, added over the classes.
+- A controller's own votes, with those of companies that they were already found to control, exceed half. Whoever has such a majority is found, and two people never both have one.
+- Whenever stakes are worked out, they and the unexplained portion total exactly one.
+- A stake calls for disclosure exactly when it reaches the threshold, and the rounded percentage never says otherwise.
+
+**Checked at run time**
+- The database refuses any write that would take a class's holdings past its shares issued.
+- The solver for stakes isn't proved. Every report checks that its answer meets each company's equation exactly, and that no chain to a person was written off as a dead end. Reducing a fraction checks that it divides evenly. The proof about the total rests on these checks, and a report that fails one gets 500.
+
+**Only tested**
+- That the equations give the sum over every chain, by comparing with two independent calculations on random groups.
+- The listed chains, the gaps' reasons and the steps of control.
+- Who may use each route, simultaneous changes, retries and restarts.

@@ -71,19 +71,23 @@ pub fn find(tables: [CapTable], person_count: Size) -> Stakes {
   )
 }
 
-// What a holder's shares in all of these companies are worth.
+// What a holder's units in one company are worth.
+spec fn owed(holder: Holder, table: CapTable, worth: Nat) -> Int {
+  worth.value() * (table.held.get(holder) else 0)
+}
+
+// The same, over the first `count` companies.
 spec fn holdings_worth(holder: Holder, tables: [CapTable], worths: [Nat], count: Int) -> Int {
-  range_list(0, count).sum(company => worth_in(holder, tables, worths, company))
+  range_list(0, count).sum(at => {
+    if 0 <= at < tables.size and at < worths.size {
+      owed(holder, tables[at], worths[at])
+    } else {
+      0
+    }
+  })
 }
 
-spec fn worth_in(holder: Holder, tables: [CapTable], worths: [Nat], company: Int) -> Int {
-  if 0 <= company < tables.size and company < worths.size {
-    worths[company].value() * (tables[company].held.get(holder) else 0)
-  } else {
-    0
-  }
-}
-
+// `worths` are numerators over `whole`, and a dead end's is zero.
 fn apportion(
   tables: [CapTable],
   person_count: Size,
@@ -158,36 +162,23 @@ spec fn passed_on(tables: [CapTable], worths: [Nat], count: Int) -> Int {
 fn pass_on(table: CapTable, worth: Nat, edit people: [Nat], edit received: [Nat]) {
   claim sum(people) + sum(received)
     == sum(old people) + sum(old received) + worth.value() * table.held.values().sum()
-  claim every person in 0..people.size {
-    people[person].value()
-      == (old people)[person].value() + worth.value() * (table.held.get(:person(person)) else 0)
+  claim every at in 0..people.size {
+    people[at].value() == (old people)[at].value() + owed(:person(at), table, worth)
   }
 
-  claim every company in 0..received.size {
-    received[company].value()
-      == (old received)[company].value()
-        + worth.value() * (table.held.get(:company(company)) else 0)
+  claim every at in 0..received.size {
+    received[at].value() == (old received)[at].value() + owed(:company(at), table, worth)
   }
 
   for holder, units in table.held {
-    invariant every person in 0..people.size {
-      people[person].value()
-        == (old people)[person].value()
-          + if _rest.has(:person(person)) {
-            0
-          } else {
-            worth.value() * (table.held.get(:person(person)) else 0)
-          }
+    invariant every at in 0..people.size {
+      paid = if _rest.has(:person(at)) { 0 } else { owed(:person(at), table, worth) }
+      people[at].value() == (old people)[at].value() + paid
     }
 
-    invariant every company in 0..received.size {
-      received[company].value()
-        == (old received)[company].value()
-          + if _rest.has(:company(company)) {
-            0
-          } else {
-            worth.value() * (table.held.get(:company(company)) else 0)
-          }
+    invariant every at in 0..received.size {
+      paid = if _rest.has(:company(at)) { 0 } else { owed(:company(at), table, worth) }
+      received[at].value() == (old received)[at].value() + paid
     }
 
     part = worth.mul(structure.nat(units))

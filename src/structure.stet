@@ -26,6 +26,9 @@ pub data ShareClass {
 pub type Right = votes | capital
 
 fn ShareClass.weight(self, right: Right) -> Weight {
+  claim if right is :votes { result == @votes_per_share }
+  claim if right is :capital { result == @capital_per_share }
+
   match right {
     :votes => @votes_per_share
     :capital => @capital_per_share

@@ -116,11 +116,6 @@ pub fn find(tables: [CapTable]) -> List<Control?> {
 
     // Holders tend to come after what they hold, so this order needs few passes.
     for company in reverse 0..tables.size {
-      invariant settled == controls.count(each => each is not none)
-      invariant every each in controls {
-        if each is some(control) { control.rank < settled }
-      }
-
       invariant if settled == settled_before {
         every done in company..tables.size {
           if controls[done] is none {

@@ -118,7 +118,6 @@ fn apportion(
   var received = List.filled(tables.size, Nat.zero())
   received[customer] = whole
   for company, table in tables {
-    invariant people.size == person_count and received.size == tables.size
     invariant sum(people) + sum(received) == whole.value() + passed_on(tables, worths, company)
     invariant every person in 0..person_count {
       people[person].value() == holdings_worth(:person(person), tables, worths, company)

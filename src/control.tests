@@ -1,4 +1,4 @@
-import ./samples { Sketch, company }
+import ./samples { Sketch, companies_controlled_by, company }
 
 fn controllers(tables: [CapTable]) -> List<Size?> { find(tables).map(control => control?.person) }
 
@@ -28,20 +28,6 @@ test "companies that hold each other can't vouch for each other" {
 
 test "shares that a company holds in itself count toward the total, and for nobody" {
   expect controllers([company(100, [(:person(0), 35), (:company(0), 40)])]) == [none]
-}
-
-// The brief's rule, followed for one person at a time.
-fn companies_controlled_by(person: Size, tables: [CapTable]) -> Set<Int> {
-  var controlled = Set<Int>()
-  for _ in tables {
-    for at, table in tables {
-      var votes = table.held.get(:person(person)) else 0
-      for other in controlled { votes += table.held.get(:company(other)) else 0 }
-      if votes > table.total - votes { controlled.add(at) }
-    }
-  }
-
-  controlled
 }
 
 test "it agrees with following one person at a time" (sketch: Sketch) {

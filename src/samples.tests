@@ -38,10 +38,32 @@ pub fn Sketch.tables(self) -> List<CapTable> {
   tables
 }
 
-pub fn Sketch.structure(self) -> Structure {
+// Names the parties. No id is a position, and the names sort the other way from the order of entry.
+pub fn group(tables: [CapTable]) -> Structure {
   Structure {
-    companies: List.filled_by(company_count, id => Party { id, name: "Company {id}" }),
-    people: List.filled_by(person_count, id => Party { id, name: "Person {id}" }),
-    tables: @tables(),
+    companies: List.filled_by(tables.size, at => Party { id: 99 - at, name: "Company {at}" }),
+    people: List.filled_by(person_count, at => Party { id: 10 + at, name: "Person {9 - at}" }),
+    tables,
   }
+}
+
+pub fn Sketch.structure(self) -> Structure { group(@tables()) }
+
+// Few structures have several steps of control, or a tie, so a test of those needs many.
+pub fn Sketch.structures(self, count: Size) -> List<Structure> {
+  List.filled_by(count, at => Sketch { seed: @seed *% 1_000_003 +% u64(at) }.structure())
+}
+
+// The brief's rule of control, followed for one person at a time.
+pub fn companies_controlled_by(person: Size, tables: [CapTable]) -> Set<Int> {
+  var controlled = Set<Int>()
+  for _ in tables {
+    for at, table in tables {
+      var votes = table.held.get(:person(person)) else 0
+      for other in controlled { votes += table.held.get(:company(other)) else 0 }
+      if votes > table.total - votes { controlled.add(at) }
+    }
+  }
+
+  controlled
 }

@@ -303,6 +303,28 @@ test "a stake calls for disclosure once it reaches the reviewer's threshold" {
   })
 }
 
+test "owners and blocs that tie are in the order that the people were entered" {
+  with_server(() => {
+    ann = new_account("analyst")
+    class = add_class(ann, add_company(ann, "Acme"), 10)
+    people = ["Mia", "Zed", "Abe", "Kit"].map(name => add_person(ann, name))
+    for (at, shares) in [(2, 2), (0, 2), (3, 4), (1, 2)] {
+      give(ann, class, "person", people[at], shares)
+    }
+
+    // This moves her row to the end of its table.
+    expect ann.patch("/people/{people[0]}", named("Mina")).status() == 200
+    for (route, list) in [("owners", "owners"), ("control", "blocs")] {
+      report = ann.get("/companies/1/{route}")
+      listed = List.filled_by(
+        report.int_at("{list}.size"),
+        at => report.text_at("{list}.{at}.person.name"),
+      )
+      expect listed == ["Kit", "Mina", "Zed", "Abe"]
+    }
+  })
+}
+
 test "each gap says where it is and why, and votes alone make nobody an owner" {
   with_server(() => {
     ann = new_account("analyst")

@@ -1,5 +1,6 @@
 #!/usr/bin/env python3
 """Enters random groups, and compares both reports with a plain reading of the brief."""
+import math
 import random
 from collections import Counter
 from fractions import Fraction
@@ -8,10 +9,10 @@ from service import exact, new_analyst, running
 
 
 def enter_group(ann, rng):
-    """Returns the people, and for each right and company, each holder's fraction of it."""
-    companies = [("company", ann.add("/companies", name="C")) for _ in range(6)]
-    people = [("person", ann.add("/people", name="P")) for _ in range(3)]
-    parts = {"votes": {}, "capital": {}}
+    """Returns the people, and for each right and company, its total and each holder's fraction."""
+    companies = [("company", ann.add("/companies", name=rng.choice("ABC"))) for _ in range(6)]
+    people = [("person", ann.add("/people", name=rng.choice("PQR"))) for _ in range(3)]
+    parts, sizes = {"votes": {}, "capital": {}}, {"votes": {}, "capital": {}}
     for company in companies:
         totals, held = Counter(), {right: Counter() for right in parts}
         for name in "AB"[: rng.choice([0, 1, 1, 1, 2, 2])]:
@@ -30,7 +31,8 @@ def enter_group(ann, rng):
                 held[right] += {holder: count * weight for holder, count in shares.items()}
         for right in parts:
             parts[right][company] = {h: Fraction(n, totals[right]) for h, n in held[right].items()}
-    return people, parts
+            sizes[right][company] = totals[right]
+    return people, parts, sizes
 
 
 def stakes_of(person, capital):
@@ -57,22 +59,114 @@ def controlled_by(person, votes):
     return controlled
 
 
-def compare(ann, people, parts):
-    stakes = {person[1]: stakes_of(person, parts["capital"]) for person in people}
-    for company in parts["capital"]:
-        expected = {person: found[company] for person, found in stakes.items() if company in found}
+def holders_above(company, capital):
+    above = set(capital[company])
+    for _ in capital:
+        above |= {holder for each in above for holder in capital.get(each, [])}
+    return above
+
+
+def is_in_closed_loop(company, capital):
+    above = holders_above(company, capital)
+    if company not in above or any(sum(capital.get(each, {}).values()) != 1 for each in above):
+        return False
+    return all(company in holders_above(each, capital) for each in above)
+
+
+def gaps_of(capital, totals):
+    """Gives each gap a made-up holder, and finds its stakes as a person's are found."""
+    completed, gaps = {}, []
+    for company, held in capital.items():
+        if is_in_closed_loop(company, capital):
+            held, reason = {}, "closed_loop"
+        else:
+            reason = "unrecorded_holders" if totals[company] else "no_capital"
+        gaps.append((company[1], reason))
+        rest = 1 - sum(held.values())
+        completed[company] = {**held, gaps[-1]: rest} if rest else held
+    return {gap: stakes_of(gap, completed) for gap in gaps}
+
+
+def check_chains(owner, customer, capital):
+    for chain in owner["chains"]:
+        holder, product = ("person", owner["person"]["id"]), 1
+        for link in chain["links"]:
+            company = ("company", link["company"]["id"])
+            assert Fraction(link["share"]) == capital[company][holder], owner
+            holder, product = company, product * capital[company][holder]
+        assert holder == customer and exact(chain["stake"]) == product, owner
+    listed = sum(exact(chain["stake"]) for chain in owner["chains"])
+    assert listed > 0 and listed + exact(owner["other_chains"]) == exact(owner["stake"]), owner
+    assert len(owner["chains"]) == 5 or listed == exact(owner["stake"]), owner
+
+
+def largest_first(amounts):
+    """Takes pairs in the order of entry, which ties keep, and leaves out the zeros."""
+    return sorted((pair for pair in amounts if pair[1]), key=lambda pair: -pair[1])
+
+
+def compare_owners(ann, people, capital, totals):
+    stakes = {person[1]: stakes_of(person, capital) for person in people}
+    gaps = gaps_of(capital, totals)
+    for company in capital:
         report = ann.must("GET", f"/companies/{company[1]}/owners")
-        assert {o["person"]["id"]: exact(o["stake"]) for o in report["owners"]} == expected, report
-        assert exact(report["unexplained"]) == 1 - sum(expected.values()), report
+        expected = largest_first((person, found.get(company)) for person, found in stakes.items())
+        listed = [(owner["person"]["id"], exact(owner["stake"])) for owner in report["owners"]]
+        assert listed == expected, report
+        assert exact(report["unexplained"]) == 1 - sum(stake for _, stake in expected), report
         for owner in report["owners"]:
-            assert owner["must_disclose"] == (4 * exact(owner["stake"]) >= 1), report
+            stake = exact(owner["stake"])
+            assert owner["must_disclose"] == (4 * stake >= 1), report
+            assert round(owner["stake"]["percent"] * 10**4) == math.floor(stake * 10**6), report
+            check_chains(owner, company, capital)
 
-        controllers = [p[1] for p in people if company in controlled_by(p, parts["votes"])]
-        named = ann.must("GET", f"/companies/{company[1]}/control")["controller"]
-        assert controllers == ([named["id"]] if named else []), (company, named)
+        listed = [((g["company"]["id"], g["reason"]), exact(g["stake"])) for g in report["gaps"]]
+        expected = largest_first((gap, found.get(company)) for gap, found in gaps.items())
+        assert sorted(listed) == sorted(expected) and listed == largest_first(listed), report
+        seen.update(reason for (_, reason), _ in listed)
 
 
+def check_steps(steps, controller, customer, votes, totals):
+    controlled = []
+    for step in steps:
+        company = ("company", step["company"]["id"])
+        pooled = [(controller, int(step["own_votes"]))]
+        for vote in step["through"]:
+            pooled.append((("company", vote["company"]["id"]), int(vote["votes"])))
+        for holder, count in pooled:
+            assert holder in [controller, *controlled], steps
+            assert count == votes[company].get(holder, 0) * totals[company], steps
+        assert int(step["pooled_votes"]) == sum(dict(pooled).values()), steps
+        assert 2 * int(step["pooled_votes"]) > int(step["total_votes"]) == totals[company], steps
+        controlled.append(company)
+    assert controlled[-1:] == ([customer] if controller else []), steps
+
+
+def compare_control(ann, people, votes, totals):
+    blocs = {person: [person, *controlled_by(person, votes)] for person in people}
+    for company, held in votes.items():
+        report = ann.must("GET", f"/companies/{company[1]}/control")
+        named = report["controller"] and ("person", report["controller"]["id"])
+        assert [p for p in people if company in blocs[p]] == ([named] if named else []), report
+
+        total = totals[company]
+        pooled = [(p[1], total * sum(held.get(holder, 0) for holder in blocs[p])) for p in people]
+        expected = largest_first(pooled)
+        assert [(b["person"]["id"], int(b["votes"])) for b in report["blocs"]] == expected, report
+        assert int(report["total_votes"]) == total, report
+        assert int(report["unattributed_votes"]) == total - sum(n for _, n in expected), report
+        check_steps(report["steps"], named, company, votes, totals)
+        seen[f"{len(report['steps'])} steps"] += 1
+
+
+seen = Counter()
 with running():
     analyst = new_analyst()
     for seed in range(60):
-        compare(analyst, *enter_group(analyst, random.Random(seed)))
+        group, parts, sizes = enter_group(analyst, random.Random(seed))
+        compare_owners(analyst, group, parts["capital"], sizes["capital"])
+        compare_control(analyst, group, parts["votes"], sizes["votes"])
+
+# The groups have to reach the cases that this is meant to compare.
+for case in ["unrecorded_holders", "no_capital", "closed_loop", "0 steps", "3 steps"]:
+    assert seen[case], seen

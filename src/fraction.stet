@@ -10,10 +10,34 @@ pub Fraction is Shown {
   fn text(self) -> Text { "{@numerator}/{@denominator}" }
 }
 
+// A fraction for claims, worked out by the school rules and never reduced.
+pub spec data Ratio { top: Int, bottom: Int }
+
+pub spec fn Ratio.plus(self, other: Ratio) -> Ratio {
+  Ratio { top: @top * other.bottom + other.top * @bottom, bottom: @bottom * other.bottom }
+}
+
+pub spec fn Ratio.minus(self, other: Ratio) -> Ratio {
+  Ratio { top: @top * other.bottom - other.top * @bottom, bottom: @bottom * other.bottom }
+}
+
+pub spec fn Ratio.times(self, other: Ratio) -> Ratio {
+  Ratio { top: @top * other.top, bottom: @bottom * other.bottom }
+}
+
+pub spec fn Ratio.exceeds(self, other: Ratio) -> Bool { @top * other.bottom > other.top * @bottom }
+
+pub spec fn Fraction.ratio(self) -> Ratio {
+  Ratio { top: @numerator.value(), bottom: @denominator.value() }
+}
+
+pub spec fn Fraction.equals(self, ratio: Ratio) -> Bool {
+  ratio.bottom > 0 and @numerator.value() * ratio.bottom == ratio.top * @denominator.value()
+}
+
 pub fn Fraction.new(numerator: Nat, denominator: Nat) -> Fraction {
   require not denominator.is_zero()
-  claim result.numerator.value() * denominator.value()
-    == numerator.value() * result.denominator.value()
+  claim result.equals(Ratio { top: numerator.value(), bottom: denominator.value() })
 
   common = numerator.gcd(denominator)
   Fraction {
@@ -23,32 +47,66 @@ pub fn Fraction.new(numerator: Nat, denominator: Nat) -> Fraction {
 }
 
 pub fn zero() -> Fraction {
+  claim result.numerator.value() == 0
+
   Fraction { numerator: Nat.zero(), denominator: Nat.from_u64(1) }
 }
 
 pub fn one() -> Fraction {
+  claim result.numerator.value() == result.denominator.value()
+
   Fraction { numerator: Nat.from_u64(1), denominator: Nat.from_u64(1) }
 }
 
 pub fn Fraction.is_zero(self) -> Bool { @numerator.is_zero() }
 
 pub fn Fraction.is_above(self, other: Fraction) -> Bool {
+  claim result == @ratio().exceeds(other.ratio())
+
   @numerator.mul(other.denominator).compare(other.numerator.mul(@denominator)) > 0
 }
 
 pub fn Fraction.add(self, other: Fraction) -> Fraction {
+  claim result.equals(@ratio().plus(other.ratio()))
+
   common = least_common_multiple(@denominator, other.denominator)
   Fraction(@numerator_over(common).add(other.numerator_over(common)), common)
 }
 
 // Returns none if `other` is larger.
 pub fn Fraction.checked_sub(self, other: Fraction) -> Fraction? {
+  claim (result is none) == other.ratio().exceeds(@ratio())
+  claim if result is some(rest) { rest.equals(@ratio().minus(other.ratio())) }
+
   common = least_common_multiple(@denominator, other.denominator)
-  Fraction(try @numerator_over(common).checked_sub(other.numerator_over(common)), common)
+  (mine, theirs) = (@numerator_over(common), other.numerator_over(common))
+  proof same_order(self, other, mine.value(), theirs.value(), common.value())
+  Fraction(try mine.checked_sub(theirs), common)
+}
+
+// Over a common denominator, fractions are in the order of their numerators.
+pub proof fn same_order(a: Fraction, b: Fraction, a_top: Int, b_top: Int, bottom: Int) {
+  claim if a.equals(Ratio { top: a_top, bottom }) and b.equals(Ratio { top: b_top, bottom }) {
+    b.ratio().exceeds(a.ratio()) == (b_top > a_top)
+  }
+
+  (x, y) = (a.ratio(), b.ratio())
+  if a.equals(Ratio { top: a_top, bottom }) and b.equals(Ratio { top: b_top, bottom }) {
+    prove (y.top * x.bottom - x.top * y.bottom) * bottom == (b_top - a_top) * (x.bottom * y.bottom)
+    prove x.bottom * y.bottom > 0
+    same_sign(y.top * x.bottom - x.top * y.bottom, bottom, b_top - a_top, x.bottom * y.bottom)
+  }
+}
+
+proof fn same_sign(a: Int, a_scale: Int, b: Int, b_scale: Int) {
+  require a_scale > 0, b_scale > 0, a * a_scale == b * b_scale
+  claim (a > 0) == (b > 0)
 }
 
 // It cancels before it multiplies, which is far cheaper when one of the two is short.
 pub fn Fraction.mul(self, other: Fraction) -> Fraction {
+  claim result.equals(@ratio().times(other.ratio()))
+
   left = Fraction(@numerator, other.denominator)
   right = Fraction(other.numerator, @denominator)
   Fraction {
@@ -59,12 +117,15 @@ pub fn Fraction.mul(self, other: Fraction) -> Fraction {
 
 pub fn Fraction.reciprocal(self) -> Fraction {
   require not @is_zero()
+  claim result.equals(Ratio { top: @denominator.value(), bottom: @numerator.value() })
 
   Fraction { numerator: @denominator, denominator: @numerator }
 }
 
 // `denominator` has to be a multiple of this fraction's own.
 pub fn Fraction.numerator_over(self, denominator: Nat) -> Nat {
+  claim result.value() * @denominator.value() == @numerator.value() * denominator.value()
+
   @numerator.mul(exact_quotient(denominator, @denominator))
 }
 

@@ -1,29 +1,59 @@
 // Shares the customer out among people and unexplained gaps. look_through.stet proposes what each
 // company is worth, and nothing here trusts it: worths that don't balance are a panic.
 import big { Nat }
-import ./fraction { Fraction }
+import ./fraction { Fraction, Ratio }
 import ./look_through
 import ./structure { CapTable, Holder, customer }
 
 // Each number is a numerator over `whole`. There's a gap for each company: the part of the customer
 // that reaches it and goes no further.
-pub type Stakes { whole: Nat, people: List<Nat>, gaps: List<Nat> }
+pub type Stakes {
+  pub readonly whole: Nat,
+  pub readonly people: List<Nat>,
+  pub readonly gaps: List<Nat>,
+}
   claim @whole.value() > 0
   claim sum(@people) + sum(@gaps) == @whole.value()
 
-spec fn sum(parts: [Nat]) -> Int { parts.sum(part => part.value()) }
+pub spec fn sum(parts: [Nat]) -> Int { parts.sum(part => part.value()) }
 
-spec fn equals(part: Fraction, numerator: Int, denominator: Int) -> Bool {
-  part.numerator.value() * denominator == numerator * part.denominator.value()
+pub spec fn value_at(parts: [Nat], at: Int) -> Int {
+  if 0 <= at < parts.size { parts[at].value() } else { 0 }
 }
 
-// Returns the people who have a stake, with the largest first.
-pub fn Stakes.owners(self) -> List<Size> { largest_first(@people) }
+pub spec fn Stakes.over_whole(self, top: Int) -> Ratio { Ratio { top, bottom: @whole.value() } }
 
-pub fn Stakes.companies_with_gaps(self) -> List<Size> { largest_first(@gaps) }
+// `order` has the position of each part that isn't zero, once, with the largest first. Equal parts
+// keep their order.
+pub spec fn ranks(order: [Size], parts: [Nat]) -> Bool {
+  (every at in order { at < parts.size and value_at(parts, at) > 0 })
+    and (every at in 0..parts.size {
+      if parts[at].value() > 0 { order.has(at) }
+    })
+    and (every j in 0..order.size {
+      every i in 0..j {
+        (earlier, later) = (value_at(parts, order[i]), value_at(parts, order[j]))
+        earlier > later or (earlier == later and order[i] < order[j])
+      }
+    })
+    and order.sum(at => value_at(parts, at)) == sum(parts)
+}
 
-// Returns the positions of the parts that aren't zero. Equal parts keep their order.
+pub fn Stakes.owners(self) -> List<Size> {
+  claim ranks(result, @people)
+
+  largest_first(@people)
+}
+
+pub fn Stakes.companies_with_gaps(self) -> List<Size> {
+  claim ranks(result, @gaps)
+
+  largest_first(@gaps)
+}
+
 fn largest_first(parts: [Nat]) -> List<Size> {
+  claim ranks(result, parts)
+
   var order = List<Size>.filled_by(parts.size, at => at)
   order.retain(at => not parts[at].is_zero())
   order.sort_with((a, b) => parts[a].compare(parts[b]) > 0)
@@ -31,15 +61,19 @@ fn largest_first(parts: [Nat]) -> List<Size> {
 }
 
 pub fn Stakes.of_person(self, person: Size) -> Fraction {
-  claim equals(result, @people[person].value(), @whole.value())
+  claim result.equals(@over_whole(@people[person].value()))
 
   Fraction(@people[person], @whole)
 }
 
-pub fn Stakes.gap_at(self, company: Size) -> Fraction { Fraction(@gaps[company], @whole) }
+pub fn Stakes.gap_at(self, company: Size) -> Fraction {
+  claim result.equals(@over_whole(@gaps[company].value()))
+
+  Fraction(@gaps[company], @whole)
+}
 
 pub fn Stakes.unexplained(self) -> Fraction {
-  claim equals(result, @whole.value() - sum(@people), @whole.value())
+  claim result.equals(@over_whole(@whole.value() - sum(@people)))
 
   var total = Nat.zero()
   for at, gap in @gaps {

@@ -87,6 +87,8 @@ pub fn Stakes.unexplained(self) -> Fraction {
 
 // Takes each company's table of capital.
 pub fn find(tables: [CapTable], person_count: Size) -> Stakes {
+  claim result.people.size == person_count and result.gaps.size == tables.size
+
   worths = look_through.unit_worths(tables)
   var whole = Nat.from_u64(1)
   for worth in worths {
@@ -121,6 +123,13 @@ spec fn holdings_worth(holder: Holder, tables: [CapTable], worths: [Nat], count:
   })
 }
 
+// A dead end is only held by other dead ends, so no chain leads from it to a person.
+spec fn leads_nowhere(table: CapTable, is_dead_end: [Bool]) -> Bool {
+  every holder, _ in table.held {
+    holder is :company(parent) and parent < is_dead_end.size and is_dead_end[parent]
+  }
+}
+
 // `worths` are numerators over `whole`, and a dead end's is zero.
 fn apportion(
   tables: [CapTable],
@@ -134,6 +143,7 @@ fn apportion(
     worths.size == tables.size,
     is_dead_end.size == tables.size
   claim result.whole.value() == whole.value() and result.people.size == person_count
+  claim result.gaps.size == tables.size
 
   // A person's stake is what their own shares are worth.
   claim every person in 0..person_count {
@@ -146,6 +156,12 @@ fn apportion(
       or worths[company].value() * tables[company].total
         == holdings_worth(:company(company), tables, worths, tables.size)
           + if company == customer { whole.value() } else { 0 }
+  }
+
+  claim every company in 0..tables.size {
+    if is_dead_end[company] {
+      worths[company].value() == 0 and leads_nowhere(tables[company], is_dead_end)
+    }
   }
 
   var people = List.filled(person_count, Nat.zero())
@@ -172,6 +188,12 @@ fn apportion(
     invariant sum(gaps) + passed_on(tables, worths, company) == sum(received[..company])
     invariant every done in 0..company {
       is_dead_end[done] or worths[done].value() * tables[done].total == received[done].value()
+    }
+
+    invariant every done in 0..company {
+      if is_dead_end[done] {
+        worths[done].value() == 0 and leads_nowhere(tables[done], is_dead_end)
+      }
     }
 
     gaps.push(gap(table, worths[company], received[company], company, is_dead_end))
@@ -226,11 +248,11 @@ fn pass_on(table: CapTable, worth: Nat, edit people: [Nat], edit received: [Nat]
 fn gap(table: CapTable, worth: Nat, received: Nat, company: Size, is_dead_end: [Bool]) -> Nat {
   claim result.value() + worth.value() * table.held.values().sum() == received.value()
   claim is_dead_end[company] or worth.value() * table.total == received.value()
+  claim if is_dead_end[company] { worth.value() == 0 and leads_nowhere(table, is_dead_end) }
 
   if is_dead_end[company] {
-    leads_nowhere =
-      table.held.all((holder, _) => holder is :company(parent) and is_dead_end[parent])
-    if not worth.is_zero() or not leads_nowhere { panic("a dead end has no chain to a person") }
+    is_closed = table.held.all((holder, _) => holder is :company(parent) and is_dead_end[parent])
+    if not worth.is_zero() or not is_closed { panic("a dead end has no chain to a person") }
     return received
   }
 

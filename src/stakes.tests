@@ -88,3 +88,11 @@ test "wrong worths are never reported" {
     () => apportion(tables, 1, whole, [Nat.zero()], [true])
   ) fails tasks.StopReport { .. }
 }
+
+test "a company isn't written off while one that holds it leads to a person" {
+  sim.allow_panics(1)
+  tables = [company(1, [(:company(1), 1)]), company(1, [(:person(0), 1)])]
+  expect tasks.isolated(
+    () => apportion(tables, 1, Nat.from_u64(1), [Nat.zero(), Nat.zero()], [true, false])
+  ) fails tasks.StopReport { .. }
+}

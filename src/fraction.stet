@@ -98,7 +98,7 @@ pub proof fn same_order(a: Fraction, b: Fraction, a_top: Int, b_top: Int, bottom
   }
 }
 
-proof fn same_sign(a: Int, a_scale: Int, b: Int, b_scale: Int) {
+pub proof fn same_sign(a: Int, a_scale: Int, b: Int, b_scale: Int) {
   require a_scale > 0, b_scale > 0, a * a_scale == b * b_scale
   claim (a > 0) == (b > 0)
 }

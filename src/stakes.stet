@@ -1,6 +1,7 @@
 // Shares the customer out among people and unexplained gaps. look_through.stet proposes what each
 // company is worth, and nothing here trusts it: worths that don't balance are a panic.
 import big { Nat }
+import ./chain_sums { Solution, covers_every_chain, holdings_worth, leads_nowhere, owed }
 import ./fraction { Fraction, Ratio }
 import ./look_through
 import ./structure { CapTable, Holder, customer }
@@ -22,6 +23,8 @@ pub spec fn value_at(parts: [Nat], at: Int) -> Int {
 }
 
 pub spec fn Stakes.over_whole(self, top: Int) -> Ratio { Ratio { top, bottom: @whole.value() } }
+
+pub spec fn Stakes.stake(self, person: Int) -> Ratio { @over_whole(value_at(@people, person)) }
 
 // `order` has the position of each part that isn't zero, once, with the largest first. Equal parts
 // keep their order.
@@ -61,7 +64,7 @@ fn largest_first(parts: [Nat]) -> List<Size> {
 }
 
 pub fn Stakes.of_person(self, person: Size) -> Fraction {
-  claim result.equals(@over_whole(@people[person].value()))
+  claim person < @people.size and result.equals(@stake(person))
 
   Fraction(@people[person], @whole)
 }
@@ -88,6 +91,9 @@ pub fn Stakes.unexplained(self) -> Fraction {
 // Takes each company's table of capital.
 pub fn find(tables: [CapTable], person_count: Size) -> Stakes {
   claim result.people.size == person_count and result.gaps.size == tables.size
+  claim every person in 0..person_count {
+    covers_every_chain(result.stake(person), :person(person), tables)
+  }
 
   worths = look_through.unit_worths(tables)
   var whole = Nat.from_u64(1)
@@ -98,36 +104,16 @@ pub fn find(tables: [CapTable], person_count: Size) -> Stakes {
   }
 
   numerators = worths.map(worth => worth?.numerator_over(whole) else Nat.zero())
-  apportion(
-    tables,
-    person_count,
-    whole,
-    numerators,
-    is_dead_end: worths.map(worth => worth is none),
-  )
-}
-
-// What a holder's units in one company are worth.
-spec fn owed(holder: Holder, table: CapTable, worth: Nat) -> Int {
-  worth.value() * (table.held.get(holder) else 0)
-}
-
-// The same, over the first `count` companies.
-spec fn holdings_worth(holder: Holder, tables: [CapTable], worths: [Nat], count: Int) -> Int {
-  range_list(0, count).sum(at => {
-    if 0 <= at < tables.size and at < worths.size {
-      owed(holder, tables[at], worths[at])
-    } else {
-      0
-    }
-  })
-}
-
-// A dead end is only held by other dead ends, so no chain leads from it to a person.
-spec fn leads_nowhere(table: CapTable, is_dead_end: [Bool]) -> Bool {
-  every holder, _ in table.held {
-    holder is :company(parent) and parent < is_dead_end.size and is_dead_end[parent]
+  is_dead_end = worths.map(worth => worth is none)
+  found = apportion(tables, person_count, whole, numerators, is_dead_end)
+  spec solution = Solution { tables, whole: whole.value(), worths: numerators, is_dead_end }
+  prove every person in 0..person_count {
+    covers_every_chain(found.stake(person), :person(person), tables)
+  } by {
+    chain_sums.gives_the_sum(solution, person)
   }
+
+  found
 }
 
 // `worths` are numerators over `whole`, and a dead end's is zero.

@@ -34,13 +34,23 @@ pub spec fn chain_sum(holder: Holder, tables: [CapTable], links: Int, count: Int
 // A number of links, which can be of any size.
 pub spec data Length { links: Int }
 
-// However long the chains get, they add up to no more than the stake.
-pub spec fn covers_every_chain(stake: Ratio, holder: Holder, tables: [CapTable]) -> Bool {
+// Loops make the chains endless, so their sum is a limit. However long the chains get, they add up
+// to no more than the stake, and long enough ones add up to more than anything smaller.
+pub spec fn is_sum_over_chains(stake: Ratio, holder: Holder, tables: [CapTable]) -> Bool {
+  opaque
+
   require tables.size <= Size.max_items()
 
-  every length: Length {
+  (every length: Length {
     not chain_sum(holder, tables, length.links, tables.size).exceeds(stake)
-  }
+  })
+    and every smaller: Ratio {
+      if smaller.bottom > 0 and stake.exceeds(smaller) {
+        any length: Length {
+          chain_sum(holder, tables, length.links, tables.size).exceeds(smaller)
+        }
+      }
+    }
 }
 
 // ## The equations
@@ -97,18 +107,35 @@ pub spec fn Solution.balances(self) -> Bool {
     }
 }
 
+pub spec fn Solution.stake(self, holder: Holder) -> Ratio {
+  Ratio { top: @reaching(holder), bottom: @whole }
+}
+
 pub proof fn gives_the_sum(solution: Solution, person: Size) {
   require solution.balances()
-  claim covers_every_chain(solution.stake(:person(person)), :person(person), solution.tables)
+  claim is_sum_over_chains(solution.stake(:person(person)), :person(person), solution.tables)
 
+  (holder, tables) = (Holder.person(person), solution.tables)
+  stake = solution.stake(holder)
   prove every length: Length {
-    not chain_sum(:person(person), solution.tables, length.links, solution.tables.size)
-      .exceeds(solution.stake(:person(person)))
+    not chain_sum(holder, tables, length.links, tables.size).exceeds(stake)
   } by {
     never_exceeds(solution, person, length.links)
   }
-}
 
-pub spec fn Solution.stake(self, holder: Holder) -> Ratio {
-  Ratio { top: @reaching(holder), bottom: @whole }
+  prove every smaller: Ratio {
+    if smaller.bottom > 0 and stake.exceeds(smaller) {
+      any length: Length {
+        chain_sum(holder, tables, length.links, tables.size).exceeds(smaller)
+      }
+    }
+  } by {
+    passes(
+      solution,
+      person,
+      smaller,
+      Length { links: 0 },
+      smaller.bottom * solution.moving(0, tables.size) + 1,
+    )
+  }
 }

@@ -1,7 +1,7 @@
 // Shares the customer out among people and unexplained gaps. look_through.stet proposes what each
 // company is worth, and nothing here trusts it: worths that don't balance are a panic.
 import big { Nat }
-import ./chain_sums { Solution, covers_every_chain, holdings_worth, leads_nowhere, owed }
+import ./chain_sums { Solution, is_sum_over_chains, holdings_worth, leads_nowhere, owed }
 import ./fraction { Fraction, Ratio }
 import ./look_through
 import ./structure { CapTable, Holder, customer }
@@ -92,7 +92,7 @@ pub fn Stakes.unexplained(self) -> Fraction {
 pub fn find(tables: [CapTable], person_count: Size) -> Stakes {
   claim result.people.size == person_count and result.gaps.size == tables.size
   claim every person in 0..person_count {
-    covers_every_chain(result.stake(person), :person(person), tables)
+    is_sum_over_chains(result.stake(person), :person(person), tables)
   }
 
   worths = look_through.unit_worths(tables)
@@ -108,7 +108,7 @@ pub fn find(tables: [CapTable], person_count: Size) -> Stakes {
   found = apportion(tables, person_count, whole, numerators, is_dead_end)
   spec solution = Solution { tables, whole: whole.value(), worths: numerators, is_dead_end }
   prove every person in 0..person_count {
-    covers_every_chain(found.stake(person), :person(person), tables)
+    is_sum_over_chains(found.stake(person), :person(person), tables)
   } by {
     chain_sums.gives_the_sum(solution, person)
   }

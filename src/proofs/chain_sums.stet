@@ -1,5 +1,6 @@
-// The chains of up to n links fall short of a stake by an amount that's never negative. To keep to
-// whole numbers, an amount after n links is a numerator over `whole` × `scale`^n.
+// The chains of up to n links fall short of a stake by an amount that's never negative, and that
+// gets as small as you like. To keep to whole numbers, an amount after n links is a numerator over
+// `whole` × `scale`^n.
 part of chain_sums
 
 // The product of the first `count` companies' totals, leaving out any zeros and the one at `skip`.
@@ -157,4 +158,146 @@ proof fn same_side(a: Ratio, b: Ratio, other: Ratio) {
     b.top * other.bottom - other.top * b.bottom,
     a.bottom,
   )
+}
+
+// ## The shortfall dies away
+// With each link, what's still moving between companies falls by at least a person's shortfall. It
+// can't fall below zero, so the shortfall can't stay above any bound.
+
+spec fn Solution.moving(self, links: Int, count: Int) -> Int {
+  require @balances(), count <= @tables.size
+  claim result >= 0
+
+  if count <= 0 { return 0 }
+  @moving(links, count - 1) + @tables[count - 1].total * @unit_short(count - 1, links)
+}
+
+// The units that the first `holders` companies have in one company.
+spec fn held_by_companies(table: CapTable, holders: Int) -> Int {
+  require holders <= Size.max_items()
+
+  if holders <= 0 {
+    0
+  } else {
+    held_by_companies(table, holders - 1) + units(:company(holders - 1), table)
+  }
+}
+
+proof fn held_by_entries(table: CapTable, holders: Int) {
+  require 0 <= holders <= Size.max_items()
+  claim held_by_companies(table, holders)
+    == table.held.entry_list()
+      .sum(entry => if entry.key is :company(at) and at < holders { entry.value } else { 0 })
+
+  if holders > 0 {
+    held_by_entries(table, holders - 1)
+    units_by_entries(table, :company(holders - 1))
+  }
+}
+
+proof fn units_by_entries(table: CapTable, holder: Holder) {
+  claim units(holder, table)
+    == table.held.entry_list().sum(entry => if entry.key == holder { entry.value } else { 0 })
+}
+
+proof fn within_total(table: CapTable, person: Size, holders: Int) {
+  require 0 <= holders <= Size.max_items()
+  claim units(:person(person), table) + held_by_companies(table, holders) <= table.total
+
+  held_by_entries(table, holders)
+  units_by_entries(table, :person(person))
+  prove units(:person(person), table) + held_by_companies(table, holders)
+    <= table.held.values().sum()
+}
+
+// The shortfall of the first `holders` companies, in the first `count`.
+spec fn Solution.companies_short(self, links: Int, count: Int, holders: Int) -> Int {
+  require @balances(), count <= @tables.size, holders <= @tables.size
+
+  if holders <= 0 { return 0 }
+  @companies_short(links, count, holders - 1) + @short(:company(holders - 1), links, count)
+}
+
+proof fn one_more_company(s: Solution, links: Int, count: Int, holders: Int) {
+  require s.balances(), 0 <= count <= s.tables.size, holders <= s.tables.size
+  claim s.companies_short(links, count, holders)
+    == if count == 0 {
+      0
+    } else {
+      s.companies_short(links, count - 1, holders)
+        + held_by_companies(s.tables[count - 1], holders) * s.unit_short(count - 1, links)
+    }
+
+  if holders > 0 { one_more_company(s, links, count, holders - 1) }
+}
+
+proof fn nothing_is_added(s: Solution, person: Size, links: Int, count: Int) {
+  require s.balances(), 0 <= count <= s.tables.size
+  claim s.short(:person(person), links, count) + s.companies_short(links, count, s.tables.size)
+    <= s.moving(links, count)
+
+  one_more_company(s, links, count, s.tables.size)
+  if count > 0 {
+    nothing_is_added(s, person, links, count - 1)
+    table = s.tables[count - 1]
+    within_total(table, person, s.tables.size)
+    unit = s.unit_short(count - 1, links)
+    prove (units(:person(person), table) + held_by_companies(table, s.tables.size)) * unit
+      <= table.total * unit
+  }
+}
+
+proof fn moves_up(s: Solution, links: Int, count: Int) {
+  require s.balances(), links >= 0, 0 <= count <= s.tables.size
+  claim s.moving(links + 1, count) <= s.scale() * s.companies_short(links, s.tables.size, count)
+
+  if count > 0 {
+    company = count - 1
+    moves_up(s, links, company)
+    if s.tables[company].total > 0 { product_with(s.tables, s.tables.size, company) }
+    prove s.tables[company].total * s.unit_short(company, links + 1)
+      <= s.scale() * s.short(:company(company), links, s.tables.size)
+  }
+}
+
+// `budget` is how many more times what's moving could fall by the gap between `smaller` and the
+// stake.
+proof fn passes(s: Solution, person: Size, smaller: Ratio, from: Length, budget: Int) {
+  require s.balances(),
+    from.links >= 0,
+    smaller.bottom > 0,
+    s.stake(:person(person)).exceeds(smaller)
+  require budget >= 0
+  require smaller.bottom * s.moving(from.links, s.tables.size) < budget * s.scale_after(from.links)
+  decreases budget
+  claim any length: Length {
+    chain_sum(:person(person), s.tables, length.links, s.tables.size).exceeds(smaller)
+  }
+
+  (holder, links, count) = (Holder.person(person), from.links, s.tables.size)
+  short = s.short(holder, links, count)
+  if smaller.bottom * short < s.scale_after(links) {
+    chains_arrive(s, holder, links, count)
+    close_enough(s.stake(holder), smaller, short, s.scale_after(links))
+    same_side(chain_sum(holder, s.tables, links, count), s.arrived(holder, links, count), smaller)
+    prove chain_sum(holder, s.tables, from.links, count).exceeds(smaller)
+    return
+  }
+
+  nothing_is_added(s, person, links, count)
+  moves_up(s, links, count)
+  (now, next) = (s.moving(links, count), s.moving(links + 1, count))
+  prove next <= s.scale() * (now - short)
+  prove smaller.bottom * next <= s.scale() * (smaller.bottom * (now - short))
+  prove smaller.bottom * (now - short) < (budget - 1) * s.scale_after(links)
+  prove s.scale() * (smaller.bottom * (now - short))
+    < s.scale() * ((budget - 1) * s.scale_after(links))
+  passes(s, person, smaller, Length { links: links + 1 }, budget - 1)
+}
+
+proof fn close_enough(stake: Ratio, smaller: Ratio, short: Int, scale: Int) {
+  require stake.exceeds(smaller), scale > 0, smaller.bottom * short < scale
+  claim Ratio { top: stake.top * scale - short, bottom: stake.bottom * scale }.exceeds(smaller)
+
+  prove (stake.top * smaller.bottom - smaller.top * stake.bottom) * scale >= scale
 }

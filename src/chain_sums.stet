@@ -3,7 +3,7 @@
 part proofs/chain_sums
 
 import big { Nat }
-import ./fraction { Ratio, same_sign }
+import ./ratio { Ratio, same_side, same_sum }
 import ./structure { CapTable, Holder, customer }
 
 // ## The brief's rule

@@ -1,7 +1,8 @@
 // Finds the chains of holdings that contribute most to each person's stake. Layers multiply the
 // number of chains, and loops make it endless, so they can't all be listed.
 import ./chain_sums
-import ./fraction { Fraction, Ratio }
+import ./fraction { Fraction }
+import ./ratio { Ratio }
 import ./structure { CapTable, Holder, customer }
 
 // The holder before it in a chain has this `share` of the company's capital.

@@ -1,39 +1,28 @@
 // Exact fractions of any size, from 0 up.
 import big { Nat }
+import ./ratio { Ratio }
 
 // It's always in lowest terms, so `==` compares values.
 pub type Fraction { pub readonly numerator: Nat, pub readonly denominator: Nat }
   claim @denominator.value() > 0
 
 // It prints as "2/3", and a whole number as "1/1", so that a client has one form to read.
-pub Fraction is Shown {
+pub Fraction is Shown, FromText {
   fn text(self) -> Text { "{@numerator}/{@denominator}" }
+
+  fn read(text: Str) -> Fraction? {
+    (top, bottom) = text.cut('/')
+    denominator = try Nat.parse_decimal(try bottom)
+    if denominator.is_zero() { return none }
+    Fraction(try Nat.parse_decimal(top), denominator)
+  }
 }
-
-// A fraction for claims, worked out by the school rules and never reduced.
-pub spec data Ratio { top: Int, bottom: Int }
-
-pub spec fn Ratio.plus(self, other: Ratio) -> Ratio {
-  Ratio { top: @top * other.bottom + other.top * @bottom, bottom: @bottom * other.bottom }
-}
-
-pub spec fn Ratio.minus(self, other: Ratio) -> Ratio {
-  Ratio { top: @top * other.bottom - other.top * @bottom, bottom: @bottom * other.bottom }
-}
-
-pub spec fn Ratio.times(self, other: Ratio) -> Ratio {
-  Ratio { top: @top * other.top, bottom: @bottom * other.bottom }
-}
-
-pub spec fn Ratio.exceeds(self, other: Ratio) -> Bool { @top * other.bottom > other.top * @bottom }
 
 pub spec fn Fraction.ratio(self) -> Ratio {
   Ratio { top: @numerator.value(), bottom: @denominator.value() }
 }
 
-pub spec fn Fraction.equals(self, ratio: Ratio) -> Bool {
-  ratio.bottom > 0 and @numerator.value() * ratio.bottom == ratio.top * @denominator.value()
-}
+pub spec fn Fraction.equals(self, other: Ratio) -> Bool { @ratio().equals(other) }
 
 pub fn Fraction.new(numerator: Nat, denominator: Nat) -> Fraction {
   require not denominator.is_zero()
@@ -70,7 +59,15 @@ pub fn Fraction.add(self, other: Fraction) -> Fraction {
   claim result.equals(@ratio().plus(other.ratio()))
 
   common = least_common_multiple(@denominator, other.denominator)
-  Fraction(@numerator_over(common).add(other.numerator_over(common)), common)
+  (mine, theirs) = (@numerator_over(common), other.numerator_over(common))
+  sum = Fraction(mine.add(theirs), common)
+  proof ratio.same_sum(@ratio(), other.ratio(), mine.value(), theirs.value(), common.value())
+  proof ratio.both_equal(sum.ratio(), @ratio().plus(other.ratio()), Ratio {
+    top: mine.value() + theirs.value(),
+    bottom: common.value(),
+  })
+
+  sum
 }
 
 // Returns none if `other` is larger.
@@ -80,27 +77,15 @@ pub fn Fraction.checked_sub(self, other: Fraction) -> Fraction? {
 
   common = least_common_multiple(@denominator, other.denominator)
   (mine, theirs) = (@numerator_over(common), other.numerator_over(common))
-  proof same_order(self, other, mine.value(), theirs.value(), common.value())
-  Fraction(try mine.checked_sub(theirs), common)
-}
+  proof ratio.same_order(other.ratio(), @ratio(), theirs.value(), mine.value(), common.value())
+  rest = Fraction(try mine.checked_sub(theirs), common)
+  proof ratio.same_sum(@ratio(), other.ratio(), mine.value(), theirs.value(), common.value())
+  proof ratio.both_equal(rest.ratio(), @ratio().minus(other.ratio()), Ratio {
+    top: mine.value() - theirs.value(),
+    bottom: common.value(),
+  })
 
-// Over a common denominator, fractions are in the order of their numerators.
-pub proof fn same_order(a: Fraction, b: Fraction, a_top: Int, b_top: Int, bottom: Int) {
-  claim if a.equals(Ratio { top: a_top, bottom }) and b.equals(Ratio { top: b_top, bottom }) {
-    b.ratio().exceeds(a.ratio()) == (b_top > a_top)
-  }
-
-  (x, y) = (a.ratio(), b.ratio())
-  if a.equals(Ratio { top: a_top, bottom }) and b.equals(Ratio { top: b_top, bottom }) {
-    prove (y.top * x.bottom - x.top * y.bottom) * bottom == (b_top - a_top) * (x.bottom * y.bottom)
-    prove x.bottom * y.bottom > 0
-    same_sign(y.top * x.bottom - x.top * y.bottom, bottom, b_top - a_top, x.bottom * y.bottom)
-  }
-}
-
-pub proof fn same_sign(a: Int, a_scale: Int, b: Int, b_scale: Int) {
-  require a_scale > 0, b_scale > 0, a * a_scale == b * b_scale
-  claim (a > 0) == (b > 0)
+  rest
 }
 
 // It cancels before it multiplies, which is far cheaper when one of the two is short.

@@ -3,6 +3,8 @@ fn of(numerator: Int, denominator: Int) -> Fraction {
 }
 
 expect "{of(6, 8)} {of(0, 5)} {of(7, 7)}" == "3/4 0/1 1/1"
+expect Fraction.read("6/8") == of(3, 4)
+expect ["", "3", "3/0", "-3/4", "3/4/5"].all(text => Fraction.read(text) is none)
 
 type Numerator = Int where 0 <= it <= 100_000
 type Denominator = Int where 1 <= it <= 100_000

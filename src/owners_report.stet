@@ -45,10 +45,10 @@ data Report is Json {
 }
 
 // A part of the customer. The fraction is exact, and the percentage is rounded down.
-data Portion { fraction: Text, percent: Percent }
+data Portion { fraction: Fraction, percent: Percent }
 
 fn portion(part: Fraction) -> Portion {
-  Portion { fraction: "{part}", percent: disclosure.percent(part) }
+  Portion { fraction: part, percent: disclosure.percent(part) }
 }
 
 data Owner {
@@ -61,7 +61,7 @@ data Owner {
 }
 
 data Chain { stake: Portion, links: List<Link> }
-data Link { company: Party, share: Text }
+data Link { company: Party, share: Fraction }
 
 // Where some of the unexplained portion stops, which is where an analyst has to look next.
 data Gap { company: Party, reason: Reason, stake: Portion }
@@ -100,7 +100,7 @@ fn report(group: Structure, threshold: Threshold, most_chains: ChainCount) -> Re
 
 fn describe(chain: chains.Chain, group: Structure) -> Chain {
   links =
-    chain.links.map(link => Link { company: group.companies[link.company], share: "{link.share}" })
+    chain.links.map(link => Link { company: group.companies[link.company], share: link.share })
   Chain { stake: portion(chain.stake), links }
 }
 

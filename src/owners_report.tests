@@ -3,7 +3,8 @@ import ./samples { Sketch }
 
 // Reads a fraction back as a client would.
 fn Portion.exact(self) -> Fraction {
-  [top, bottom] = @fraction.split('/').list() else panic("a fraction has one slash")
+  printed = json.parse(json.encode(@fraction)).root().text() catch _ { panic("it's a string") }
+  [top, bottom] = printed.split('/').list() else panic("a fraction has one slash")
   Fraction(
     Nat.parse_decimal(top) else panic("it's digits"),
     Nat.parse_decimal(bottom) else panic("it's digits"),

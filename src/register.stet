@@ -57,8 +57,15 @@ pub fn extract(caller: SignedIn<Text>, edit tx: Tx, customer_id: Int) -> Extract
 }
 
 // The same, with positions in place of ids. The customer is the first company, and each other comes
-// after one that it holds. `tables` has an item for each company.
+// after one that it holds. The people are in the order that they were entered, which settles ties.
 pub data Structure { companies: List<Party>, people: List<Party>, tables: List<CapTable> }
+  where tables.size == companies.size
+    and every at in 1..people.size { people[at - 1].id < people[at].id }
+
+pub proof fn in_order_of_entry(group: Structure, earlier: Int, later: Int) {
+  require 0 <= earlier < later < group.people.size
+  claim group.people[earlier].id < group.people[later].id
+}
 
 pub fn Extract.structure(self, right: Right) -> Structure {
   classes_of = @classes.group_by(class => class.company_id)

@@ -2,7 +2,8 @@
 // company is worth, and nothing here trusts it: worths that don't balance are a panic.
 import big { Nat }
 import ./chain_sums { Solution, is_sum_over_chains, holdings_worth, leads_nowhere, owed }
-import ./fraction { Fraction, Ratio }
+import ./fraction { Fraction }
+import ./ratio { Ratio }
 import ./look_through
 import ./structure { CapTable, Holder, customer }
 

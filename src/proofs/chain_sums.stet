@@ -55,10 +55,6 @@ spec fn Solution.is_live(self, holder: Holder) -> Bool {
   not (holder is :company(company) and company < @is_dead_end.size and @is_dead_end[company])
 }
 
-spec fn same(a: Ratio, b: Ratio) -> Bool {
-  a.bottom > 0 and b.bottom > 0 and a.top * b.bottom == b.top * a.bottom
-}
-
 proof fn short_at_first(s: Solution, holder: Holder, count: Int) {
   require s.balances(), 0 <= count <= s.tables.size
   claim s.short(holder, 0, count) == holdings_worth(holder, s.tables, s.worths, count)
@@ -81,7 +77,7 @@ spec fn Solution.arrived(self, holder: Holder, links: Int, count: Int) -> Ratio 
 proof fn chains_arrive(s: Solution, holder: Holder, links: Int, count: Int) {
   require s.balances(), s.is_live(holder), links >= 0, 0 <= count <= s.tables.size
   decreases (links, count)
-  claim same(chain_sum(holder, s.tables, links, count), s.arrived(holder, links, count))
+  claim chain_sum(holder, s.tables, links, count).equals(s.arrived(holder, links, count))
 
   if links == 0 or count == 0 {
     short_at_first(s, holder, count)
@@ -116,22 +112,16 @@ proof fn chains_arrive(s: Solution, holder: Holder, links: Int, count: Int) {
   same_sum(
     chain_sum(holder, s.tables, links, company),
     share(holder, table).times(chains_below),
-    before,
+    before.top,
     added,
+    before.bottom,
   )
 }
 
 proof fn same_product(factor: Ratio, a: Ratio, b: Ratio, by: Int) {
-  require same(a, b), factor.bottom > 0, by > 0
-  claim same(factor.times(a), Ratio {
-    top: factor.top * by * b.top,
-    bottom: factor.bottom * by * b.bottom,
-  })
-}
-
-proof fn same_sum(a: Ratio, b: Ratio, first: Ratio, added: Int) {
-  require same(a, first), same(b, Ratio { top: added, bottom: first.bottom })
-  claim same(a.plus(b), Ratio { top: first.top + added, bottom: first.bottom })
+  require a.equals(b), factor.bottom > 0, by > 0
+  claim factor.times(a)
+    .equals(Ratio { top: factor.top * by * b.top, bottom: factor.bottom * by * b.bottom })
 }
 
 proof fn never_exceeds(s: Solution, person: Size, links: Int) {
@@ -146,18 +136,6 @@ proof fn never_exceeds(s: Solution, person: Size, links: Int) {
   arrived = s.arrived(holder, max(links, 0), s.tables.size)
   prove not arrived.exceeds(s.stake(holder))
   same_side(chain_sum(holder, s.tables, links, s.tables.size), arrived, s.stake(holder))
-}
-
-proof fn same_side(a: Ratio, b: Ratio, other: Ratio) {
-  require same(a, b)
-  claim a.exceeds(other) == b.exceeds(other)
-
-  same_sign(
-    a.top * other.bottom - other.top * a.bottom,
-    b.bottom,
-    b.top * other.bottom - other.top * b.bottom,
-    a.bottom,
-  )
 }
 
 // ## The shortfall dies away

@@ -1,0 +1,62 @@
+// Fractions for claims. They follow the school rules and are never reduced, so that they share
+// nothing with the arithmetic in fraction.stet that they judge.
+
+pub spec data Ratio { top: Int, bottom: Int }
+
+pub spec fn Ratio.plus(self, other: Ratio) -> Ratio {
+  Ratio { top: @top * other.bottom + other.top * @bottom, bottom: @bottom * other.bottom }
+}
+
+pub spec fn Ratio.minus(self, other: Ratio) -> Ratio {
+  Ratio { top: @top * other.bottom - other.top * @bottom, bottom: @bottom * other.bottom }
+}
+
+pub spec fn Ratio.times(self, other: Ratio) -> Ratio {
+  Ratio { top: @top * other.top, bottom: @bottom * other.bottom }
+}
+
+pub spec fn Ratio.exceeds(self, other: Ratio) -> Bool { @top * other.bottom > other.top * @bottom }
+
+pub spec fn Ratio.equals(self, other: Ratio) -> Bool {
+  @bottom > 0 and other.bottom > 0 and @top * other.bottom == other.top * @bottom
+}
+
+// ## Equal ratios can stand in for each other
+
+pub proof fn same_sum(a: Ratio, b: Ratio, a_top: Int, b_top: Int, bottom: Int) {
+  require a.equals(Ratio { top: a_top, bottom }), b.equals(Ratio { top: b_top, bottom })
+  claim a.plus(b).equals(Ratio { top: a_top + b_top, bottom })
+  claim a.minus(b).equals(Ratio { top: a_top - b_top, bottom })
+}
+
+pub proof fn both_equal(a: Ratio, b: Ratio, third: Ratio) {
+  require a.equals(third), b.equals(third)
+  claim a.equals(b)
+
+  same_side(a, third, b)
+}
+
+pub proof fn same_side(a: Ratio, b: Ratio, other: Ratio) {
+  require a.equals(b)
+  claim a.exceeds(other) == b.exceeds(other) and other.exceeds(a) == other.exceeds(b)
+
+  same_sign(
+    a.top * other.bottom - other.top * a.bottom,
+    b.bottom,
+    b.top * other.bottom - other.top * b.bottom,
+    a.bottom,
+  )
+}
+
+pub proof fn same_order(a: Ratio, b: Ratio, a_top: Int, b_top: Int, bottom: Int) {
+  require a.equals(Ratio { top: a_top, bottom }), b.equals(Ratio { top: b_top, bottom })
+  claim a.exceeds(b) == (a_top > b_top) and b.exceeds(a) == (b_top > a_top)
+
+  same_side(a, Ratio { top: a_top, bottom }, b)
+  same_side(b, Ratio { top: b_top, bottom }, Ratio { top: a_top, bottom })
+}
+
+proof fn same_sign(a: Int, a_scale: Int, b: Int, b_scale: Int) {
+  require a_scale > 0, b_scale > 0, a * a_scale == b * b_scale
+  claim (a > 0) == (b > 0) and (a < 0) == (b < 0)
+}

@@ -139,3 +139,15 @@ pub proof fn gives_the_sum(solution: Solution, person: Size) {
     )
   }
 }
+
+// It doesn't matter whether a stake is in its lowest terms.
+pub proof fn same_stake(a: Ratio, b: Ratio, holder: Holder, tables: [CapTable]) {
+  require tables.size <= Size.max_items(), a.equals(b), is_sum_over_chains(b, holder, tables)
+  claim is_sum_over_chains(a, holder, tables)
+
+  prove every other: Ratio {
+    a.exceeds(other) == b.exceeds(other) and other.exceeds(a) == other.exceeds(b)
+  } by {
+    same_side(a, b, other)
+  }
+}

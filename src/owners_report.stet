@@ -1,11 +1,16 @@
 // The report on who owns a company, and how much of it is unexplained.
+part proofs/owners_report
+
+import big { Nat }
 import json { Json }
 import server/db
 import server/http { SignedIn }
 import server/verbs { Verbs }
+import ./chain_sums { is_sum_over_chains }
 import ./chains
 import ./disclosure { Percent, Threshold }
 import ./fraction { Fraction }
+import ./ratio { Ratio }
 import ./register { Party, Structure }
 import ./stakes { Stakes }
 import ./structure { CapTable, customer }
@@ -68,48 +73,216 @@ data Gap { company: Party, reason: Reason, stake: Portion }
 
 type Reason = unrecorded_holders | no_capital | closed_loop
 
-fn report(group: Structure, threshold: Threshold, most_chains: ChainCount) -> Report {
-  found = stakes.find(group.tables, group.people.size)
-  strongest = chains.strongest(group.tables, most_chains)
-  owners = found.owners().map(person => {
-    stake = found.of_person(person)
-    listed = strongest.of_person(person)
-    Owner {
-      person: group.people[person],
-      stake: portion(stake),
-      must_disclose: disclosure.must_disclose(stake, threshold),
-      chains: listed.map(chain => describe(chain, group)),
-      other_chains: portion(unlisted(stake, listed)),
-    }
-  })
+spec fn total(parts: [Fraction]) -> Ratio {
+  claim result.bottom > 0
 
-  gaps = found.companies_with_gaps().map(company => Gap {
-    company: group.companies[company],
-    reason: reason_for_gap(group.tables[company]),
-    stake: portion(found.gap_at(company)),
+  last = parts.last() else return Ratio { top: 0, bottom: 1 }
+  total(parts[..parts.size - 1]).plus(last.ratio())
+}
+
+// Whether this is the entry for a person, with their own stake and their own chains.
+spec fn Owner.is_for(self, person: Size, group: Structure) -> Bool {
+  person < group.people.size
+    and @person == group.people[person]
+    and is_sum_over_chains(@stake.fraction.ratio(), :person(person), group.tables)
+    and every shown in @chains {
+      any chain: chains.Chain {
+        chain.is_real(person, group.tables) and shown.shows(chain, group)
+      }
+    }
+}
+
+spec fn Chain.shows(self, chain: chains.Chain, group: Structure) -> Bool {
+  @stake.fraction == chain.stake
+    and @links.size == chain.links.size
+    and every at, link in chain.links {
+      group.companies.get(link.company) == @links[at].company and @links[at].share == link.share
+    }
+}
+
+// The mark follows the exact stake, and the rounded percentage agrees with it.
+spec fn Owner.is_marked_by(self, threshold: Threshold) -> Bool {
+  @must_disclose
+      == not Ratio { top: threshold.units, bottom: 100 * 10_000 }.exceeds(@stake.fraction.ratio())
+    and @must_disclose == (@stake.percent >= threshold)
+}
+
+spec fn Owner.adds_up(self) -> Bool {
+  @other_chains.fraction.equals(
+    @stake.fraction.ratio().minus(total(@chains.map(chain => chain.stake.fraction)))
+  )
+}
+
+spec fn Owner.comes_before(self, other: Owner) -> Bool {
+  (mine, theirs) = (@stake.fraction.ratio(), other.stake.fraction.ratio())
+  @person.id != other.person.id
+    and (mine.exceeds(theirs) or (mine.equals(theirs) and @person.id < other.person.id))
+}
+
+// The list has everyone whose chains add up to anything, and nobody else.
+spec fn are_owners(owners: [Owner], group: Structure) -> Bool {
+  (every owner in owners {
+    owner.stake.fraction.ratio().top > 0
+      and any person in 0..group.people.size { owner.is_for(person, group) }
   })
+    and every person in 0..group.people.size {
+      (any owner in owners { owner.is_for(person, group) })
+        or is_sum_over_chains(Ratio { top: 0, bottom: 1 }, :person(person), group.tables)
+    }
+}
+
+// Each comes once, with the largest first, and those who tie in the order of entry.
+spec fn are_in_order(owners: [Owner]) -> Bool {
+  every later in 0..owners.size {
+    every earlier in 0..later { owners[earlier].comes_before(owners[later]) }
+  }
+}
+
+fn report(group: Structure, threshold: Threshold, most_chains: ChainCount) -> Report {
+  claim result.company == group.companies[customer] and result.threshold_percent == threshold
+  claim are_owners(result.owners, group) and are_in_order(result.owners)
+  claim every owner in result.owners { owner.is_marked_by(threshold) and owner.adds_up() }
+  claim total(result.owners.map(owner => owner.stake.fraction))
+    .plus(result.unexplained.fraction.ratio())
+    .equals(Ratio { top: 1, bottom: 1 })
+  claim result.unexplained.fraction.equals(total(result.gaps.map(gap => gap.stake.fraction)))
+
+  found = stakes.find(group.tables, group.people.size)
+  owners = list_owners(group, found, threshold, most_chains)
+  gaps = list_gaps(group, found)
+  unexplained = portion(found.unexplained())
+  proof totals_one(
+    found,
+    total(owners.map(owner => owner.stake.fraction)),
+    total(gaps.map(gap => gap.stake.fraction)),
+    unexplained.fraction,
+  )
 
   Report {
     company: group.companies[customer],
     threshold_percent: threshold,
     owners,
-    unexplained: portion(found.unexplained()),
+    unexplained,
     gaps,
   }
 }
 
+fn list_owners(
+  group: Structure,
+  found: Stakes,
+  threshold: Threshold,
+  most_chains: ChainCount,
+) -> List<Owner> {
+  proved require found.people.size == group.people.size
+  proved require every person in 0..group.people.size {
+    is_sum_over_chains(found.stake(person), :person(person), group.tables)
+  }
+
+  claim are_owners(result, group) and are_in_order(result)
+  claim every owner in result { owner.is_marked_by(threshold) and owner.adds_up() }
+  claim total(result.map(owner => owner.stake.fraction))
+    .equals(found.over_whole(stakes.sum(found.people)))
+
+  strongest = chains.strongest(group.tables, most_chains)
+  order = found.owners()
+  var owners = List<Owner>()
+  for at, person in order {
+    invariant owners.size == at
+    invariant every done, owner in owners {
+      owner.is_for(order[done], group) and owner.stake.fraction.equals(found.stake(order[done]))
+    }
+
+    invariant every owner in owners { owner.is_marked_by(threshold) and owner.adds_up() }
+
+    stake = found.of_person(person)
+    proof chain_sums.same_stake(stake.ratio(), found.stake(person), :person(person), group.tables)
+    owners.push(describe_owner(group, person, stake, strongest.of_person(person), threshold))
+  }
+
+  proof lists_everyone(group, found, order, owners)
+  proof lists_in_order(group, found, order, owners)
+  proof total_over(
+    found.whole.value(),
+    found.people,
+    order,
+    owners.map(owner => owner.stake.fraction),
+  )
+  owners
+}
+
+fn list_gaps(group: Structure, found: Stakes) -> List<Gap> {
+  claim total(result.map(gap => gap.stake.fraction))
+    .equals(found.over_whole(stakes.sum(found.gaps)))
+
+  order = found.companies_with_gaps()
+  var gaps = List<Gap>()
+  for at, company in order {
+    invariant gaps.size == at
+    invariant every done, gap in gaps {
+      gap.stake.fraction.equals(found.over_whole(stakes.value_at(found.gaps, order[done])))
+    }
+
+    gaps.push(Gap {
+      company: group.companies[company],
+      reason: reason_for_gap(group.tables[company]),
+      stake: portion(found.gap_at(company)),
+    })
+  }
+
+  proof total_over(found.whole.value(), found.gaps, order, gaps.map(gap => gap.stake.fraction))
+  gaps
+}
+
+fn describe_owner(
+  group: Structure,
+  person: Size,
+  stake: Fraction,
+  listed: [chains.Chain],
+  threshold: Threshold,
+) -> Owner {
+  proved require is_sum_over_chains(stake.ratio(), :person(person), group.tables)
+  proved require every chain in listed { chain.is_real(person, group.tables) }
+  claim result.is_for(person, group) and result.stake.fraction == stake
+  claim result.is_marked_by(threshold) and result.adds_up()
+
+  described = listed.map(chain => describe(chain, group))
+  prove every at, shown in described {
+    listed[at].is_real(person, group.tables) and shown.shows(listed[at], group)
+  }
+
+  prove described.map(chain => chain.stake.fraction) == listed.map(chain => chain.stake)
+  Owner {
+    person: group.people[person],
+    stake: portion(stake),
+    must_disclose: disclosure.must_disclose(stake, threshold),
+    chains: described,
+    other_chains: portion(unlisted(stake, listed)),
+  }
+}
+
 fn describe(chain: chains.Chain, group: Structure) -> Chain {
+  claim result.shows(chain, group)
+
   links =
     chain.links.map(link => Link { company: group.companies[link.company], share: link.share })
   Chain { stake: portion(chain.stake), links }
 }
 
-fn unlisted(take stake: Fraction, listed: [chains.Chain]) -> Fraction {
-  for chain in listed {
-    stake = stake.checked_sub(chain.stake) else panic("a stake is the sum of all its chains")
+fn unlisted(stake: Fraction, listed: [chains.Chain]) -> Fraction {
+  claim result.equals(stake.ratio().minus(total(listed.map(chain => chain.stake))))
+
+  var rest = copy stake
+  for at, chain in listed {
+    invariant rest.equals(stake.ratio().minus(total(listed[..at].map(each => each.stake))))
+
+    less = rest.checked_sub(chain.stake) else panic("a stake is the sum of all its chains")
+    proof one_less(stake, listed[..at].map(each => each.stake), chain.stake, rest, less)
+    prove listed[..at + 1].map(each => each.stake)
+      == listed[..at].map(each => each.stake) + [chain.stake]
+    rest = less
   }
 
-  stake
+  rest
 }
 
 // A company whose capital is all recorded only has a gap if it's in a closed loop.

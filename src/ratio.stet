@@ -29,6 +29,11 @@ pub proof fn same_sum(a: Ratio, b: Ratio, a_top: Int, b_top: Int, bottom: Int) {
   claim a.minus(b).equals(Ratio { top: a_top - b_top, bottom })
 }
 
+pub proof fn same_difference(a: Ratio, b: Ratio, taken: Ratio) {
+  require a.equals(b), taken.bottom > 0
+  claim a.minus(taken).equals(b.minus(taken))
+}
+
 pub proof fn both_equal(a: Ratio, b: Ratio, third: Ratio) {
   require a.equals(third), b.equals(third)
   claim a.equals(b)

@@ -1,0 +1,119 @@
+// Carries what's known of the numerators in `Stakes` over to the fractions in the report.
+part of owners_report
+
+proof fn lists_everyone(group: Structure, found: Stakes, order: [Size], owners: [Owner]) {
+  require stakes.ranks(order, found.people),
+    owners.size == order.size,
+    found.people.size == group.people.size
+  require every at, owner in owners {
+    owner.is_for(order[at], group) and owner.stake.fraction.equals(found.stake(order[at]))
+  }
+
+  require every person in 0..group.people.size {
+    is_sum_over_chains(found.stake(person), :person(person), group.tables)
+  }
+
+  claim are_owners(owners, group)
+
+  prove every person in 0..group.people.size {
+    if found.people[person].value() == 0 {
+      is_sum_over_chains(Ratio { top: 0, bottom: 1 }, :person(person), group.tables)
+    }
+  } by {
+    chain_sums.same_stake(
+      Ratio { top: 0, bottom: 1 },
+      found.stake(person),
+      :person(person),
+      group.tables,
+    )
+  }
+}
+
+proof fn lists_in_order(group: Structure, found: Stakes, order: [Size], owners: [Owner]) {
+  require stakes.ranks(order, found.people),
+    owners.size == order.size,
+    found.people.size == group.people.size
+  require every at, person in order {
+    owners[at].person == group.people[person]
+      and owners[at].stake.fraction.equals(found.stake(person))
+  }
+
+  claim are_in_order(owners)
+
+  prove every later in 0..owners.size {
+    every earlier in 0..later { owners[earlier].comes_before(owners[later]) }
+  } by {
+    (a, b) = (order[earlier], order[later])
+    register.in_order_of_entry(group, min(a, b), max(a, b))
+    ratio.same_order(
+      owners[earlier].stake.fraction.ratio(),
+      owners[later].stake.fraction.ratio(),
+      found.stake(a).top,
+      found.stake(b).top,
+      found.whole.value(),
+    )
+  }
+}
+
+// Fractions that are numerators over `whole` add up as those do.
+proof fn total_over(whole: Int, numerators: [Nat], order: [Size], parts: [Fraction]) {
+  require whole > 0, parts.size == order.size
+  require every at, part in parts {
+    part.equals(Ratio { top: stakes.value_at(numerators, order[at]), bottom: whole })
+  }
+
+  claim total(parts)
+    .equals(Ratio { top: order.sum(at => stakes.value_at(numerators, at)), bottom: whole })
+
+  if parts.size == 0 { return }
+  last = parts.size - 1
+  total_over(whole, numerators, order[..last], parts[..last])
+  ratio.same_sum(
+    total(parts[..last]),
+    parts[last].ratio(),
+    order[..last].sum(at => stakes.value_at(numerators, at)),
+    stakes.value_at(numerators, order[last]),
+    whole,
+  )
+}
+
+proof fn totals_one(found: Stakes, owned: Ratio, gaps: Ratio, unexplained: Fraction) {
+  require owned.equals(found.over_whole(stakes.sum(found.people)))
+  require gaps.equals(found.over_whole(stakes.sum(found.gaps)))
+  require unexplained.equals(found.over_whole(stakes.sum(found.gaps)))
+  claim owned.plus(unexplained.ratio()).equals(Ratio { top: 1, bottom: 1 })
+    and unexplained.equals(gaps)
+
+  whole = found.whole.value()
+  ratio.same_sum(
+    owned,
+    unexplained.ratio(),
+    stakes.sum(found.people),
+    stakes.sum(found.gaps),
+    whole,
+  )
+  ratio.both_equal(
+    owned.plus(unexplained.ratio()),
+    Ratio { top: 1, bottom: 1 },
+    found.over_whole(whole),
+  )
+  ratio.both_equal(unexplained.ratio(), gaps, found.over_whole(stakes.sum(found.gaps)))
+}
+
+proof fn one_less(
+  stake: Fraction,
+  taken: [Fraction],
+  next: Fraction,
+  rest: Fraction,
+  less: Fraction,
+) {
+  require rest.equals(stake.ratio().minus(total(taken))),
+    less.equals(rest.ratio().minus(next.ratio()))
+  claim less.equals(stake.ratio().minus(total(taken + [next])))
+
+  after = stake.ratio().minus(total(taken).plus(next.ratio()))
+  prove total(taken + [next]) == total(taken).plus(next.ratio())
+  prove after == stake.ratio().minus(total(taken)).minus(next.ratio())
+  ratio.same_difference(stake.ratio().minus(total(taken)), rest.ratio(), next.ratio())
+  ratio.both_equal(less.ratio(), after, rest.ratio().minus(next.ratio()))
+}

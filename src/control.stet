@@ -17,7 +17,7 @@ pub fn voter(holder: Holder, controls: [Control?], rank: Size) -> Size? {
   }
 }
 
-spec fn votes_for(holder: Holder, person: Int, controls: [Control?], rank: Int) -> Bool {
+pub spec fn votes_for(holder: Holder, person: Int, controls: [Control?], rank: Int) -> Bool {
   match holder {
     :person(own) => own == person
     :company(company) => company < controls.size
@@ -28,12 +28,12 @@ spec fn votes_for(holder: Holder, person: Int, controls: [Control?], rank: Int) 
 }
 
 // A person's own votes in a company, and those of their companies that rank below `rank`.
-spec fn pooled(table: CapTable, person: Int, controls: [Control?], rank: Int) -> Int {
+pub spec fn pooled(table: CapTable, person: Int, controls: [Control?], rank: Int) -> Int {
   table.held.entry_list()
     .sum(entry => if votes_for(entry.key, person, controls, rank) { entry.value } else { 0 })
 }
 
-spec fn has_majority(table: CapTable, person: Int, controls: [Control?], rank: Int) -> Bool {
+pub spec fn has_majority(table: CapTable, person: Int, controls: [Control?], rank: Int) -> Bool {
   2 * pooled(table, person, controls, rank) > table.total
 }
 
@@ -54,6 +54,15 @@ proof fn one_majority(
   prove first == second
     or pooled(table, first, controls, first_rank) + pooled(table, second, controls, second_rank)
       <= table.held.values().sum()
+}
+
+// A majority stays one when more companies are counted.
+pub proof fn keeps_majority(table: CapTable, controls: [Control?], found: Control, rank: Int) {
+  require has_majority(table, found.person, controls, found.rank), found.rank <= rank
+  claim has_majority(table, found.person, controls, rank)
+
+  prove pooled(table, found.person, controls, found.rank)
+    <= pooled(table, found.person, controls, rank)
 }
 
 // Returns the pooled votes of each person who has any.
@@ -92,7 +101,8 @@ pub fn find(tables: [CapTable]) -> List<Control?> {
   // A controller has more than half of the votes, without those of any company settled later.
   claim every company in 0..tables.size {
     if result[company] is some(control) {
-      has_majority(tables[company], control.person, result, control.rank)
+      control.rank < tables.size
+        and has_majority(tables[company], control.person, result, control.rank)
     }
   }
 

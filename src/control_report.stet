@@ -3,9 +3,9 @@ import json { Json }
 import server/db
 import server/http { SignedIn }
 import server/verbs { Verbs }
-import ./control { Control }
+import ./control { Control, has_majority, pooled }
 import ./register { Party, Structure }
-import ./structure { Amount, customer }
+import ./structure { Amount, CapTable, customer }
 
 pub fn add_routes(edit router: http.Router<Text>) {
   router.read("GET /companies/:id/control", show_control)
@@ -43,20 +43,83 @@ data Step {
 data Vote { company: Party, votes: Amount }
 
 fn report(group: Structure) -> Report {
+  spec table = group.tables[customer]
+  spec everyone = group.tables.size
+  claim result.company == group.companies[customer] and result.total_votes == table.total
+
+  // The controller is the person who has a majority, and is null only if nobody has.
+  claim every person: Size {
+    has_majority(table, person, control.find(group.tables), everyone)
+      == (person < group.people.size and result.controller == group.people[person])
+  }
+
+  claim if result.controller is some(party) { group.people.has(party) }
+
+  claim are_blocs(result.blocs, group, control.find(group.tables))
+  claim result.blocs.sum(bloc => bloc.votes) + result.unattributed_votes == table.total
+
   controls = control.find(group.tables)
-  table = group.tables[customer]
-  var blocs = control.tally(table, controls, controls.size)
-    .map((person, votes) => Bloc { person: group.people[person], votes })
-  blocs.sort_by(bloc => (-bloc.votes, bloc.person.id))
+  total_votes = group.tables[customer].total
+  blocs = list_blocs(group, controls)
+  if controls[customer] is some(found) {
+    proof control.keeps_majority(table, controls, found, everyone)
+  }
+
+  prove every later in 0..group.people.size {
+    every earlier in 0..later { group.people[earlier].id < group.people[later].id }
+  } by {
+    register.in_order_of_entry(group, earlier, later)
+  }
 
   Report {
     company: group.companies[customer],
     controller: controls[customer].map(found => group.people[found.person]),
-    total_votes: table.total,
-    unattributed_votes: table.total - blocs.sum(bloc => bloc.votes),
+    total_votes,
+    unattributed_votes: total_votes - blocs.sum(bloc => bloc.votes),
     blocs,
     steps: if controls[customer] is none { [] } else { steps(group, controls) },
   }
+}
+
+spec fn Bloc.is_for(self, person: Int, group: Structure, controls: [Control?]) -> Bool {
+  0 <= person < group.people.size
+    and customer < group.tables.size
+    and @person == group.people[person]
+    and @votes == pooled(group.tables[customer], person, controls, controls.size)
+}
+
+// There's a bloc for everyone who has votes, with the largest first and ties in the order of entry.
+spec fn are_blocs(blocs: [Bloc], group: Structure, controls: [Control?]) -> Bool {
+  customer < group.tables.size
+    and (every bloc in blocs {
+      any person in 0..group.people.size { bloc.is_for(person, group, controls) }
+    })
+    and (every person: Size {
+      pooled(group.tables[customer], person, controls, controls.size) == 0
+        or any bloc in blocs { bloc.is_for(person, group, controls) }
+    })
+    and every later in 0..blocs.size {
+      every earlier in 0..later {
+        (a, b) = (blocs[earlier], blocs[later])
+        a.votes > b.votes or (a.votes == b.votes and a.person.id < b.person.id)
+      }
+    }
+}
+
+fn list_blocs(group: Structure, controls: [Control?]) -> List<Bloc> {
+  claim are_blocs(result, group, controls)
+
+  var tallied = control.tally(group.tables[customer], controls, controls.size).entry_list()
+  tallied.sort_by(entry => (-entry.value, entry.key))
+  blocs = tallied.map(entry => Bloc { person: group.people[entry.key], votes: entry.value })
+  prove every at, entry in tallied { blocs[at].is_for(entry.key, group, controls) }
+  prove every later in 0..group.people.size {
+    every earlier in 0..later { group.people[earlier].id < group.people[later].id }
+  } by {
+    register.in_order_of_entry(group, earlier, later)
+  }
+
+  blocs
 }
 
 // Returns the steps that control of the customer rests on, ending with the customer's own.

@@ -4,8 +4,9 @@ import server/db
 import server/http { SignedIn }
 import server/verbs { Verbs }
 import ./control { Control, has_majority, pooled }
+import ./control_steps { Step }
 import ./register { Party, Structure }
-import ./structure { Amount, CapTable, customer }
+import ./structure { Amount, customer }
 
 pub fn add_routes(edit router: http.Router<Text>) {
   router.read("GET /companies/:id/control", show_control)
@@ -31,17 +32,6 @@ Report is Json { writes_null = true }
 // A person's votes in the customer, with those of all the companies that they control.
 data Bloc { person: Party, votes: Amount }
 
-// Why the controller controls one company. It only goes through the companies of earlier steps.
-data Step {
-  company: Party,
-  total_votes: Amount,
-  pooled_votes: Amount,
-  own_votes: Amount,
-  through: List<Vote>,
-}
-
-data Vote { company: Party, votes: Amount }
-
 fn report(group: Structure) -> Report {
   spec table = group.tables[customer]
   spec everyone = group.tables.size
@@ -57,6 +47,13 @@ fn report(group: Structure) -> Report {
 
   claim are_blocs(result.blocs, group, control.find(group.tables))
   claim result.blocs.sum(bloc => bloc.votes) + result.unattributed_votes == table.total
+
+  claim if result.controller is none { result.steps.is_empty() }
+  claim every person in 0..group.people.size {
+    if result.controller == group.people[person] {
+      control_steps.show_control(result.steps, person, group)
+    }
+  }
 
   controls = control.find(group.tables)
   total_votes = group.tables[customer].total
@@ -77,7 +74,7 @@ fn report(group: Structure) -> Report {
     total_votes,
     unattributed_votes: total_votes - blocs.sum(bloc => bloc.votes),
     blocs,
-    steps: if controls[customer] is none { [] } else { steps(group, controls) },
+    steps: if controls[customer] is none { [] } else { control_steps.find(group, controls) },
   }
 }
 
@@ -120,38 +117,4 @@ fn list_blocs(group: Structure, controls: [Control?]) -> List<Bloc> {
   }
 
   blocs
-}
-
-// Returns the steps that control of the customer rests on, ending with the customer's own.
-fn steps(group: Structure, controls: [Control?]) -> List<Step> {
-  var ranked = List<(Size, Step)>(), due: List<Size> = [customer], seen = Set.of(due)
-  while due.pop() is some(company) {
-    found = controls[company] else panic("only a controlled company's votes are pooled")
-    table = group.tables[company]
-    var through = List<Vote>()
-    for holder, votes in table.held {
-      :company(parent) = holder else continue
-      if control.voter(holder, controls, found.rank) != found.person { continue }
-      through.push(Vote { company: group.companies[parent], votes })
-      if not seen.has(parent) {
-        seen.add(parent)
-        due.push(parent)
-      }
-    }
-
-    own_votes = table.held.get(:person(found.person)) else 0
-    pooled_votes = own_votes + through.sum(vote => vote.votes)
-    step = Step {
-      company: group.companies[company],
-      total_votes: table.total,
-      pooled_votes,
-      own_votes,
-      through,
-    }
-
-    ranked.push((found.rank, step))
-  }
-
-  ranked.sort_by(pair => pair.0)
-  ranked.map(pair => pair.1)
 }

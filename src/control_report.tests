@@ -1,3 +1,4 @@
+import ./control_steps { Vote }
 import ./samples { Sketch, companies_controlled_by, company }
 
 test "each step is a majority, made only of earlier steps' companies" (sketch: Sketch) {

@@ -24,6 +24,8 @@ pub check Analyst {}
 pub Analyst is verbs.Caller<Text> {
   checks = ["analyst"]
   fn admit(take by: SignedIn<Text>, _given: (), edit _tx: verbs.NoDatabase) -> Analyst {
+    claim succeeds == (by.role == Int(Role.analyst))
+
     if by.role != Int(Role.analyst) { fail error.forbidden() }
     Analyst {}
   }
@@ -34,6 +36,8 @@ pub check Reviewer { pub id: Int }
 pub Reviewer is verbs.Caller<Text> {
   checks = ["reviewer"]
   fn admit(take by: SignedIn<Text>, _given: (), edit _tx: verbs.NoDatabase) -> Reviewer {
+    claim succeeds == (by.role == Int(Role.reviewer))
+
     if by.role != Int(Role.reviewer) { fail error.forbidden() }
     Reviewer { id: by.id.to_int() else panic("sign_in gives an account's number") }
   }

@@ -20,6 +20,11 @@ import ./control_report
 import ./owners_report
 
 fn add_routes(edit router: http.Router<Text>) {
+  // A stranger can only ask whether the service is up.
+  claim before http.Router.adds(_, route, _) {
+    route.entry is :credential | :staff or route.text == "GET /healthz"
+  }
+
   accounts.add_routes(edit router)
   companies.add_routes(edit router)
   people.add_routes(edit router)

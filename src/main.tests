@@ -102,6 +102,21 @@ test "a share class needs a company, a name of its own and numbers in range" {
   })
 }
 
+test "analysts who correct different terms at once both have their way" {
+  with_server(() => {
+    analysts = List.filled_by(2, _ => new_account("analyst"))
+    path = "/share-classes/{add_class(analysts[0], add_company(analysts[0], "Acme"), 100)}"
+    changes = [`{"issued":200}`, `{"votes_per_share":10}`]
+    statuses = simulate(
+      only: [],
+      () => tasks.map_index(2, i => analysts[i].patch(path, changes[i]).status()),
+    )
+    saved = analysts[0].get(path)
+    expect statuses == [200, 200]
+    expect saved.int_at("issued") == 200 and saved.int_at("votes_per_share") == 10
+  })
+}
+
 test "a company can't be deleted before its share classes" {
   with_server(() => {
     ann = new_account("analyst")
@@ -164,6 +179,21 @@ test "a holding and a cut in the shares issued can't both win a race" {
   })
 }
 
+test "two holdings can't both be raised into the last shares" {
+  with_server(() => {
+    analysts = List.filled_by(2, _ => new_account("analyst"))
+    class = add_class(analysts[0], add_company(analysts[0], "Acme"), 100)
+    ids = analysts.map(
+      analyst => hold(analyst, class, "person", add_person(analyst, "Pia"), 40).int_at("id")
+    )
+    statuses = simulate(only: [], () => tasks.map_index(2, i => {
+      analysts[i].patch("/holdings/{ids[i]}", `{"shares":60}`).status()
+    }))
+
+    expect statuses.sorted() == [200, 409] and shares_held() == 100
+  })
+}
+
 test "a holding needs a known holder, who appears once in its class" {
   with_server(() => {
     ann = new_account("analyst")
@@ -217,6 +247,8 @@ test "the threshold is 25% until a reviewer sets it, and nobody else can" {
     expect rex.put("/threshold", `{"percent":100}`).status() == 200
     expect rex.put("/threshold", `{"percent":10.5}`).status() == 200
     expect ann.get("/threshold").contains(`"percent":10.5000,"set_by":3,"set_at":"2027-03-01`)
+    kept = test_db.rows("select percent::text || ' by ' || set_by from threshold order by id")
+    expect kept.map(row => row[0]) == ["100.0000 by 3", "10.5000 by 3"]
   })
 }
 
@@ -409,6 +441,17 @@ test "an admin can find an account and revoke its token" {
     expect ann.get("/companies").status() == 200
     expect admin().delete("/accounts/2/token").status() == 204
     expect ann.get("/companies").status() == 401
+  })
+}
+
+test "a token is one account's, and the admin's setting outlasts its stored token" {
+  with_server(() => {
+    (ann, rex) = (new_account("analyst"), new_account("reviewer"))
+    expect admin().post("/accounts/2/token", "").status() == 201
+    expect admin().post("/accounts/1/token", "").status() == 201
+    expect admin().delete("/accounts/1/token").status() == 204
+    expect ann.get("/threshold").status() == 401
+    expect rex.get("/threshold").status() == 200 and admin().get("/accounts").status() == 200
   })
 }
 

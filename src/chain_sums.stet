@@ -3,7 +3,7 @@
 part proofs/chain_sums
 
 import big { Nat }
-import ./ratio { Ratio, same_side, same_sum }
+import ./ratio { Ratio, same_sum }
 import ./structure { CapTable, Holder, customer }
 
 // ## The brief's rule
@@ -144,10 +144,4 @@ pub proof fn gives_the_sum(solution: Solution, person: Size) {
 pub proof fn same_stake(a: Ratio, b: Ratio, holder: Holder, tables: [CapTable]) {
   require tables.size <= Size.max_items(), a.equals(b), is_sum_over_chains(b, holder, tables)
   claim is_sum_over_chains(a, holder, tables)
-
-  prove every other: Ratio {
-    a.exceeds(other) == b.exceeds(other) and other.exceeds(a) == other.exceeds(b)
-  } by {
-    same_side(a, b, other)
-  }
 }

@@ -85,9 +85,7 @@ pub fn strongest(tables: [CapTable], most: Size) -> Chains {
     is_stronger,
   )
   while waiting.pop(is_stronger) is some(trail) {
-    invariant every each in trails { extends(each, trails, tables) }
     invariant every each in waiting.items() { extends(each, trails, tables) }
-    invariant is_index(reaching, trails)
 
     edit kept = reaching.get_or_insert(trail.holder, [])
     if kept.size == most { continue }
@@ -117,8 +115,6 @@ pub fn Chains.of_person(self, person: Size) -> List<Chain> {
 
   var chains = List<Chain>()
   for top in @reaching.get(:person(person)) else [] {
-    invariant every chain in chains { chain.is_real(person, @tables) }
-
     stake = @trails[top].stake
     var links = List<Link>(), at = top
     while @trails[at].below is some((link, next)) {
@@ -127,6 +123,7 @@ pub fn Chains.of_person(self, person: Size) -> List<Chain> {
         is_holding(reached(person, links, done), each, @tables)
       }
 
+      // The links so far, and the trail that's left, make up the whole chain.
       invariant stake.equals(product(links).times(@trails[at].stake.ratio()))
 
       proof one_more_link(
@@ -140,13 +137,7 @@ pub fn Chains.of_person(self, person: Size) -> List<Chain> {
       at = next
     }
 
-    proof one_more_link(
-      stake,
-      product(links),
-      @trails[at].stake,
-      Ratio { top: 1, bottom: 1 },
-      Ratio { top: 1, bottom: 1 },
-    )
+    proof ends_at_customer(stake, product(links), @trails[at].stake)
     chains.push(Chain { stake, links })
   }
 
@@ -156,4 +147,9 @@ pub fn Chains.of_person(self, person: Size) -> List<Chain> {
 proof fn one_more_link(stake: Fraction, above: Ratio, rest: Fraction, below: Ratio, share: Ratio) {
   require stake.equals(above.times(rest.ratio())), rest.equals(below.times(share))
   claim stake.equals(above.times(share).times(below))
+}
+
+proof fn ends_at_customer(stake: Fraction, above: Ratio, rest: Fraction) {
+  require stake.equals(above.times(rest.ratio())), rest.equals(Ratio { top: 1, bottom: 1 })
+  claim stake.equals(above)
 }

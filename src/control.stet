@@ -60,9 +60,6 @@ proof fn one_majority(
 pub proof fn keeps_majority(table: CapTable, controls: [Control?], found: Control, rank: Int) {
   require has_majority(table, found.person, controls, found.rank), found.rank <= rank
   claim has_majority(table, found.person, controls, rank)
-
-  prove pooled(table, found.person, controls, found.rank)
-    <= pooled(table, found.person, controls, rank)
 }
 
 // Returns the pooled votes of each person who has any.

@@ -64,8 +64,6 @@ fn report(group: Structure) -> Report {
 
   prove every later in 0..group.people.size {
     every earlier in 0..later { group.people[earlier].id < group.people[later].id }
-  } by {
-    register.in_order_of_entry(group, earlier, later)
   }
 
   Report {
@@ -112,8 +110,6 @@ fn list_blocs(group: Structure, controls: [Control?]) -> List<Bloc> {
   prove every at, entry in tallied { blocs[at].is_for(entry.key, group, controls) }
   prove every later in 0..group.people.size {
     every earlier in 0..later { group.people[earlier].id < group.people[later].id }
-  } by {
-    register.in_order_of_entry(group, earlier, later)
   }
 
   blocs

@@ -68,7 +68,6 @@ pub fn find(group: Structure, controls: [Control?]) -> List<Step> {
   var steps = List<Step>()
   for at, company in order {
     invariant steps.size == at
-    invariant every done, each in steps { each.is_for(order[done], person, order[..done], group) }
 
     steps.push(describe(group, controls, company, proof_only(order[..at])))
   }
@@ -113,26 +112,18 @@ fn companies_needed(tables: [CapTable], controls: [Control?], person: Size) -> L
 
   var needed: List<Size> = [customer], seen = Set.of(needed), done: Size = 0
   while done < needed.size {
-    invariant done <= needed.size and needed.has(customer)
     invariant every each in seen { needed.has(each) }
     invariant every each in needed {
       is_controlled_by(each, person, controls)
         and (each == customer or rank_of(each, controls) < rank_of(customer, controls))
     }
 
+    // The companies that voted in those already visited have all been added.
     invariant every at in 0..done { has_voters(needed, needed[at], tables, controls) }
 
     company = needed[done]
-    spec before = needed
     voters = pooled_companies(tables[company], controls, control_of(company, controls))
     for at, (parent, _) in voters {
-      invariant before.is_prefix_of(needed)
-      invariant every each in seen { needed.has(each) }
-      invariant every each in needed {
-        is_controlled_by(each, person, controls)
-          and (each == customer or rank_of(each, controls) < rank_of(customer, controls))
-      }
-
       invariant every earlier in 0..at { needed.has(voters[earlier].0) }
 
       if not seen.has(parent) {
@@ -141,19 +132,15 @@ fn companies_needed(tables: [CapTable], controls: [Control?], person: Size) -> L
       }
     }
 
-    prove every each in before { needed.has(each) }
     prove has_voters(needed, company, tables, controls)
     done += 1
   }
 
   prove every each in needed { has_voters(needed, each, tables, controls) }
+
+  // A company is settled after those that voted in it, so this puts them before it.
   needed.sort_by(company => controls[company]?.rank else 0)
   prove every each in needed { has_voters(needed, each, tables, controls) }
-  prove every later in 0..needed.size {
-    every earlier in 0..later {
-      rank_of(needed[earlier], controls) <= rank_of(needed[later], controls)
-    }
-  }
 
   needed
 }
@@ -216,11 +203,6 @@ fn describe(
   prove pooled(table, found.person, controls, found.rank)
     <= votes_with(table, found.person, earlier)
   prove through.sum(vote => vote.votes) == voters.sum(pair => pair.1)
-  prove every at, pair in voters {
-    earlier.has(pair.0)
-      and group.companies.get(pair.0) == through[at].company
-      and table.held.get(:company(pair.0)) == through[at].votes
-  }
 
   Step {
     company: group.companies[company],

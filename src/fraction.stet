@@ -60,14 +60,8 @@ pub fn Fraction.add(self, other: Fraction) -> Fraction {
 
   common = least_common_multiple(@denominator, other.denominator)
   (mine, theirs) = (@numerator_over(common), other.numerator_over(common))
-  sum = Fraction(mine.add(theirs), common)
   proof ratio.same_sum(@ratio(), other.ratio(), mine.value(), theirs.value(), common.value())
-  proof ratio.both_equal(sum.ratio(), @ratio().plus(other.ratio()), Ratio {
-    top: mine.value() + theirs.value(),
-    bottom: common.value(),
-  })
-
-  sum
+  Fraction(mine.add(theirs), common)
 }
 
 // Returns none if `other` is larger.
@@ -78,14 +72,8 @@ pub fn Fraction.checked_sub(self, other: Fraction) -> Fraction? {
   common = least_common_multiple(@denominator, other.denominator)
   (mine, theirs) = (@numerator_over(common), other.numerator_over(common))
   proof ratio.same_order(other.ratio(), @ratio(), theirs.value(), mine.value(), common.value())
-  rest = Fraction(try mine.checked_sub(theirs), common)
   proof ratio.same_sum(@ratio(), other.ratio(), mine.value(), theirs.value(), common.value())
-  proof ratio.both_equal(rest.ratio(), @ratio().minus(other.ratio()), Ratio {
-    top: mine.value() - theirs.value(),
-    bottom: common.value(),
-  })
-
-  rest
+  Fraction(try mine.checked_sub(theirs), common)
 }
 
 // It cancels before it multiplies, which is far cheaper when one of the two is short.

@@ -188,11 +188,6 @@ fn list_owners(
   var owners = List<Owner>()
   for at, person in order {
     invariant owners.size == at
-    invariant every done, owner in owners {
-      owner.is_for(order[done], group) and owner.stake.fraction.equals(found.stake(order[done]))
-    }
-
-    invariant every owner in owners { owner.is_marked_by(threshold) and owner.adds_up() }
 
     stake = found.of_person(person)
     proof chain_sums.same_stake(stake.ratio(), found.stake(person), :person(person), group.tables)
@@ -246,9 +241,6 @@ fn describe_owner(
   claim result.is_marked_by(threshold) and result.adds_up()
 
   described = listed.map(chain => describe(chain, group))
-  prove every at, shown in described {
-    listed[at].is_real(person, group.tables) and shown.shows(listed[at], group)
-  }
 
   prove described.map(chain => chain.stake.fraction) == listed.map(chain => chain.stake)
   Owner {
@@ -273,12 +265,8 @@ fn unlisted(stake: Fraction, listed: [chains.Chain]) -> Fraction {
 
   var rest = copy stake
   for at, chain in listed {
-    invariant rest.equals(stake.ratio().minus(total(listed[..at].map(each => each.stake))))
-
     less = rest.checked_sub(chain.stake) else panic("a stake is the sum of all its chains")
     proof one_less(stake, listed[..at].map(each => each.stake), chain.stake, rest, less)
-    prove listed[..at + 1].map(each => each.stake)
-      == listed[..at].map(each => each.stake) + [chain.stake]
     rest = less
   }
 

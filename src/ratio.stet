@@ -34,34 +34,7 @@ pub proof fn same_difference(a: Ratio, b: Ratio, taken: Ratio) {
   claim a.minus(taken).equals(b.minus(taken))
 }
 
-pub proof fn both_equal(a: Ratio, b: Ratio, third: Ratio) {
-  require a.equals(third), b.equals(third)
-  claim a.equals(b)
-
-  same_side(a, third, b)
-}
-
-pub proof fn same_side(a: Ratio, b: Ratio, other: Ratio) {
-  require a.equals(b)
-  claim a.exceeds(other) == b.exceeds(other) and other.exceeds(a) == other.exceeds(b)
-
-  same_sign(
-    a.top * other.bottom - other.top * a.bottom,
-    b.bottom,
-    b.top * other.bottom - other.top * b.bottom,
-    a.bottom,
-  )
-}
-
 pub proof fn same_order(a: Ratio, b: Ratio, a_top: Int, b_top: Int, bottom: Int) {
   require a.equals(Ratio { top: a_top, bottom }), b.equals(Ratio { top: b_top, bottom })
   claim a.exceeds(b) == (a_top > b_top) and b.exceeds(a) == (b_top > a_top)
-
-  same_side(a, Ratio { top: a_top, bottom }, b)
-  same_side(b, Ratio { top: b_top, bottom }, Ratio { top: a_top, bottom })
-}
-
-proof fn same_sign(a: Int, a_scale: Int, b: Int, b_scale: Int) {
-  require a_scale > 0, b_scale > 0, a * a_scale == b * b_scale
-  claim (a > 0) == (b > 0) and (a < 0) == (b < 0)
 }

@@ -55,13 +55,6 @@ spec fn Solution.is_live(self, holder: Holder) -> Bool {
   not (holder is :company(company) and company < @is_dead_end.size and @is_dead_end[company])
 }
 
-proof fn short_at_first(s: Solution, holder: Holder, count: Int) {
-  require s.balances(), 0 <= count <= s.tables.size
-  claim s.short(holder, 0, count) == holdings_worth(holder, s.tables, s.worths, count)
-
-  if count > 0 { short_at_first(s, holder, count - 1) }
-}
-
 // What the chains of at most `links` links add up to, going by the worths.
 spec fn Solution.arrived(self, holder: Holder, links: Int, count: Int) -> Ratio {
   require @balances(), count <= @tables.size
@@ -79,10 +72,7 @@ proof fn chains_arrive(s: Solution, holder: Holder, links: Int, count: Int) {
   decreases (links, count)
   claim chain_sum(holder, s.tables, links, count).equals(s.arrived(holder, links, count))
 
-  if links == 0 or count == 0 {
-    short_at_first(s, holder, count)
-    return
-  }
+  if links == 0 or count == 0 { return }
 
   company = count - 1
   table = s.tables[company]
@@ -96,7 +86,6 @@ proof fn chains_arrive(s: Solution, holder: Holder, links: Int, count: Int) {
   if held == 0 { return }
 
   prove not s.is_dead_end[company]
-  prove table.total > 0
   chains_arrive(s, :company(company), links - 1, s.tables.size)
   product_with(s.tables, s.tables.size, company)
   below = s.arrived(:company(company), links - 1, s.tables.size)
@@ -106,7 +95,6 @@ proof fn chains_arrive(s: Solution, holder: Holder, links: Int, count: Int) {
       - s.short(:company(company), links - 1, s.tables.size)
   prove s.scale_after(links) == s.scale_after(links - 1) * rest * table.total
   prove added == held * rest * below.top
-  prove before.bottom == table.total * rest * below.bottom
   chains_below = chain_sum(:company(company), s.tables, links - 1, s.tables.size)
   same_product(share(holder, table), chains_below, below, rest)
   same_sum(
@@ -131,11 +119,8 @@ proof fn never_exceeds(s: Solution, person: Size, links: Int) {
 
   holder = Holder.person(person)
   chains_arrive(s, holder, max(links, 0), s.tables.size)
-  prove chain_sum(holder, s.tables, links, s.tables.size)
-    == chain_sum(holder, s.tables, max(links, 0), s.tables.size)
   arrived = s.arrived(holder, max(links, 0), s.tables.size)
   prove not arrived.exceeds(s.stake(holder))
-  same_side(chain_sum(holder, s.tables, links, s.tables.size), arrived, s.stake(holder))
 }
 
 // ## The shortfall dies away
@@ -167,15 +152,7 @@ proof fn held_by_entries(table: CapTable, holders: Int) {
     == table.held.entry_list()
       .sum(entry => if entry.key is :company(at) and at < holders { entry.value } else { 0 })
 
-  if holders > 0 {
-    held_by_entries(table, holders - 1)
-    units_by_entries(table, :company(holders - 1))
-  }
-}
-
-proof fn units_by_entries(table: CapTable, holder: Holder) {
-  claim units(holder, table)
-    == table.held.entry_list().sum(entry => if entry.key == holder { entry.value } else { 0 })
+  if holders > 0 { held_by_entries(table, holders - 1) }
 }
 
 proof fn within_total(table: CapTable, person: Size, holders: Int) {
@@ -183,7 +160,6 @@ proof fn within_total(table: CapTable, person: Size, holders: Int) {
   claim units(:person(person), table) + held_by_companies(table, holders) <= table.total
 
   held_by_entries(table, holders)
-  units_by_entries(table, :person(person))
   prove units(:person(person), table) + held_by_companies(table, holders)
     <= table.held.values().sum()
 }
@@ -219,9 +195,6 @@ proof fn nothing_is_added(s: Solution, person: Size, links: Int, count: Int) {
     nothing_is_added(s, person, links, count - 1)
     table = s.tables[count - 1]
     within_total(table, person, s.tables.size)
-    unit = s.unit_short(count - 1, links)
-    prove (units(:person(person), table) + held_by_companies(table, s.tables.size)) * unit
-      <= table.total * unit
   }
 }
 
@@ -233,8 +206,6 @@ proof fn moves_up(s: Solution, links: Int, count: Int) {
     company = count - 1
     moves_up(s, links, company)
     if s.tables[company].total > 0 { product_with(s.tables, s.tables.size, company) }
-    prove s.tables[company].total * s.unit_short(company, links + 1)
-      <= s.scale() * s.short(:company(company), links, s.tables.size)
   }
 }
 
@@ -257,25 +228,20 @@ proof fn passes(s: Solution, person: Size, smaller: Ratio, from: Length, budget:
   if smaller.bottom * short < s.scale_after(links) {
     chains_arrive(s, holder, links, count)
     close_enough(s.stake(holder), smaller, short, s.scale_after(links))
-    same_side(chain_sum(holder, s.tables, links, count), s.arrived(holder, links, count), smaller)
-    prove chain_sum(holder, s.tables, from.links, count).exceeds(smaller)
     return
   }
 
   nothing_is_added(s, person, links, count)
   moves_up(s, links, count)
   (now, next) = (s.moving(links, count), s.moving(links + 1, count))
+
+  // What's moving has fallen by at least the shortfall, which uses up one of the budget.
   prove next <= s.scale() * (now - short)
   prove smaller.bottom * next <= s.scale() * (smaller.bottom * (now - short))
-  prove smaller.bottom * (now - short) < (budget - 1) * s.scale_after(links)
-  prove s.scale() * (smaller.bottom * (now - short))
-    < s.scale() * ((budget - 1) * s.scale_after(links))
   passes(s, person, smaller, Length { links: links + 1 }, budget - 1)
 }
 
 proof fn close_enough(stake: Ratio, smaller: Ratio, short: Int, scale: Int) {
   require stake.exceeds(smaller), scale > 0, smaller.bottom * short < scale
   claim Ratio { top: stake.top * scale - short, bottom: stake.bottom * scale }.exceeds(smaller)
-
-  prove (stake.top * smaller.bottom - smaller.top * stake.bottom) * scale >= scale
 }

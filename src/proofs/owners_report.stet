@@ -19,13 +19,6 @@ proof fn lists_everyone(group: Structure, found: Stakes, order: [Size], owners: 
     if found.people[person].value() == 0 {
       is_sum_over_chains(Ratio { top: 0, bottom: 1 }, :person(person), group.tables)
     }
-  } by {
-    chain_sums.same_stake(
-      Ratio { top: 0, bottom: 1 },
-      found.stake(person),
-      :person(person),
-      group.tables,
-    )
   }
 }
 
@@ -45,13 +38,6 @@ proof fn lists_in_order(group: Structure, found: Stakes, order: [Size], owners: 
   } by {
     (a, b) = (order[earlier], order[later])
     register.in_order_of_entry(group, min(a, b), max(a, b))
-    ratio.same_order(
-      owners[earlier].stake.fraction.ratio(),
-      owners[later].stake.fraction.ratio(),
-      found.stake(a).top,
-      found.stake(b).top,
-      found.whole.value(),
-    )
   }
 }
 
@@ -68,13 +54,6 @@ proof fn total_over(whole: Int, numerators: [Nat], order: [Size], parts: [Fracti
   if parts.size == 0 { return }
   last = parts.size - 1
   total_over(whole, numerators, order[..last], parts[..last])
-  ratio.same_sum(
-    total(parts[..last]),
-    parts[last].ratio(),
-    order[..last].sum(at => stakes.value_at(numerators, at)),
-    stakes.value_at(numerators, order[last]),
-    whole,
-  )
 }
 
 proof fn totals_one(found: Stakes, owned: Ratio, gaps: Ratio, unexplained: Fraction) {
@@ -83,21 +62,6 @@ proof fn totals_one(found: Stakes, owned: Ratio, gaps: Ratio, unexplained: Fract
   require unexplained.equals(found.over_whole(stakes.sum(found.gaps)))
   claim owned.plus(unexplained.ratio()).equals(Ratio { top: 1, bottom: 1 })
     and unexplained.equals(gaps)
-
-  whole = found.whole.value()
-  ratio.same_sum(
-    owned,
-    unexplained.ratio(),
-    stakes.sum(found.people),
-    stakes.sum(found.gaps),
-    whole,
-  )
-  ratio.both_equal(
-    owned.plus(unexplained.ratio()),
-    Ratio { top: 1, bottom: 1 },
-    found.over_whole(whole),
-  )
-  ratio.both_equal(unexplained.ratio(), gaps, found.over_whole(stakes.sum(found.gaps)))
 }
 
 proof fn one_less(
@@ -112,8 +76,6 @@ proof fn one_less(
   claim less.equals(stake.ratio().minus(total(taken + [next])))
 
   after = stake.ratio().minus(total(taken).plus(next.ratio()))
-  prove total(taken + [next]) == total(taken).plus(next.ratio())
   prove after == stake.ratio().minus(total(taken)).minus(next.ratio())
   ratio.same_difference(stake.ratio().minus(total(taken)), rest.ratio(), next.ratio())
-  ratio.both_equal(less.ratio(), after, rest.ratio().minus(next.ratio()))
 }

@@ -80,19 +80,35 @@ A report gets 30 seconds and 256 MiB, and past those it fails with 504 or 507. I
 | A tower of 3,000, or a tree of 8,191 | Fails |
 
 ## What's proved, and what isn't
-The proofs are about the calculations, given the share classes and holdings. Reading those from the database, and putting the results into a reply, are only tested.
+The proofs about reports start from each company's table of votes or of capital, and end at the report that the route writes as JSON. They cover every report that's given, and don't say that one always is.
 
-**Proved**
+**Proved of the tables**
 - A holder's votes and capital in a company are their shares times each class's weight, added over the classes.
-- A controller's own votes, with those of companies that they were already found to control, exceed half. Whoever has such a majority is found, and two people never both have one.
-- Whenever stakes are worked out, they and the unexplained portion total exactly one.
-- A stake calls for disclosure exactly when it reaches the threshold, and the rounded percentage never says otherwise.
+
+**Proved of the owners report**
+- A person's stake is exactly the sum over all of their chains. Where loops make those endless, it's the limit of that sum (src/chain_sums.stet).
+- The owners are all the people with a stake, and nobody else. Each is listed once, largest first, and ties are in the order of entry.
+- The listed stakes and the unexplained portion total exactly one, and the gaps add up to that portion.
+- An owner is marked for disclosure exactly when their stake reaches the threshold, and the rounded percentage never says otherwise.
+- Each listed chain leads from its owner to the customer by recorded holdings, and its stake is the product of their shares. `other_chains` is the rest of the owner's stake.
+
+**Proved of the control report**
+- The controller's own votes, with those of companies that they were already found to control, exceed half. Whoever has such a majority is named, and two people never both have one.
+- Each step has the table's own votes, pools only the controller's and those of earlier steps' companies, and exceeds half. The last is the customer's.
+- Everyone with votes has one bloc, of their own and controlled votes, largest first and with ties in the order of entry. With `unattributed_votes`, they add up to the total.
+
+**Proved of the routes**
+- Every route but /healthz needs a caller who has signed in. The check for an analyst passes just that role, and so does the one for a reviewer.
 
 **Checked at run time**
 - The database refuses any write that would take a class's holdings past its shares issued.
-- The solver for stakes isn't proved. Every report checks that its answer meets each company's equation exactly, and that no chain to a person was written off as a dead end. Reducing a fraction checks that it divides evenly. The proof about the total rests on these checks, and a report that fails one gets 500.
+- The solver for stakes isn't proved, so its answer is checked on every call. It has to meet each company's equation exactly, and may only write off a company that no chain to a person goes through. The proofs about stakes rest on this check.
+- Reducing a fraction checks that it divides evenly, and a report checks that the people were read in the order of entry. A report that fails any of these checks gets 500.
 
 **Only tested**
-- That the equations give the sum over every chain, by comparing with two independent calculations on random groups.
-- The listed chains, the gaps' reasons and the steps of control.
-- Who may use each route, simultaneous changes, retries and restarts.
+- Reading the classes and holdings above a company, making each report's tables from them, reading the threshold, and writing the JSON. Both reports of the built program are compared with an independent calculation on random groups.
+- That the solver's answer passes its check, and that fractions are in their lowest terms.
+- That the listed chains are the strongest, and all different.
+- Where each gap is, its size and reason, and the order of the gaps.
+- That no step of control is repeated or needless, and no company is named twice in one.
+- Whose a token is, which role each route asks for, simultaneous changes, retries and restarts.

@@ -1,0 +1,95 @@
+#!/usr/bin/env python3
+"""Checks that a report's reading grows with the customer's group, and not with the whole register.
+
+It counts the pages that Postgres touches, since a time would depend on the machine.
+"""
+import os
+import shutil
+import subprocess
+import sys
+import time
+
+from service import ADMIN_TOKEN, Client, exact, running
+
+TABLES = ["company", "person", "share_class", "holding"]
+TOWER = 200
+
+# A row takes a few lookups, and each goes down an index of about three levels.
+MOST_PAGES_PER_COMPANY = 40
+
+
+def sql(statements):
+    command = ["psql", "-XAtq", "-v", "ON_ERROR_STOP=1", os.environ["DATABASE_URL"]]
+    return subprocess.check_output(command, input=statements, text=True)
+
+
+def skip(reason):
+    with open(os.environ["SKIP_FILE"], "w") as file:
+        file.write(reason)
+    sys.exit(0)
+
+
+def start_again():
+    """Leaves an empty register, whose statistics only change when this script says so."""
+    sql("set client_min_messages = warning; drop owned by current_user")
+    with running():
+        sql("".join(f"alter table {table} set (autovacuum_enabled = off);" for table in TABLES))
+
+
+def add_tower(first, size):
+    """Each company is wholly held by the next, and the last by a person."""
+    last = first + size - 1
+    sql(f"""
+        insert into company select n, 'Company' from generate_series({first}, {last}) n;
+        insert into share_class select n, n, 'A', 100, 1, 1 from generate_series({first}, {last}) n;
+        insert into person values ({last}, 'Pia');
+        insert into holding (share_class_id, holder_company_id, shares)
+          select n, n + 1, 100 from generate_series({first}, {last - 1}) n;
+        insert into holding (share_class_id, holder_person_id, shares) values ({last}, {last}, 100);
+        """)
+
+
+def add_crowd(first, size, kind):
+    """One company has this many direct holders, who are each a person or each a company."""
+    holders = f"generate_series({first + 1}, {first + size}) n"
+    sql(f"""
+        insert into company values ({first}, 'Widely held');
+        insert into share_class values ({first}, {first}, 'A', {size}, 1, 1);
+        insert into {kind} select n, 'Holder' from {holders};
+        insert into holding (share_class_id, holder_{kind}_id, shares)
+          select {first}, n, 1 from {holders};
+        """)
+
+
+def pages_so_far():
+    """A session's counts are only sure to be in once it has ended."""
+    others = "datname = current_database() and usename = current_user and pid <> pg_backend_pid()"
+    while int(sql(f"select count(*) from pg_stat_activity where {others}")):
+        time.sleep(0.02)
+    return int(sql("""
+        select sum(heap_blks_read + heap_blks_hit + idx_blks_read + idx_blks_hit)
+        from pg_statio_user_tables
+        """))
+
+
+def pages_per_company():
+    """Asks for the tower's reports several times, since Postgres may then use a saved plan."""
+    before, rounds = pages_so_far(), 6
+    with running():
+        client = Client(ADMIN_TOKEN)
+        for _ in range(rounds):
+            assert exact(client.must("GET", "/companies/1/owners")["owners"][0]["stake"]) == 1
+            assert len(client.must("GET", "/companies/1/control")["steps"]) == TOWER
+    return (pages_so_far() - before) / (2 * rounds * TOWER)
+
+
+if not shutil.which("psql") or int(sql("show server_version_num")) < 150000:
+    skip("It needs psql, and the exact counts of Postgres 15.")
+
+start_again()
+add_crowd(100_000, 100_000, "person")
+add_tower(300_000, 10_000)
+add_tower(1, TOWER)
+sql("analyze")
+pages = pages_per_company()
+assert 1 <= pages <= MOST_PAGES_PER_COMPANY, f"{pages:.0f} pages for each company"

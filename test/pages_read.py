@@ -61,6 +61,15 @@ def add_crowd(first, size, kind):
         """)
 
 
+def add_fund(first, size):
+    """One company has this many share classes."""
+    classes = f"generate_series({first}, {first + size - 1}) n"
+    sql(f"""
+        insert into company values ({first}, 'Fund');
+        insert into share_class select n, {first}, n, 1, 1, 1 from {classes};
+        """)
+
+
 def pages_so_far():
     """A session's counts are only sure to be in once it has ended."""
     others = "datname = current_database() and usename = current_user and pid <> pg_backend_pid()"
@@ -83,13 +92,31 @@ def pages_per_company():
     return (pages_so_far() - before) / (2 * rounds * TOWER)
 
 
+# What else is in the register. Each misleads Postgres about a different lookup.
+REGISTERS = {
+    "nothing": lambda: None,
+    "many small companies": lambda: add_tower(100_000, 10_000),
+    "a crowd of people": lambda: add_crowd(100_000, 20_000, "person"),
+    "a crowd of companies": lambda: add_crowd(100_000, 20_000, "company"),
+    "a fund with many classes": lambda: add_fund(100_000, 20_000),
+    "a crowd and many small companies": lambda: (
+        add_crowd(100_000, 100_000, "person"),
+        add_tower(300_000, 10_000),
+    ),
+}
+
 if not shutil.which("psql") or int(sql("show server_version_num")) < 150000:
     skip("It needs psql, and the exact counts of Postgres 15.")
 
-start_again()
-add_crowd(100_000, 100_000, "person")
-add_tower(300_000, 10_000)
-add_tower(1, TOWER)
-sql("analyze")
-pages = pages_per_company()
-assert 1 <= pages <= MOST_PAGES_PER_COMPANY, f"{pages:.0f} pages for each company"
+pages = {}
+for name, add_the_rest in REGISTERS.items():
+    start_again()
+    add_the_rest()
+    sql("analyze")
+    add_tower(1, TOWER)
+    pages[name, "statistics from before the tower"] = pages_per_company()
+    sql("analyze")
+    pages[name, "fresh statistics"] = pages_per_company()
+
+wrong = {case: round(n) for case, n in pages.items() if not 1 <= n <= MOST_PAGES_PER_COMPANY}
+assert not wrong, wrong

@@ -24,17 +24,21 @@ pub type Extract {
 // Fails with 404 if there's no such company. It reads one snapshot, so a report never mixes the
 // register before a change with the register after it.
 pub fn extract(caller: SignedIn<Text>, edit tx: Tx, customer_id: Int) -> Extract {
-  // The arrays make Postgres look each company's holders up by index. With joins, it may scan the
-  // tables once for every layer.
+  plan_for_lookups(edit tx)
+
+  // Postgres makes one plan for finding any company's holders, so a scan in it would be repeated
+  // for each. The arrays and the order leave it the index `holding_by_class`, where a join or a
+  // test for null may bring in another. A person's holding gives a null, which matches nothing.
   companies = tx.all<Party>("""
     with recursive above (id) as (
       select {customer_id}::bigint
       union
       select unnest(array(
         select holding.holder_company_id from {access.holdings(caller)}
-        where holding.holder_company_id is not null and holding.share_class_id = any(array(
+        where holding.share_class_id = any(array(
           select share_class.id from {access.share_classes(caller)}
-          where share_class.company_id = above.id))))
+          where share_class.company_id = above.id))
+        order by holding.share_class_id, holding.id))
       from above)
     select * from {access.companies(caller)} where company.id in (select id from above)
     """)
@@ -54,6 +58,14 @@ pub fn extract(caller: SignedIn<Text>, edit tx: Tx, customer_id: Int) -> Extract
   people =
     tx.all<Party>("select * from {access.people(caller)} where id = any({person_ids}) order by id")
   Extract { customer_id, companies, people, classes, holdings: held }
+}
+
+// One widely held company skews the register's statistics, and Postgres then expects every lookup
+// to find so many rows that it's worth scanning a table, or compiling the query. These settings
+// end with the transaction.
+fn plan_for_lookups(edit tx: Tx) {
+  _ = tx.one<Text>("select set_config('enable_seqscan', 'off', true)")
+  _ = tx.one<Text>("select set_config('jit', 'off', true)")
 }
 
 // The same, with positions in place of ids. The customer is the first company, and each other comes

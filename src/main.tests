@@ -62,6 +62,15 @@ test "companies and people can be found, renamed and deleted" {
   })
 }
 
+test "a search finds a name that was entered in capitals, or with its accents apart" {
+  with_server(() => {
+    ann = new_account("analyst")
+    _ = (add_person(ann, "MEHMET YILMAZ"), add_company(ann, "Socie\u{301}te\u{301} Anonyme"))
+    expect ann.get("/people?name={"Yılmaz".percent_encode()}").int_at("items.size") == 1
+    expect ann.get("/companies?name={"Société".percent_encode()}").int_at("items.size") == 1
+  })
+}
+
 // ## Share classes
 
 test "a share carries one vote and one unit of capital unless its class says otherwise" {

@@ -1,6 +1,7 @@
 // These tests run the real server beside an empty database, on a simulated network and clock.
 import keys { FakeKeys }
 import tasks
+import unicode
 import server/access_test { Customer }
 import server/db { Schema }
 import server/scenarios { TestClient, anonymous }
@@ -68,6 +69,36 @@ test "a search finds a name that was entered in capitals, or with its accents ap
     _ = (add_person(ann, "MEHMET YILMAZ"), add_company(ann, "Socie\u{301}te\u{301} Anonyme"))
     expect ann.get("/people?name={"Yılmaz".percent_encode()}").int_at("items.size") == 1
     expect ann.get("/companies?name={"Société".percent_encode()}").int_at("items.size") == 1
+  })
+}
+
+// Between them, these have every letter of the usual Latin, Greek and Cyrillic alphabets.
+fn names_with_every_letter() -> List<Text> {
+  var letters = List<Char>()
+  for (first, last) in [('A', 'ſ'), ('Ș', 'ț'), ('Ạ', 'ỹ'), ('Ά', 'ώ'), ('Ѐ', 'џ')] {
+    for code in Int(first)..=Int(last) {
+      letter = Char.of(u32(code)) else panic("these ranges have only characters")
+      if unicode.is_upper(letter) or unicode.is_lower(letter) { letters.push(letter) }
+    }
+  }
+
+  letters.chunks(40).map(chunk => chunk.map(letter => "{letter}").join(""))
+}
+
+test "every spelling of a name finds all of its spellings, and no other name" {
+  with_server(() => {
+    ann = new_account("analyst")
+    for list in ["/companies", "/people"] {
+      for name in names_with_every_letter() {
+        spellings = [name, unicode.upper(name), unicode.lower(name), unicode.nfd(name)]
+        ids = spellings.map(spelling => ann.post(list, named("A {spelling} Z")).int_at("id"))
+        for spelling in spellings {
+          page = ann.get("{list}?name={spelling.percent_encode()}")
+          found = List.filled_by(page.int_at("items.size"), at => page.int_at("items.{at}.id"))
+          expect found == ids
+        }
+      }
+    }
   })
 }
 

@@ -26,12 +26,7 @@ fn list_companies(
   search: Search,
   paging: owned.Wanted<100>,
 ) -> Page<Company> {
-  var rows = access.companies(caller)
-  if search.name is some(part) {
-    rows = rows.where("name ilike '%' || {db.escape_like(part)} || '%'")
-  }
-
-  db.page<Company>(rows, "id", paging.page())
+  db.page<Company>(search.narrow(access.companies(caller)), "id", paging.page())
 }
 
 fn add_company(analyst: Analyst, edit tx: Tx, new: Named) -> Created<Company> {

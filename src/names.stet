@@ -1,5 +1,6 @@
 // The names of companies, people and share classes.
 import json { Json }
+import sql
 import unicode
 import server/http
 
@@ -13,5 +14,23 @@ pub fn is_name(text: Str) -> Bool {
 // The body that adds or renames a company or a person.
 pub data Named is Json { name: Name }
 
-// Narrows a list to the names that contain this text, in either case.
 pub data Search is http.Query { name: Name? = none }
+
+// Keeps the names that contain the text, in either case and however their accents were typed.
+pub fn Search.narrow<T: sql.Named>(self, rows: sql.Rows<T>) -> sql.Rows<T> {
+  part = @name else return rows
+  rows.where("strpos({search_key("name")}, {search_key("{part}::text")}) > 0")
+}
+
+type Spelling {}
+type SearchKey {}
+
+// All spellings of a name have one key. It goes through capitals, since small letters such as σ and
+// ς can share one. A change of case can leave an accent apart, so it normalizes after each. That's
+// far slower than `lower`, so ASCII skips it.
+fn search_key(text: sql.Fragment<Spelling>) -> sql.Fragment<SearchKey> {
+  """
+    case when octet_length({text}) = char_length({text}) then lower({text})
+    else normalize(replace(lower(normalize(upper({text}), nfkc)), 'ß', 'ss'), nfkc) end
+    """
+}

@@ -22,12 +22,7 @@ pub fn add_routes(edit router: http.Router<Text>) {
 pub data Person is Json, Row { id: Id<People>, name: Text }
 
 fn list_people(caller: SignedIn<Text>, search: Search, paging: owned.Wanted<100>) -> Page<Person> {
-  var rows = access.people(caller)
-  if search.name is some(part) {
-    rows = rows.where("name ilike '%' || {db.escape_like(part)} || '%'")
-  }
-
-  db.page<Person>(rows, "id", paging.page())
+  db.page<Person>(search.narrow(access.people(caller)), "id", paging.page())
 }
 
 fn add_person(analyst: Analyst, edit tx: Tx, new: Named) -> Created<Person> {

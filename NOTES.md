@@ -8,6 +8,10 @@ SPEC.md is silent on these. Each says what the service does until the owner deci
 - **Half of which votes?** Half of all that the issued shares carry. That includes shares with no recorded holder, and those that a company holds in itself, which many laws leave out. So 35 of 100 shares isn't control, even if the company holds 40 of the others.
 - **Is there one threshold, or one for each customer?** There's one for the whole service. It's 25% until a reviewer sets it.
 - **Do all analysts work for one firm?** They're taken to. Everyone with an account reads the whole register, and any analyst can correct any entry.
+- **Is the admin trusted with every role?** They are. An admin can issue a token for any account, so they can set the threshold, and it's recorded under that reviewer. The alternative is to sign people in by something that the admin never sees.
+- **Are "Ordinary" and "ordinary" one class?** They're two, as are names that differ only in spaces or in how an accent was typed. A class that's entered twice adds to the shares issued, which lowers the stakes and can hide a controller. Refusing such names needs a rule for any pairs that are already there.
+- **Should a loop be listed once among the chains?** Each trip round it is another chain, so even a small ring can make `?chains=100` fail. Listing only the chains with no loop would be shorter, and would leave more in `other_chains`.
+- **May a very large group get an approximate report?** It may not. Past the sizes in README.md, the owners report fails.
 
 ## Rules that must always hold
 1. The holdings in a share class never exceed the shares issued.

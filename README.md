@@ -3,7 +3,7 @@
 An HTTP service on Postgres that finds the people behind a business customer. Analysts enter companies, people, share classes and holdings. The service multiplies the holdings through every chain, including companies that hold each other, to give each person's exact stake. Separately, it works out who controls the company by votes. NOTES.md has the rules and the open questions.
 
 ## Running it
-Postgres 14 or later has to be installed.
+Postgres 14 or later has to be installed. The database needs a UTF-8 encoding and locale, or a search only ignores case in ASCII.
 
     export ADMIN_TOKEN=$(openssl rand -hex 16)
     stet run        # serves http://127.0.0.1:8080, on a development database
@@ -53,6 +53,7 @@ Send a token as a bearer. Any account may use the GET routes, apart from /accoun
 
 - A count of shares is 1 to 10^15. `votes_per_share` and `capital_per_share` are 0 to 1,000,000, and 1 if left out. They weigh a share against those of the company's other classes, for control and for stakes respectively.
 - A change that would put more shares in a class than were issued gets 409.
+- `?name=` finds the names that contain the text, in either case and however their accents were typed. The accents themselves count, so Muller doesn't find Müller.
 - A list has up to 100 `items`. Pass its `next` as `?after=` for more.
 - A change that's sent again with the same `idempotency-key` header is made once, except on a token.
 - /healthz needs no token.
@@ -65,7 +66,7 @@ Send a token as a bearer. Any account may use the GET routes, apart from /accoun
 **The control report** gives counts of votes as strings, since they can pass 2^53.
 - `controller` is a person, or null.
 - `blocs` has each person's own and controlled votes in the customer, and `unattributed_votes` has the rest.
-- `steps` shows the majority in each company that control rests on, ending with the customer.
+- `steps` shows the majority in each controlled company whose votes were pooled, ending with the customer. A majority may have been enough without some of them.
 
 ## Size
 A report gets 30 seconds and 256 MiB, and past those it fails with 504 or 507. It's never approximated. The cost is in the fractions' length, so these times are for the worst share counts, which have 15 digits and differ in every company. The control report took under 0.1 s on each.
@@ -78,6 +79,8 @@ A report gets 30 seconds and 256 MiB, and past those it fails with 504 or 507. I
 | A ring of 200 | 6 s, or 0.4 s with `?chains=0`. It fails with `?chains=100` |
 | 60 that all hold each other | 3 s, and 24 s for 100 |
 | A tower of 3,000, or a tree of 8,191 | Fails |
+
+Ordinary counts can reach the limit too. With counts of 7 digits that differ in every company, 5,000 companies as direct holders work, but 10,000 fail, as does the tree of 8,191. A ring of just 20 companies with 60 people can fail with `?chains=100`, so ask for fewer chains. When many heavy reports run at once, others have to wait, and may get 429.
 
 ## What's proved, and what isn't
 The proofs about reports start from each company's table of votes or of capital, and end at the report that the route writes as JSON. They cover every report that's given, and don't say that one always is.
@@ -110,5 +113,7 @@ The proofs about reports start from each company's table of votes or of capital,
 - That the solver's answer passes its check, and that fractions are in their lowest terms.
 - That the listed chains are the strongest, and all different.
 - Where each gap is, its size and reason, and the order of the gaps.
-- That no step of control is repeated or needless, and no company is named twice in one.
+- That no step of control is repeated, that a later step pools the votes of each but the last, and that no company is named twice in one.
+- That a report reads about as much as the customer's group holds, whatever else is in the register.
+- Searching by name.
 - Whose a token is, which role each route asks for, simultaneous changes, retries and restarts.

@@ -3,25 +3,24 @@
 ## Open questions
 SPEC.md is silent on these. Each says what the service does until the owner decides otherwise.
 
-- **Does a stake exactly at the threshold call for disclosure?** It does, since a missed owner is worse than an extra one. Some laws say "more than".
-- **Does control call for disclosure too?** Only the stake is compared with the threshold. Control is a separate report, and an analyst has to read both.
 - **Half of which votes?** Half of all that the issued shares carry. That includes shares with no recorded holder, and those that a company holds in itself, which many laws leave out. So 35 of 100 shares isn't control, even if the company holds 40 of the others.
-- **Is there one threshold, or one for each customer?** There's one for the whole service. It's 25% until a reviewer sets it.
-- **Do all analysts work for one firm?** They're taken to. Everyone with an account reads the whole register, and any analyst can correct any entry.
-- **Is the admin trusted with every role?** They are. An admin can issue a token for any account, so they can set the threshold, and it's recorded under that reviewer. The alternative is to sign people in by something that the admin never sees.
 - **Are "Ordinary" and "ordinary" one class?** They're two, as are names that differ only in spaces or in how an accent was typed. A class that's entered twice adds to the shares issued, which lowers the stakes and can hide a controller. Refusing such names needs a rule for any pairs that are already there.
 - **Should a loop be listed once among the chains?** Each trip round it is another chain, so even a small ring can make `?chains=100` fail. Listing only the chains with no loop would be shorter, and would leave more in `other_chains`.
-- **May a very large group get an approximate report?** It may not. Past the sizes in README.md, the owners report fails.
 
 ## Rules that must always hold
 1. The holdings in a share class never exceed the shares issued.
 2. A person is reported to control a company only when their own votes, and those of companies that they already control, exceed half. Nobody who has such a majority is missed.
 3. A person's stake is the exact sum over every chain, including those that go round companies that hold each other.
 4. The stakes and the unexplained portion total exactly one.
-5. Everyone whose exact stake reaches the threshold is marked for disclosure, and nobody else is.
+5. Everyone whose exact stake reaches the threshold is marked for disclosure, and nobody else is. A stake exactly at the threshold reaches it.
 6. Only a reviewer sets the threshold, only an analyst changes the register, and a stranger sees nothing.
+7. A report is never approximated. One that's too large fails.
 
 ## Other rules
+- `must_disclose` is about the stake alone. Control is a separate report, and an analyst has to read both.
+- There's one threshold for the whole service. It's 25% until a reviewer sets it.
+- All accounts share one register. Each reads all of it, and any analyst can correct any entry.
+- The admin is trusted with every role. They can issue a token for any account, and what they do with it is recorded under that account.
 - Shares that a company holds in itself are a loop like any other, so the other holders' stakes grow to cover them.
 - Someone whose shares carry votes but no capital isn't an owner, though they can be the controller.
 - Only a person is ever an owner or a controller. A company at the top, with no holders entered, is a gap.

@@ -1,10 +1,12 @@
 // These tests run the real server beside an empty database, on a simulated network and clock.
+import json
 import keys { FakeKeys }
+import sql
 import tasks
 import unicode
 import server/access_test { Customer }
 import server/db { Schema }
-import server/scenarios { TestClient, anonymous }
+import server/scenarios { Reply, TestClient, anonymous }
 import server/test_db
 import ./clients {
   add_class, add_company, add_person, admin, admin_token, give, hold, named, new_account,
@@ -139,6 +141,67 @@ test "a share class needs a company, a name of its own and numbers in range" {
     expect ann.post(classes, `{"name":"A","issued":1}`).status() == 409
     expect ann.post("/companies/99/share-classes", `{"name":"A","issued":1}`).status() == 404
     expect ann.get("/companies/99/share-classes").status() == 404
+  })
+}
+
+fn try_class(analyst: TestClient, company: Int, name: Str) -> Reply {
+  body = json.object().put("name", name).put("issued", 100)
+  analyst.post("/companies/{company}/share-classes", body.finish())
+}
+
+fn is_refused_as_repeat(reply: Reply) -> Bool {
+  reply.status() == 409 and reply.contains("The company already has that class.")
+}
+
+test "a class can't be entered again under another spelling" {
+  with_server(() => {
+    ann = new_account("analyst")
+    acme = add_company(ann, "Acme")
+    ordinary = add_class(ann, acme, 100)
+    give(ann, ordinary, "person", add_person(ann, "Pia"), 60)
+    give(ann, ordinary, "person", add_person(ann, "Quinn"), 40)
+    for name in ["ordinary", " ORDINARY ", "Ordi\u{200b}nary", "Ordinary"] {
+      expect is_refused_as_repeat(try_class(ann, acme, name))
+    }
+
+    expect ann.get("/companies/{acme}/control").text_at("controller.name") == "Pia"
+    expect ann.get("/companies/{acme}/owners").text_at("owners.1.stake.fraction") == "2/5"
+
+    expect try_class(ann, acme, "Préférence").status() == 201
+    expect is_refused_as_repeat(try_class(ann, acme, "Pre\u{301}fe\u{301}rence"))
+    preference = add_class(ann, acme, 100, name: "Preference")
+    for name in ["ordinary", "Ordinary"] {
+      expect is_refused_as_repeat(ann.patch("/share-classes/{preference}", named(name)))
+    }
+
+    expect ann.patch("/share-classes/{ordinary}", named("ORDINARY")).text_at("name") == "ORDINARY"
+    expect try_class(ann, add_company(ann, "Birch"), " ordinary").text_at("name") == " ordinary"
+  })
+}
+
+// Starts the server on a database from before the rules about names, in which Acme has "Ordinary"
+// (class 1: Pia 60, Quinn 40) and "ordinary" (class 2: no holdings).
+fn with_stored_pair(scene: fn()) {
+  test_db.run(main, database.Migrations.steps[..9], inserts: [stored_pair], scene)
+}
+
+const stored_pair: Sql = """
+  insert into company (name) values ('Acme');
+  insert into person (name) values ('Pia'), ('Quinn');
+  insert into share_class (company_id, name, issued, votes_per_share, capital_per_share)
+    values (1, 'Ordinary', 100, 1, 1), (1, 'ordinary', 100, 1, 1);
+  insert into holding (share_class_id, holder_person_id, shares) values (1, 1, 60), (1, 2, 40)
+  """
+
+test "a pair of classes that's already stored counts as before, and can be corrected" {
+  with_stored_pair(() => {
+    ann = new_account("analyst")
+    expect ann.get("/companies/1/owners").text_at("owners.0.stake.fraction") == "3/10"
+    expect ann.patch("/share-classes/2", `{"issued":50}`).status() == 200
+    expect ann.get("/companies/1/owners").text_at("owners.0.stake.fraction") == "2/5"
+    expect is_refused_as_repeat(try_class(ann, 1, "ORDINARY"))
+    expect ann.delete("/share-classes/2").status() == 204
+    expect ann.get("/companies/1/owners").text_at("owners.0.stake.fraction") == "3/5"
   })
 }
 

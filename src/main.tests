@@ -1,6 +1,7 @@
 // These tests run the real server beside an empty database, on a simulated network and clock.
 import json
 import keys { FakeKeys }
+import random
 import sql
 import tasks
 import unicode
@@ -179,6 +180,73 @@ test "a class can't be entered again under another spelling" {
   })
 }
 
+// All of Unicode's white space, and the ticket's invisible characters.
+fn unseen_characters() -> List<Text> {
+  spaces = List
+    .filled_by(0x3001, code => Char.of(u32(code)))
+    .filter_map(each => if each is some(char) and char.is_space() { "{char}" } else { none })
+  invisible = "\u{ad}\u{200b}\u{200c}\u{200d}\u{200e}\u{200f}\u{2060}\u{feff}"
+  spaces + invisible.char_list().map(char => "{char}")
+}
+
+test "no spelling of a class's name is free for another class, and every other name is" {
+  with_server(() => {
+    ann = new_account("analyst")
+    acme = add_company(ann, "Acme")
+    other = "/share-classes/{add_class(ann, acme, 100)}"
+    for name in names_with_every_letter() {
+      expect try_class(ann, acme, name).status() == 201
+      for spelling in [name, unicode.upper(name), unicode.lower(name), unicode.nfd(name)] {
+        expect is_refused_as_repeat(try_class(ann, acme, spelling))
+        expect is_refused_as_repeat(ann.patch(other, named(spelling)))
+      }
+    }
+
+    expect try_class(ann, acme, "Série ﬁ 1").status() == 201
+    for gap in unseen_characters() {
+      expect is_refused_as_repeat(try_class(ann, acme, "{gap}Se{gap}\u{301}rie{gap}fi１{gap}"))
+    }
+
+    for name in ["Serie fi 1", "Sèrie fi 1", "Série-fi 1", "Série fi 1.", "Série fi 11"] {
+      expect try_class(ann, acme, name).status() == 201
+    }
+  })
+}
+
+// Some characters stand for a whole word, so a name can be far longer once it's normalized.
+test "the longest names are told apart by their last character" {
+  with_server(() => {
+    ann = new_account("analyst")
+    acme = add_company(ann, "Acme")
+    var rng = random.new(1), words = ""
+    for _ in 0..199 {
+      words.push_char(Char.of(u32(0x3300 + rng.below(88))) else panic("it's one"))
+    }
+
+    for start in [words, "\u{fdfa}".repeat(199)] {
+      expect ["a", "b", "A"].map(last => try_class(ann, acme, start + last).status())
+        == [201, 201, 409]
+    }
+  })
+}
+
+test "of analysts who give classes the same name at once, just one has their way" {
+  with_server(() => {
+    analysts = List.filled_by(4, _ => new_account("analyst"))
+    acme = add_company(analysts[0], "Acme")
+    renamed = ["A", "B"].map(name => add_class(analysts[0], acme, 100, name))
+    spellings = ["Ordinary", "ordinary", "ORDINARY", "Ordi nary"]
+    statuses = simulate(only: [], () => tasks.map_index(4, i => {
+      if i >= 2 { return try_class(analysts[i], acme, spellings[i]).status() }
+      analysts[i].patch("/share-classes/{renamed[i]}", named(spellings[i])).status()
+    }))
+
+    expect statuses.count(status => status < 300) == 1
+    expect statuses.count(status => status == 409) == 3
+    expect test_db.rows("select id from share_class where name ilike 'ordi%'").size == 1
+  })
+}
+
 // Starts the server on a database from before the rules about names, in which Acme has "Ordinary"
 // (class 1: Pia 60, Quinn 40) and "ordinary" (class 2: no holdings).
 fn with_stored_pair(scene: fn()) {
@@ -202,6 +270,23 @@ test "a pair of classes that's already stored counts as before, and can be corre
     expect is_refused_as_repeat(try_class(ann, 1, "ORDINARY"))
     expect ann.delete("/share-classes/2").status() == 204
     expect ann.get("/companies/1/owners").text_at("owners.0.stake.fraction") == "3/5"
+  })
+}
+
+test "one of a stored pair can keep its name, but no class can take it" {
+  with_stored_pair(() => {
+    ann = new_account("analyst")
+    (id, name) = each((1, "Ordinary"), (2, "ordinary"))
+    path = "/share-classes/{id}"
+    unchanged = json.object().put("name", name).put("issued", 200).finish()
+    expect ann.patch(path, unchanged).int_at("issued") == 200
+    expect is_refused_as_repeat(ann.patch(path, named("ORDINARY")))
+
+    // The one that's left still has the name, whichever was entered first.
+    expect ann.patch(path, named("Founder")).status() == 200
+    expect is_refused_as_repeat(ann.patch(path, named(name)))
+    expect is_refused_as_repeat(try_class(ann, 1, name))
+    expect ann.patch("/share-classes/{3 - id}", named("ORDINARY")).status() == 200
   })
 }
 

@@ -22,6 +22,24 @@ def race_for_shares(ann):
     return company
 
 
+def race_for_name(ann):
+    """Half of the requests add a class, and half rename one. Each has a spelling of its own."""
+    classes = f"/companies/{ann.add('/companies', name='Cedar')}/share-classes"
+    renamed = [ann.add(classes, name=f"Class {n}", issued=1) for n in range(6)]
+
+    def take_name(n):
+        client, name = Client(ann.token, PORT + n % 2), "Ordinary" + " " * n
+        if n < len(renamed):
+            return client.call("PATCH", f"/share-classes/{renamed[n]}", {"name": name})[0]
+        return client.call("POST", classes, {"name": name, "issued": 1})[0]
+
+    with ThreadPoolExecutor(12) as pool:
+        statuses = sorted(pool.map(take_name, range(12)))
+    assert statuses[0] in (200, 201) and statuses[1:] == [409] * 11, statuses
+    names = [each["name"].strip() for each in ann.must("GET", classes)["items"]]
+    assert names.count("Ordinary") == 1, names
+
+
 def read_while_changing(ann):
     """A report that mixed two moments could see 30 shares held of 10 issued."""
     company, person = ann.add("/companies", name="Birch"), ann.add("/people", name="Pia")
@@ -47,6 +65,8 @@ def read_while_changing(ann):
 with running(), running(PORT + 1):
     analyst = new_analyst()
     acme = race_for_shares(analyst)
+    for _ in range(20):
+        race_for_name(analyst)
     read_while_changing(analyst)
 
 with running():

@@ -4,7 +4,6 @@
 SPEC.md is silent on these. Each says what the service does until the owner decides otherwise.
 
 - **Half of which votes?** Half of all that the issued shares carry. That includes shares with no recorded holder, and those that a company holds in itself, which many laws leave out. So 35 of 100 shares isn't control, even if the company holds 40 of the others.
-- **Are "Ordinary" and "ordinary" one class?** They're two, as are names that differ only in spaces or in how an accent was typed. A class that's entered twice adds to the shares issued, which lowers the stakes and can hide a controller. Refusing such names needs a rule for any pairs that are already there.
 - **Should a loop be listed once among the chains?** Each trip round it is another chain, so even a small ring can make `?chains=100` fail. Listing only the chains with no loop would be shorter, and would leave more in `other_chains`.
 
 ## Rules that must always hold
@@ -15,6 +14,7 @@ SPEC.md is silent on these. Each says what the service does until the owner deci
 5. Everyone whose exact stake reaches the threshold is marked for disclosure, and nobody else is. A stake exactly at the threshold reaches it.
 6. Only a reviewer sets the threshold, only an analyst changes the register, and a stranger sees nothing.
 7. A report is never approximated. One that's too large fails.
+8. No request gives a company a second class of the same name.
 
 ## Other rules
 - `must_disclose` is about the stake alone. Control is a separate report, and an analyst has to read both.
@@ -26,7 +26,8 @@ SPEC.md is silent on these. Each says what the service does until the owner deci
 - Only a person is ever an owner or a controller. A company at the top, with no holders entered, is a gap.
 - A closed loop's gap is shown at the company where the stake enters the loop.
 - Owners, gaps and blocs are listed largest first. Owners and blocs that tie are in the order that the people were entered.
-- Two people or two companies may have the same name. A company's classes may not.
+- Two people or two companies may have the same name.
+- A company may have two classes of the same name from before rule 8, and both count. Either can be deleted, renamed apart, or changed in any way that leaves its name exactly as it is. Another spelling of the name that they share gets 409.
 - A holder appears once in a class. To move shares, lower one holding and then raise or add the other. In between, those shares have no recorded holder.
 - A company, a person or a class can't be deleted while a class or a holding refers to it.
 - The register keeps no history, so a report is about the present. Each threshold is kept with who set it and when, and the routes show the last.

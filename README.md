@@ -3,7 +3,7 @@
 An HTTP service on Postgres that finds the people behind a business customer. Analysts enter companies, people, share classes and holdings. The service multiplies the holdings through every chain, including companies that hold each other, to give each person's exact stake. Separately, it works out who controls the company by votes. NOTES.md has the rules and the open questions.
 
 ## Running it
-Postgres 14 or later has to be installed. The database needs a UTF-8 encoding and locale, or a search only ignores case in ASCII.
+Postgres 14 or later has to be installed. The database needs a UTF-8 encoding and locale, or searches and the names of classes only ignore case in ASCII.
 
     export ADMIN_TOKEN=$(openssl rand -hex 16)
     stet run        # serves http://127.0.0.1:8080, on a development database
@@ -54,6 +54,7 @@ Send a token as a bearer. Any account may use the GET routes, apart from /accoun
 - A count of shares is 1 to 10^15. `votes_per_share` and `capital_per_share` are 0 to 1,000,000, and 1 if left out. They weigh a share against those of the company's other classes, for control and for stakes respectively.
 - A change that would put more shares in a class than were issued gets 409.
 - `?name=` finds the names that contain the text, in either case and however their accents were typed. The accents themselves count, so Muller doesn't find Müller.
+- Adding or renaming a class gets 409 if another class of that company has the same name. Names are the same if they differ only in what a search ignores, in white space anywhere, or in invisible characters (U+00AD, U+200B to U+200F, U+2060 and U+FEFF). They're kept as typed.
 - A list has up to 100 `items`. Pass its `next` as `?after=` for more.
 - A change that's sent again with the same `idempotency-key` header is made once, except on a token.
 - /healthz needs no token.
@@ -104,7 +105,7 @@ The proofs about reports start from each company's table of votes or of capital,
 - Every route but /healthz needs a caller who has signed in. The check for an analyst passes just that role, and so does the one for a reviewer.
 
 **Checked at run time**
-- The database refuses any write that would take a class's holdings past its shares issued.
+- The database refuses any write that would take a class's holdings past its shares issued, or give a company a second class of the same name.
 - The solver for stakes isn't proved, so its answer is checked on every call. It has to meet each company's equation exactly, and may only write off a company that no chain to a person goes through. The proofs about stakes rest on this check.
 - Reducing a fraction checks that it divides evenly, and a report checks that the people were read in the order of entry. A report that fails any of these checks gets 500.
 
@@ -115,5 +116,5 @@ The proofs about reports start from each company's table of votes or of capital,
 - Where each gap is, its size and reason, and the order of the gaps.
 - That no step of control is repeated, that a later step pools the votes of each but the last, and that no company is named twice in one.
 - That a report reads about as much as the customer's group holds, whatever else is in the register.
-- Searching by name.
+- Searching by name, and which names of classes are the same.
 - Whose a token is, which role each route asks for, simultaneous changes, retries and restarts.

@@ -71,5 +71,56 @@ pub Migrations is db.Schema {
           set_at timestamptz not null default now())
         """,
     ),
+
+    // Two classes have the same name if they have the same key. It ignores what `search_key` in
+    // names.stet does, and white space and invisible characters too. Those go before the accents
+    // are put together, since one can stand between a letter and its accent. The key is a hash,
+    // because a normalized name can be too long for an index.
+    db.step(
+      "add_class_name_key",
+      """
+        alter table share_class add column name_key bytea;
+        create function set_class_name_key() returns trigger language plpgsql as $$
+        declare
+          spaces text := '\\t-\\r \\u0085\\u00a0\\u1680\\u2000-\\u200a\\u2028\\u2029\\u202f\\u205f\\u3000';
+          invisible text := '\\u00ad\\u200b-\\u200f\\u2060\\ufeff';
+          seen text := regexp_replace(normalize(new.name, nfkd), '[' || spaces || invisible || ']', '', 'g');
+          folded text := normalize(replace(lower(normalize(upper(seen), nfkc)), 'ß', 'ss'), nfkc);
+        begin
+          new.name_key := sha256(convert_to(folded, 'UTF8'));
+          return new;
+        end $$;
+        create trigger set_class_name_key before insert or update of name on share_class
+          for each row execute function set_class_name_key()
+        """,
+    ),
+    db.step("fill_class_name_key", "update share_class set name = name"),
+    db.step(
+      "index_class_by_name",
+      "create index concurrently if not exists class_by_name on share_class (company_id, name_key)",
+    ),
+
+    // A company may have a pair from before these rules, so the index can't be unique.
+    db_rules.on_insert(
+      "class_named_once",
+      "share_class",
+      """
+        not exists (select 1 from share_class other
+          where other.company_id = new.company_id and other.name_key = new.name_key and other.id <> new.id)
+        """,
+      message: "The company already has that class.",
+    ),
+    db_rules.on_update(
+      "class_renamed_apart",
+      "share_class",
+      """
+        new.name = old.name or not exists (select 1 from share_class other
+          where other.company_id = new.company_id and other.name_key = new.name_key and other.id <> new.id)
+        """,
+      message: "The company already has that class.",
+    ),
+
+    // The rules cover an exact repeat too, which this would refuse first, without their message.
+    db.step("drop_exact_class_name", "alter table share_class drop constraint class_named_once"),
   ]
 }

@@ -27,7 +27,8 @@ type SearchKey {}
 
 // All spellings of a name have one key. It goes through capitals, since small letters such as σ and
 // ς can share one. A change of case can leave an accent apart, so it normalizes after each. That's
-// far slower than `lower`, so ASCII skips it.
+// far slower than `lower`, so ASCII skips it. A class's `name_key`, in database.stet, has to ignore
+// all that this does.
 fn search_key(text: sql.Fragment<Spelling>) -> sql.Fragment<SearchKey> {
   """
     case when octet_length({text}) = char_length({text}) then lower({text})

@@ -44,6 +44,16 @@ test "a name can't be blank, too long or unstorable" {
   })
 }
 
+test "a name of only invisible characters and spaces is blank" {
+  with_server(() => {
+    (ann, blank) = (new_account("analyst"), "\u{200b} ")
+    expect ann.post("/people", named("\u{200b}")).status() == 400
+    expect ann.post("/people", named(blank)).status() == 400
+    expect ann.post("/companies", named(blank)).status() == 400
+    expect try_class(ann, add_company(ann, "Acme"), blank).status() == 400
+  })
+}
+
 test "companies and people can be found, renamed and deleted" {
   with_server(() => {
     (ann, rex) = (new_account("analyst"), new_account("reviewer"))

@@ -54,6 +54,65 @@ test "a name of only invisible characters and spaces is blank" {
   })
 }
 
+// All of Unicode's white space, and the ticket's invisible characters.
+fn unseen_characters() -> List<Text> {
+  spaces = List
+    .filled_by(0x3001, code => Char.of(u32(code)))
+    .filter_map(each => if each is some(char) and char.is_space() { "{char}" } else { none })
+  invisible = "\u{ad}\u{200b}\u{200c}\u{200d}\u{200e}\u{200f}\u{2060}\u{feff}"
+  spaces + invisible.char_list().map(char => "{char}")
+}
+
+test "wherever a name is entered, it has to have something to see" {
+  with_server(() => {
+    ann = new_account("analyst")
+    (acme, pia) = (add_company(ann, "Acme"), add_person(ann, "Pia"))
+    class = add_class(ann, acme, 100)
+    for blank in unseen_characters() + [unseen_characters().join("")] {
+      for list in ["/companies", "/people"] { expect ann.post(list, named(blank)).status() == 400 }
+      expect try_class(ann, acme, blank).status() == 400
+      account = json.object().put("name", blank).put("role", "analyst").finish()
+      expect admin().post("/accounts", account).status() == 400
+
+      for path in ["/companies/{acme}", "/people/{pia}", "/share-classes/{class}"] {
+        expect ann.patch(path, named(blank)).status() == 400
+        expect ann.patch(path, named("{blank}A")).text_at("name") == "{blank}A"
+      }
+    }
+  })
+}
+
+// The migrations from before blank and repeated names were refused.
+const older_steps = 9
+
+const stored_blanks: Sql = """
+  insert into account (name, role) values (chr(8203), 'analyst');
+  insert into company (name) values (chr(8203));
+  insert into person (name) values (chr(8203));
+  insert into share_class (company_id, name, issued, votes_per_share, capital_per_share)
+    values (1, chr(8203), 100, 1, 1);
+  insert into holding (share_class_id, holder_person_id, shares) values (1, 1, 60)
+  """
+
+test "an entry that already has a blank name can be found, reported on and corrected" {
+  test_db.run(main, database.Migrations.steps[..older_steps], inserts: [stored_blanks], () => {
+    (ann, blank) = (new_account("analyst"), "\u{200b}")
+    expect admin().get("/accounts").text_at("items.1.name") == blank
+    expect ann.get("/companies/1/share-classes").text_at("items.0.name") == blank
+    for list in ["/companies", "/people"] {
+      expect ann.get("{list}?name={blank.percent_encode()}").int_at("items.size") == 1
+    }
+
+    expect ann.get("/companies/1/control").text_at("controller.name") == blank
+    expect ann.get("/companies/1/owners").text_at("owners.0.person.name") == blank
+    expect ann.patch("/share-classes/1", `{"issued":60}`).text_at("name") == blank
+    for path in ["/companies/1", "/people/1", "/share-classes/1"] {
+      expect ann.get(path).text_at("name") == blank
+      expect ann.patch(path, named("Ash")).text_at("name") == "Ash"
+    }
+  })
+}
+
 test "companies and people can be found, renamed and deleted" {
   with_server(() => {
     (ann, rex) = (new_account("analyst"), new_account("reviewer"))
@@ -139,6 +198,8 @@ test "a share class needs a company, a name of its own and numbers in range" {
     classes = "/companies/{acme}/share-classes"
     path = "/share-classes/{add_class(ann, acme, 100, name: "A")}"
     for body in [
+      `{"name":null,"issued":1}`,
+      `{"name":"B","issued":null}`,
       `{"name":"B","issued":0}`,
       `{"name":"B","issued":1.5}`,
       `{"name":"B","issued":1000000000000001}`,
@@ -188,15 +249,6 @@ test "a class can't be entered again under another spelling" {
     expect ann.patch("/share-classes/{ordinary}", named("ORDINARY")).text_at("name") == "ORDINARY"
     expect try_class(ann, add_company(ann, "Birch"), " ordinary").text_at("name") == " ordinary"
   })
-}
-
-// All of Unicode's white space, and the ticket's invisible characters.
-fn unseen_characters() -> List<Text> {
-  spaces = List
-    .filled_by(0x3001, code => Char.of(u32(code)))
-    .filter_map(each => if each is some(char) and char.is_space() { "{char}" } else { none })
-  invisible = "\u{ad}\u{200b}\u{200c}\u{200d}\u{200e}\u{200f}\u{2060}\u{feff}"
-  spaces + invisible.char_list().map(char => "{char}")
 }
 
 test "no spelling of a class's name is free for another class, and every other name is" {
@@ -260,7 +312,7 @@ test "of analysts who give classes the same name at once, just one has their way
 // Starts the server on a database from before the rules about names, in which Acme has "Ordinary"
 // (class 1: Pia 60, Quinn 40) and "ordinary" (class 2: no holdings).
 fn with_stored_pair(scene: fn()) {
-  test_db.run(main, database.Migrations.steps[..9], inserts: [stored_pair], scene)
+  test_db.run(main, database.Migrations.steps[..older_steps], inserts: [stored_pair], scene)
 }
 
 const stored_pair: Sql = """

@@ -54,7 +54,8 @@ Send a token as a bearer. Any account may use the GET routes, apart from /accoun
 - A count of shares is 1 to 10^15. `votes_per_share` and `capital_per_share` are 0 to 1,000,000, and 1 if left out. They weigh a share against those of the company's other classes, for control and for stakes respectively.
 - A change that would put more shares in a class than were issued gets 409.
 - `?name=` finds the names that contain the text, in either case and however their accents were typed. The accents themselves count, so Muller doesn't find Müller.
-- Adding or renaming a class gets 409 if another class of that company has the same name. Names are the same if they differ only in what a search ignores, in white space anywhere, or in invisible characters (U+00AD, U+200B to U+200F, U+2060 and U+FEFF). They're kept as typed.
+- A name has 1 to 200 characters, and gets 400 if they're all white space or invisible (U+00AD, U+200B to U+200F, U+2060 and U+FEFF).
+- Adding or renaming a class gets 409 if another class of that company has the same name. Names are the same if they differ only in what a search ignores, in white space anywhere, or in invisible characters. They're kept as typed.
 - A list has up to 100 `items`. Pass its `next` as `?after=` for more.
 - A change that's sent again with the same `idempotency-key` header is made once, except on a token.
 - /healthz needs no token.
@@ -116,5 +117,5 @@ The proofs about reports start from each company's table of votes or of capital,
 - Where each gap is, its size and reason, and the order of the gaps.
 - That no step of control is repeated, that a later step pools the votes of each but the last, and that no company is named twice in one.
 - That a report reads about as much as the customer's group holds, whatever else is in the register.
-- Searching by name, and which names of classes are the same.
+- Searching by name, which names are blank, and which names of classes are the same.
 - Whose a token is, which role each route asks for, simultaneous changes, retries and restarts.

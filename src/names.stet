@@ -8,13 +8,24 @@ import server/http
 pub type Name = Text where is_name(it), "must have 1 to 200 characters, and not be blank"
 
 pub fn is_name(text: Str) -> Bool {
-  text.char_count() <= 200 and not unicode.trim(text).is_empty()
+  text.char_count() <= 200 and not text.chars.all(char => char.is_space() or is_invisible(char))
+}
+
+fn is_invisible(char: Char) -> Bool {
+  char is '\u{ad}' | '\u{200b}'..='\u{200f}' | '\u{2060}' | '\u{feff}'
 }
 
 // The body that adds or renames a company or a person.
 pub data Named is Json { name: Name }
 
-pub data Search is http.Query { name: Name? = none }
+// It may be invisible, so that an entry which was stored with such a name can be found.
+pub type SearchText = Text where is_search(it), "must have 1 to 200 characters, and not be blank"
+
+pub fn is_search(text: Str) -> Bool {
+  text.char_count() <= 200 and not unicode.trim(text).is_empty()
+}
+
+pub data Search is http.Query { name: SearchText? = none }
 
 // Keeps the names that contain the text, in either case and however their accents were typed.
 pub fn Search.narrow<T: sql.Named>(self, rows: sql.Rows<T>) -> sql.Rows<T> {

@@ -30,8 +30,7 @@ pub data ShareClass is Json, Row {
   capital_per_share: Weight,
 }
 
-// What an analyst may set.
-data Terms is Json, Row {
+data NewClass is Json {
   name: Name,
   issued: Shares,
   votes_per_share: Weight = 1,
@@ -49,7 +48,7 @@ fn list_classes(
   tx.page<ShareClass>(rows, "id", paging.page())
 }
 
-fn add_class(analyst: Analyst, edit tx: Tx, id: Int, terms: Terms) -> Created<ShareClass> {
+fn add_class(analyst: Analyst, edit tx: Tx, id: Int, terms: NewClass) -> Created<ShareClass> {
   _ = error.found(tx.find<Company>(access.editable_companies(analyst), id))
   Created(row.required(tx.execute_one<ShareClass>("""
     insert into {access.editable_share_classes(analyst)}
@@ -63,13 +62,24 @@ fn show_class(caller: SignedIn<Text>, edit tx: Tx, id: Int) -> ShareClass {
   error.found(tx.find<ShareClass>(access.share_classes(caller), id))
 }
 
-data Editable is Row { id: Int, terms: Terms }
+// What's left out stays as it's stored, even a name that would now be refused.
+data Changes { name: Name?, issued: Shares?, votes_per_share: Weight?, capital_per_share: Weight? }
+Changes is Json { null_is_none = false }
 
-fn change_class(analyst: Analyst, edit tx: Tx, id: Int, patch: http.Patch<Terms>) -> ShareClass {
+fn change_class(analyst: Analyst, edit tx: Tx, id: Int, body: http.Later<Changes>) -> ShareClass {
   rows = access.editable_share_classes(analyst)
-  current = error.found(tx.find_for_update<Editable>(rows, id))
-  tx.save(rows, current, Editable { id, terms: patch.applied_to(current.terms) })
-  row.required(tx.find<ShareClass>(rows, id))
+  current = error.found(tx.find_for_update<ShareClass>(rows, id))
+  changes = body.read()
+  changed = ShareClass {
+    ..copy current,
+    name: changes.name else current.name,
+    issued: changes.issued else current.issued,
+    votes_per_share: changes.votes_per_share else current.votes_per_share,
+    capital_per_share: changes.capital_per_share else current.capital_per_share,
+  }
+
+  tx.save(rows, current, changed)
+  changed
 }
 
 fn delete_class(analyst: Analyst, edit tx: Tx, id: Int) {

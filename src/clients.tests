@@ -52,3 +52,28 @@ pub fn hold(analyst: TestClient, class: Int, kind: Str, holder: Int, shares: Int
 pub fn give(analyst: TestClient, class: Int, kind: Str, holder: Int, shares: Int) {
   expect hold(analyst, class, kind, holder, shares).status() == 201
 }
+
+// Enters companies that each have one class, of `issued` shares or else 100. A holding is a
+// holder's name, a company's and the shares, and a holder that isn't among `companies` is a person.
+// Returns the first company's path.
+pub fn enter_group(
+  analyst: TestClient,
+  companies: [Str],
+  holdings: [(Str, Str, Int)],
+  issued: [Int] = [],
+) -> Text {
+  ids = companies.map(name => add_company(analyst, name))
+  classes = List.filled_by(ids.size, at => add_class(analyst, ids[at], issued.get(at) else 100))
+  var people = Map<Text, Int>()
+  for (holder, company, shares) in holdings {
+    class = classes[companies.find(company) else panic("it's one of the companies")]
+    if companies.find(holder) is some(at) {
+      give(analyst, class, "company", ids[at], shares)
+    } else {
+      person = people.get_or_insert_by(holder, () => add_person(analyst, holder))
+      give(analyst, class, "person", person, shares)
+    }
+  }
+
+  "/companies/{ids[0]}"
+}

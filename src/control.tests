@@ -26,8 +26,10 @@ test "companies that hold each other can't vouch for each other" {
   expect controllers(tables) == [none, none]
 }
 
-test "shares that a company holds in itself count toward the total, and for nobody" {
-  expect controllers([company(100, [(:person(0), 35), (:company(0), 40)])]) == [none]
+test "shares that a company holds in itself are left out, and count for nobody" {
+  expect controllers([company(100, [(:person(0), 31), (:company(0), 40)])]) == [0]
+  expect controllers([company(100, [(:person(0), 30), (:company(0), 40)])]) == [none]
+  expect controllers([company(100, [(:company(0), 100)])]) == [none]
 }
 
 test "it agrees with following one person at a time" (sketch: Sketch) {

@@ -35,7 +35,15 @@ data Bloc { person: Party, votes: Amount }
 fn report(group: Structure) -> Report {
   spec table = group.tables[customer]
   spec everyone = group.tables.size
-  claim result.company == group.companies[customer] and result.total_votes == table.total
+  spec treasury = table.held.get(:company(customer)) else 0
+  claim result.company == group.companies[customer]
+  claim result.total_votes == table.total - treasury
+
+  // Someone whose own shares outvote all that anyone else could cast is never missed.
+  claim every person in 0..group.people.size {
+    own = table.held.get(:person(person)) else 0
+    if own > table.total - treasury - own { result.controller == group.people[person] }
+  }
 
   // The controller is the person who has a majority, and is null only if nobody has.
   claim every person: Size {
@@ -46,7 +54,7 @@ fn report(group: Structure) -> Report {
   claim if result.controller is some(party) { group.people.has(party) }
 
   claim are_blocs(result.blocs, group, control.find(group.tables))
-  claim result.blocs.sum(bloc => bloc.votes) + result.unattributed_votes == table.total
+  claim result.blocs.sum(bloc => bloc.votes) + result.unattributed_votes == result.total_votes
 
   claim if result.controller is none { result.steps.is_empty() }
   claim every person in 0..group.people.size {

@@ -1,5 +1,5 @@
 import ./control_steps { Vote }
-import ./samples { Sketch, companies_controlled_by, company }
+import ./samples { Sketch, companies_controlled_by, company, votes_in }
 
 test "each step is a majority, made only of earlier steps' companies" (sketch: Sketch) {
   found = report(sketch.structure())
@@ -43,16 +43,20 @@ test "the controller and the blocs agree with the register" (sketch: Sketch) {
       controlled = companies_controlled_by(at, group.tables)
       if controlled.has(customer) { controller = person }
       var votes = table.held.get(:person(at)) else 0
-      for other in controlled { votes += table.held.get(:company(other)) else 0 }
+      for other in controlled {
+        if other != customer { votes += table.held.get(:company(other)) else 0 }
+      }
+
       if votes > 0 {
         blocs.insert(blocs.count(bloc => bloc.votes >= votes), Bloc { person, votes })
       }
     }
 
     found = report(group)
-    expect found.company == group.companies[customer] and found.total_votes == table.total
+    expect found.company == group.companies[customer]
+    expect found.total_votes == votes_in(customer, group.tables)
     expect found.controller == controller and found.blocs == blocs
-    expect found.unattributed_votes + blocs.sum(bloc => bloc.votes) == table.total
+    expect found.unattributed_votes + blocs.sum(bloc => bloc.votes) == found.total_votes
   }
 }
 
@@ -62,11 +66,12 @@ test "each step has the register's votes, for the controller alone" (sketch: Ske
     person = position(found.controller else continue, group.people)
     controlled = companies_controlled_by(person, group.tables)
     for at, step in found.steps {
-      table = group.tables[position(step.company, group.companies)]
-      expect step.total_votes == table.total
+      held = position(step.company, group.companies)
+      table = group.tables[held]
+      expect step.total_votes == votes_in(held, group.tables)
       expect step.own_votes == (table.held.get(:person(person)) else 0)
       expect step.pooled_votes == step.own_votes + step.through.sum(vote => vote.votes)
-      expect 2 * step.pooled_votes > table.total
+      expect 2 * step.pooled_votes > step.total_votes
       for vote in step.through {
         parent = position(vote.company, group.companies)
         expect controlled.has(parent) and table.held.get(:company(parent)) == vote.votes

@@ -54,14 +54,23 @@ pub fn Sketch.structures(self, count: Size) -> List<Structure> {
   List.filled_by(count, at => Sketch { seed: @seed *% 1_000_003 +% u64(at) }.structure())
 }
 
+// The votes that can be cast in a company, which are all but those of the shares it holds in
+// itself.
+pub fn votes_in(company: Size, tables: [CapTable]) -> i128 {
+  tables[company].total - (tables[company].held.get(:company(company)) else 0)
+}
+
 // The brief's rule of control, followed for one person at a time.
 pub fn companies_controlled_by(person: Size, tables: [CapTable]) -> Set<Int> {
   var controlled = Set<Int>()
   for _ in tables {
     for at, table in tables {
       var votes = table.held.get(:person(person)) else 0
-      for other in controlled { votes += table.held.get(:company(other)) else 0 }
-      if votes > table.total - votes { controlled.add(at) }
+      for other in controlled {
+        if other != at { votes += table.held.get(:company(other)) else 0 }
+      }
+
+      if votes > votes_in(at, tables) - votes { controlled.add(at) }
     }
   }
 

@@ -9,10 +9,13 @@ from service import exact, new_analyst, running
 
 
 def enter_group(ann, rng):
-    """Returns the people, and for each right and company, its total and each holder's fraction."""
+    """Returns the people, and for each right and company, its total and each holder's fraction.
+
+    The votes that a company holds in itself are in neither, and are counted as "treasury".
+    """
     companies = [("company", ann.add("/companies", name=rng.choice("ABC"))) for _ in range(6)]
     people = [("person", ann.add("/people", name=rng.choice("PQR"))) for _ in range(3)]
-    parts, sizes = {"votes": {}, "capital": {}}, {"votes": {}, "capital": {}}
+    parts, sizes = {"votes": {}, "capital": {}}, {"votes": {}, "capital": {}, "treasury": {}}
     for company in companies:
         totals, held = Counter(), {right: Counter() for right in parts}
         for name in "AB"[: rng.choice([0, 1, 1, 1, 2, 2])]:
@@ -29,6 +32,8 @@ def enter_group(ann, rng):
             for right, weight in weights.items():
                 totals[right] += issued * weight
                 held[right] += {holder: count * weight for holder, count in shares.items()}
+        sizes["treasury"][company] = held["votes"].pop(company, 0)
+        totals["votes"] -= sizes["treasury"][company]
         for right in parts:
             parts[right][company] = {h: Fraction(n, totals[right]) for h, n in held[right].items()}
             sizes[right][company] = totals[right]
@@ -126,7 +131,7 @@ def compare_owners(ann, people, capital, totals):
         seen.update(reason for (_, reason), _ in listed)
 
 
-def check_steps(steps, controller, customer, votes, totals):
+def check_steps(steps, controller, customer, votes, totals, treasury):
     controlled = []
     for step in steps:
         company = ("company", step["company"]["id"])
@@ -138,11 +143,13 @@ def check_steps(steps, controller, customer, votes, totals):
             assert count == votes[company].get(holder, 0) * totals[company], steps
         assert int(step["pooled_votes"]) == sum(dict(pooled).values()), steps
         assert 2 * int(step["pooled_votes"]) > int(step["total_votes"]) == totals[company], steps
+        assert step["treasury_votes"] == str(treasury[company]), steps
+        seen["a parent's treasury"] += company != customer and treasury[company] > 0
         controlled.append(company)
     assert controlled[-1:] == ([customer] if controller else []), steps
 
 
-def compare_control(ann, people, votes, totals):
+def compare_control(ann, people, votes, totals, treasury):
     blocs = {person: [person, *controlled_by(person, votes)] for person in people}
     for company, held in votes.items():
         report = ann.must("GET", f"/companies/{company[1]}/control")
@@ -154,8 +161,9 @@ def compare_control(ann, people, votes, totals):
         expected = largest_first(pooled)
         assert [(b["person"]["id"], int(b["votes"])) for b in report["blocs"]] == expected, report
         assert int(report["total_votes"]) == total, report
+        assert report["treasury_votes"] == str(treasury[company]), report
         assert int(report["unattributed_votes"]) == total - sum(n for _, n in expected), report
-        check_steps(report["steps"], named, company, votes, totals)
+        check_steps(report["steps"], named, company, votes, totals, treasury)
         seen[f"{len(report['steps'])} steps"] += 1
 
 
@@ -165,8 +173,9 @@ with running():
     for seed in range(60):
         group, parts, sizes = enter_group(analyst, random.Random(seed))
         compare_owners(analyst, group, parts["capital"], sizes["capital"])
-        compare_control(analyst, group, parts["votes"], sizes["votes"])
+        compare_control(analyst, group, parts["votes"], sizes["votes"], sizes["treasury"])
 
 # The groups have to reach the cases that this is meant to compare.
 for case in ["unrecorded_holders", "no_capital", "closed_loop", "0 steps", "3 steps"]:
     assert seen[case], seen
+assert seen["a parent's treasury"], seen

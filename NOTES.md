@@ -3,12 +3,11 @@
 ## Open questions
 SPEC.md is silent on these. Each says what the service does until the owner decides otherwise.
 
-- **Half of which votes?** Half of all that the issued shares carry. That includes shares with no recorded holder, and those that a company holds in itself, which many laws leave out. So 35 of 100 shares isn't control, even if the company holds 40 of the others.
 - **Should a loop be listed once among the chains?** Each trip round it is another chain, so even a small ring can make `?chains=100` fail. Listing only the chains with no loop would be shorter, and would leave more in `other_chains`.
 
 ## Rules that must always hold
 1. The holdings in a share class never exceed the shares issued.
-2. A person is reported to control a company only when their own votes, and those of companies that they already control, exceed half. Nobody who has such a majority is missed.
+2. A person is the controller exactly when their own votes, and those of companies that they already control, exceed half of the company's votes, less those that it holds in itself.
 3. A person's stake is the exact sum over every chain, including those that go round companies that hold each other.
 4. The stakes and the unexplained portion total exactly one.
 5. Everyone whose exact stake reaches the threshold is marked for disclosure, and nobody else is. A stake exactly at the threshold reaches it.
@@ -21,7 +20,7 @@ SPEC.md is silent on these. Each says what the service does until the owner deci
 - There's one threshold for the whole service. It's 25% until a reviewer sets it.
 - All accounts share one register. Each reads all of it, and any analyst can correct any entry.
 - The admin is trusted with every role. They can issue a token for any account, and what they do with it is recorded under that account.
-- Shares that a company holds in itself are a loop like any other, so the other holders' stakes grow to cover them.
+- For stakes, shares that a company holds in itself are a loop like any other, so the other holders' stakes grow to cover them.
 - Someone whose shares carry votes but no capital isn't an owner, though they can be the controller.
 - Only a person is ever an owner or a controller. A company at the top, with no holders entered, is a gap.
 - A closed loop's gap is shown at the company where the stake enters the loop.

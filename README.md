@@ -66,7 +66,8 @@ Send a token as a bearer. Any account may use the GET routes, apart from /accoun
 - `unexplained` is the rest of the company, and `gaps` says where it stops. The reason is `unrecorded_holders`, `no_capital` (no class with capital has been entered) or `closed_loop` (companies that hold all of each other).
 
 **The control report** gives counts of votes as strings, since they can pass 2^53.
-- `controller` is a person, or null.
+- `controller` is a person, or null. A company with no votes has none.
+- `treasury_votes` are those of the shares that a company holds in itself. Nobody can cast them, so they're in no other count. `total_votes` has all the rest, including shares with no recorded holder and those that a subsidiary holds in its parent. The report and each of its steps give both.
 - `blocs` has each person's own and controlled votes in the customer, and `unattributed_votes` has the rest.
 - `steps` shows the majority in each controlled company whose votes were pooled, ending with the customer. A majority may have been enough without some of them.
 
@@ -98,6 +99,7 @@ The proofs about reports start from each company's table of votes or of capital,
 - Each listed chain leads from its owner to the customer by recorded holdings, and its stake is the product of their shares. `other_chains` is the rest of the owner's stake.
 
 **Proved of the control report**
+- In the customer and in each step, `treasury_votes` are the company's votes in itself, and `total_votes` are all the others. Every majority is of those others, and a company's votes in itself are pooled for nobody.
 - The controller's own votes, with those of companies that they were already found to control, exceed half. Whoever has such a majority is named, and two people never both have one.
 - Each step has the table's own votes, pools only the controller's and those of earlier steps' companies, and exceeds half. The last is the customer's.
 - Everyone with votes has one bloc, of their own and controlled votes, largest first and with ties in the order of entry. With `unattributed_votes`, they add up to the total.

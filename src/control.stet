@@ -5,11 +5,28 @@ import ./structure { Amount, CapTable, Holder }
 // companies that hold each other can't be each other's reason for being controlled.
 pub data Control { person: Size, rank: Size }
 
-// Returns the person who casts this holder's votes, going by the controls below `rank`.
-pub fn voter(holder: Holder, controls: [Control?], rank: Size) -> Size? {
+// The votes of the shares that a company holds in itself. Nobody can cast them.
+pub fn treasury_votes(table: CapTable, company: Size) -> Amount {
+  table.held.get(:company(company)) else 0
+}
+
+// All the rest, including those with no recorded holder.
+pub fn total_votes(table: CapTable, company: Size) -> Amount {
+  table.total - treasury_votes(table, company)
+}
+
+// The same for claims, which don't rely on the two functions above.
+pub spec fn castable(table: CapTable, company: Size) -> Int {
+  table.total - (table.held.get(:company(company)) else 0)
+}
+
+// Returns the person who casts this holder's votes in a company, going by the controls below
+// `rank`.
+pub fn voter(holder: Holder, company: Size, controls: [Control?], rank: Size) -> Size? {
   match holder {
     :person(person) => person
-    :company(company) => if controls.get(company) is some(some(control)) and control.rank < rank {
+    :company(parent) if parent == company => none
+    :company(parent) => if controls.get(parent) is some(some(control)) and control.rank < rank {
       control.person
     } else {
       none
@@ -17,60 +34,95 @@ pub fn voter(holder: Holder, controls: [Control?], rank: Size) -> Size? {
   }
 }
 
-pub spec fn votes_for(holder: Holder, person: Int, controls: [Control?], rank: Int) -> Bool {
+pub spec fn votes_for(
+  holder: Holder,
+  company: Size,
+  person: Int,
+  controls: [Control?],
+  rank: Int,
+) -> Bool {
   match holder {
     :person(own) => own == person
-    :company(company) => company < controls.size
-      and controls[company] is some(control)
+    :company(parent) => parent != company
+      and parent < controls.size
+      and controls[parent] is some(control)
       and control.person == person
       and control.rank < rank
   }
 }
 
 // A person's own votes in a company, and those of their companies that rank below `rank`.
-pub spec fn pooled(table: CapTable, person: Int, controls: [Control?], rank: Int) -> Int {
-  table.held.entry_list()
-    .sum(entry => if votes_for(entry.key, person, controls, rank) { entry.value } else { 0 })
+pub spec fn pooled(
+  table: CapTable,
+  company: Size,
+  person: Int,
+  controls: [Control?],
+  rank: Int,
+) -> Int {
+  table.held.entry_list().sum(entry => if votes_for(entry.key, company, person, controls, rank) {
+    entry.value
+  } else {
+    0
+  })
 }
 
-pub spec fn has_majority(table: CapTable, person: Int, controls: [Control?], rank: Int) -> Bool {
-  2 * pooled(table, person, controls, rank) > table.total
+pub spec fn has_majority(
+  table: CapTable,
+  company: Size,
+  person: Int,
+  controls: [Control?],
+  rank: Int,
+) -> Bool {
+  2 * pooled(table, company, person, controls, rank) > castable(table, company)
 }
 
 // Two people never both have a majority, even if one counts more companies than the other.
 proof fn one_majority(
   table: CapTable,
+  company: Size,
   controls: [Control?],
   first: Int,
   first_rank: Int,
   second: Int,
   second_rank: Int,
 ) {
-  claim if has_majority(table, first, controls, first_rank)
-      and has_majority(table, second, controls, second_rank) {
+  claim if has_majority(table, company, first, controls, first_rank)
+      and has_majority(table, company, second, controls, second_rank) {
     first == second
   }
 
   prove first == second
-    or pooled(table, first, controls, first_rank) + pooled(table, second, controls, second_rank)
-      <= table.held.values().sum()
+    or pooled(table, company, first, controls, first_rank)
+        + pooled(table, company, second, controls, second_rank)
+      <= table.held.values().sum() - (table.held.get(:company(company)) else 0)
 }
 
 // A majority stays one when more companies are counted.
-pub proof fn keeps_majority(table: CapTable, controls: [Control?], found: Control, rank: Int) {
-  require has_majority(table, found.person, controls, found.rank), found.rank <= rank
-  claim has_majority(table, found.person, controls, rank)
+pub proof fn keeps_majority(
+  table: CapTable,
+  company: Size,
+  controls: [Control?],
+  found: Control,
+  rank: Int,
+) {
+  require has_majority(table, company, found.person, controls, found.rank), found.rank <= rank
+  claim has_majority(table, company, found.person, controls, rank)
 }
 
 // Returns the pooled votes of each person who has any.
-pub fn tally(table: CapTable, controls: [Control?], rank: Size) -> Map<Size, Amount> {
+pub fn tally(
+  table: CapTable,
+  company: Size,
+  controls: [Control?],
+  rank: Size,
+) -> Map<Size, Amount> {
   claim every person: Size {
-    (result.get(person) else 0) == pooled(table, person, controls, rank)
+    (result.get(person) else 0) == pooled(table, company, person, controls, rank)
   }
 
   var blocs = Map<Size, Amount>()
   for holder, votes in table.held {
-    if voter(holder, controls, rank) is some(person) {
+    if voter(holder, company, controls, rank) is some(person) {
       blocs[person] = (blocs.get(person) else 0) + votes
     }
   }
@@ -78,14 +130,14 @@ pub fn tally(table: CapTable, controls: [Control?], rank: Size) -> Map<Size, Amo
   blocs
 }
 
-fn majority_holder(table: CapTable, controls: [Control?], rank: Size) -> Size? {
-  claim if result is some(person) { has_majority(table, person, controls, rank) }
+fn majority_holder(table: CapTable, company: Size, controls: [Control?], rank: Size) -> Size? {
+  claim if result is some(person) { has_majority(table, company, person, controls, rank) }
   claim if result is none {
-    every person: Size { not has_majority(table, person, controls, rank) }
+    every person: Size { not has_majority(table, company, person, controls, rank) }
   }
 
-  for person, votes in tally(table, controls, rank) {
-    if 2 * votes > table.total { return person }
+  for person, votes in tally(table, company, controls, rank) {
+    if 2 * votes > total_votes(table, company) { return person }
   }
 
   none
@@ -99,14 +151,14 @@ pub fn find(tables: [CapTable]) -> List<Control?> {
   claim every company in 0..tables.size {
     if result[company] is some(control) {
       control.rank < tables.size
-        and has_majority(tables[company], control.person, result, control.rank)
+        and has_majority(tables[company], company, control.person, result, control.rank)
     }
   }
 
   // Whoever has more than half, counting all of their companies, is the one who's reported.
   claim every company in 0..tables.size {
     every person: Size {
-      if has_majority(tables[company], person, result, tables.size) {
+      if has_majority(tables[company], company, person, result, tables.size) {
         result[company] is some(control) and control.person == person
       }
     }
@@ -126,13 +178,15 @@ pub fn find(tables: [CapTable]) -> List<Control?> {
       invariant if settled == settled_before {
         every done in company..tables.size {
           if controls[done] is none {
-            every person: Size { not has_majority(tables[done], person, controls, settled) }
+            every person: Size {
+              not has_majority(tables[done], done, person, controls, settled)
+            }
           }
         }
       }
 
       if controls[company] is none
-          and majority_holder(tables[company], controls, settled) is some(person) {
+          and majority_holder(tables[company], company, controls, settled) is some(person) {
         controls[company] = Control { person, rank: settled }
         settled += 1
       }
@@ -144,13 +198,21 @@ pub fn find(tables: [CapTable]) -> List<Control?> {
   prove every company in 0..tables.size {
     every person: Size {
       if controls[company] is some(control)
-          and has_majority(tables[company], person, controls, tables.size) {
+          and has_majority(tables[company], company, person, controls, tables.size) {
         control.person == person
       }
     }
   } by {
     if controls[company] is some(control) {
-      one_majority(tables[company], controls, control.person, control.rank, person, tables.size)
+      one_majority(
+        tables[company],
+        company,
+        controls,
+        control.person,
+        control.rank,
+        person,
+        tables.size,
+      )
     }
   }
 

@@ -21,6 +21,8 @@ data Report {
   company: Party,
   controller: Party?,
   total_votes: Amount,
+  // The votes of the shares that it holds in itself, which are in no other count.
+  treasury_votes: Amount,
   blocs: List<Bloc>,
   // These have no recorded holder, or belong to a company that nobody controls.
   unattributed_votes: Amount,
@@ -37,7 +39,7 @@ fn report(group: Structure) -> Report {
   spec everyone = group.tables.size
   spec treasury = table.held.get(:company(customer)) else 0
   claim result.company == group.companies[customer]
-  claim result.total_votes == table.total - treasury
+  claim result.total_votes == table.total - treasury and result.treasury_votes == treasury
 
   // Someone whose own shares outvote all that anyone else could cast is never missed.
   claim every person in 0..group.people.size {
@@ -47,7 +49,7 @@ fn report(group: Structure) -> Report {
 
   // The controller is the person who has a majority, and is null only if nobody has.
   claim every person: Size {
-    has_majority(table, person, control.find(group.tables), everyone)
+    has_majority(table, customer, person, control.find(group.tables), everyone)
       == (person < group.people.size and result.controller == group.people[person])
   }
 
@@ -64,10 +66,10 @@ fn report(group: Structure) -> Report {
   }
 
   controls = control.find(group.tables)
-  total_votes = group.tables[customer].total
+  total_votes = control.total_votes(group.tables[customer], customer)
   blocs = list_blocs(group, controls)
   if controls[customer] is some(found) {
-    proof control.keeps_majority(table, controls, found, everyone)
+    proof control.keeps_majority(table, customer, controls, found, everyone)
   }
 
   prove every later in 0..group.people.size {
@@ -78,6 +80,7 @@ fn report(group: Structure) -> Report {
     company: group.companies[customer],
     controller: controls[customer].map(found => group.people[found.person]),
     total_votes,
+    treasury_votes: control.treasury_votes(group.tables[customer], customer),
     unattributed_votes: total_votes - blocs.sum(bloc => bloc.votes),
     blocs,
     steps: if controls[customer] is none { [] } else { control_steps.find(group, controls) },
@@ -88,7 +91,7 @@ spec fn Bloc.is_for(self, person: Int, group: Structure, controls: [Control?]) -
   0 <= person < group.people.size
     and customer < group.tables.size
     and @person == group.people[person]
-    and @votes == pooled(group.tables[customer], person, controls, controls.size)
+    and @votes == pooled(group.tables[customer], customer, person, controls, controls.size)
 }
 
 // There's a bloc for everyone who has votes, with the largest first and ties in the order of entry.
@@ -98,7 +101,7 @@ spec fn are_blocs(blocs: [Bloc], group: Structure, controls: [Control?]) -> Bool
       any person in 0..group.people.size { bloc.is_for(person, group, controls) }
     })
     and (every person: Size {
-      pooled(group.tables[customer], person, controls, controls.size) == 0
+      pooled(group.tables[customer], customer, person, controls, controls.size) == 0
         or any bloc in blocs { bloc.is_for(person, group, controls) }
     })
     and every later in 0..blocs.size {
@@ -112,7 +115,8 @@ spec fn are_blocs(blocs: [Bloc], group: Structure, controls: [Control?]) -> Bool
 fn list_blocs(group: Structure, controls: [Control?]) -> List<Bloc> {
   claim are_blocs(result, group, controls)
 
-  var tallied = control.tally(group.tables[customer], controls, controls.size).entry_list()
+  var tallied =
+    control.tally(group.tables[customer], customer, controls, controls.size).entry_list()
   tallied.sort_by(entry => (-entry.value, entry.key))
   blocs = tallied.map(entry => Bloc { person: group.people[entry.key], votes: entry.value })
   prove every at, entry in tallied { blocs[at].is_for(entry.key, group, controls) }

@@ -1,5 +1,5 @@
 // The majorities that control of the customer rests on.
-import ./control { Control, has_majority, pooled, votes_for }
+import ./control { Control, castable, has_majority, pooled, votes_for }
 import ./register { Party, Structure }
 import ./structure { Amount, CapTable, customer }
 
@@ -7,6 +7,7 @@ import ./structure { Amount, CapTable, customer }
 pub data Step {
   company: Party,
   total_votes: Amount,
+  treasury_votes: Amount,
   pooled_votes: Amount,
   own_votes: Amount,
   through: List<Vote>,
@@ -20,14 +21,16 @@ spec fn Step.is_for(self, company: Size, person: Size, earlier: [Size], group: S
   if company >= group.tables.size { return false }
   table = group.tables[company]
   @company == group.companies[company]
-    and @total_votes == table.total
+    and @total_votes == castable(table, company)
+    and @total_votes + @treasury_votes == table.total
     and @own_votes == (table.held.get(:person(person)) else 0)
     and @pooled_votes == @own_votes + @through.sum(vote => vote.votes)
-    and 2 * @pooled_votes > table.total
+    and 2 * @pooled_votes > @total_votes
     and @pooled_votes <= votes_with(table, person, earlier)
     and every vote in @through {
       any parent in earlier {
-        group.companies.get(parent) == vote.company
+        parent != company
+          and group.companies.get(parent) == vote.company
           and table.held.get(:company(parent)) == vote.votes
       }
     }
@@ -57,7 +60,7 @@ pub fn find(group: Structure, controls: [Control?]) -> List<Step> {
   proved require controls.size == group.tables.size
   proved require every company in 0..controls.size {
     if controls[company] is some(found) {
-      has_majority(group.tables[company], found.person, controls, found.rank)
+      has_majority(group.tables[company], company, found.person, controls, found.rank)
     }
   }
 
@@ -89,7 +92,8 @@ spec fn has_voters(
   company < tables.size
     and controls.get(company) is some(some(found))
     and every holder, _ in tables[company].held {
-      if holder is :company(parent) and votes_for(holder, found.person, controls, found.rank) {
+      if holder is :company(parent)
+          and votes_for(holder, company, found.person, controls, found.rank) {
         companies.has(parent)
       }
     }
@@ -122,7 +126,7 @@ fn companies_needed(tables: [CapTable], controls: [Control?], person: Size) -> L
     invariant every at in 0..done { has_voters(needed, needed[at], tables, controls) }
 
     company = needed[done]
-    voters = pooled_companies(tables[company], controls, control_of(company, controls))
+    voters = pooled_companies(tables[company], company, controls, control_of(company, controls))
     for at, (parent, _) in voters {
       invariant every earlier in 0..at { needed.has(voters[earlier].0) }
 
@@ -146,20 +150,26 @@ fn companies_needed(tables: [CapTable], controls: [Control?], person: Size) -> L
 }
 
 // Returns the companies whose votes were pooled to settle a control, and how many each has.
-fn pooled_companies(table: CapTable, controls: [Control?], found: Control) -> List<(Size, Amount)> {
+fn pooled_companies(
+  table: CapTable,
+  company: Size,
+  controls: [Control?],
+  found: Control,
+) -> List<(Size, Amount)> {
   claim every pair in result {
     table.held.get(:company(pair.0)) == pair.1
-      and votes_for(:company(pair.0), found.person, controls, found.rank)
+      and votes_for(:company(pair.0), company, found.person, controls, found.rank)
   }
 
   claim every holder, _ in table.held {
-    if holder is :company(parent) and votes_for(holder, found.person, controls, found.rank) {
+    if holder is :company(parent)
+        and votes_for(holder, company, found.person, controls, found.rank) {
       any pair in result { pair.0 == parent }
     }
   }
 
   claim result.sum(pair => pair.1) + (table.held.get(:person(found.person)) else 0)
-    == pooled(table, found.person, controls, found.rank)
+    == pooled(table, company, found.person, controls, found.rank)
 
   var voters = List<(Size, Amount)>()
   for holder, votes in table.held {
@@ -170,15 +180,17 @@ fn pooled_companies(table: CapTable, controls: [Control?], found: Control) -> Li
           table.held.get(:person(found.person)) else 0
         })
         + _rest.entry_list()
-          .sum(entry => if votes_for(entry.key, found.person, controls, found.rank) {
+          .sum(entry => if votes_for(entry.key, company, found.person, controls, found.rank) {
             entry.value
           } else {
             0
           })
-      == pooled(table, found.person, controls, found.rank)
+      == pooled(table, company, found.person, controls, found.rank)
 
     :company(parent) = holder else continue
-    if control.voter(holder, controls, found.rank) == found.person { voters.push((parent, votes)) }
+    if control.voter(holder, company, controls, found.rank) == found.person {
+      voters.push((parent, votes))
+    }
   }
 
   voters
@@ -192,21 +204,22 @@ fn describe(
 ) -> Step {
   proved require has_voters(earlier, company, group.tables, controls)
   proved require controls[company] is some(found)
-    and has_majority(group.tables[company], found.person, controls, found.rank)
+    and has_majority(group.tables[company], company, found.person, controls, found.rank)
   claim controls[company] is some(found) and result.is_for(company, found.person, earlier, group)
 
   found = control_of(company, controls)
   table = group.tables[company]
-  voters = pooled_companies(table, controls, found)
+  voters = pooled_companies(table, company, controls, found)
   through = voters.map(((parent, votes)) => Vote { company: group.companies[parent], votes })
   own_votes = table.held.get(:person(found.person)) else 0
-  prove pooled(table, found.person, controls, found.rank)
+  prove pooled(table, company, found.person, controls, found.rank)
     <= votes_with(table, found.person, earlier)
   prove through.sum(vote => vote.votes) == voters.sum(pair => pair.1)
 
   Step {
     company: group.companies[company],
-    total_votes: table.total,
+    total_votes: control.total_votes(table, company),
+    treasury_votes: control.treasury_votes(table, company),
     pooled_votes: own_votes + through.sum(vote => vote.votes),
     own_votes,
     through,

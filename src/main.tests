@@ -577,8 +577,8 @@ test "shares that a company holds in itself don't vote, and no stake changes" {
     expect report.json_at("controller") == `{"id":1,"name":"Pia"}`
     expect vote_counts(report) == ["60", "40", "0"] and report.json_at("treasury_votes") == `"40"`
     expect texts_at(report, "blocs.", ["0.votes", "1.votes"]) == ["35", "25"]
-    expect texts_at(ann.get("{acme}/owners"), "owners.", ["0.stake.fraction", "1.stake.fraction"])
-      == ["7/12", "5/12"]
+    expect chains_shown(ann.get("{acme}/owners"))
+      == ["7/12 = 7/20 (Acme) + 7/30", "5/12 = 1/4 (Acme) + 1/6"]
   })
 }
 
@@ -727,6 +727,62 @@ test "an owner's chains run down to the customer, and the rest of the stake is s
     expect ann.get("{path}?chains=1").text_at("owners.1.other_chains.fraction") == "3/200"
     expect ann.get("{path}?chains=0").text_at("owners.1.other_chains.fraction") == "63/800"
     expect ann.get("{path}?chains=101").status() == 400
+  })
+}
+
+// Each owner's stake, then each chain's with its companies, and then `other_chains`.
+fn chains_shown(report: Reply) -> List<Text> {
+  List.filled_by(report.int_at("owners.size"), owner => {
+    listed = List.filled_by(report.int_at("owners.{owner}.chains.size"), at => {
+      chain = "owners.{owner}.chains.{at}"
+      companies = List.filled_by(
+        report.int_at("{chain}.links.size"),
+        link => report.text_at("{chain}.links.{link}.company.name"),
+      )
+      "{report.text_at("{chain}.stake.fraction")} ({companies.join(", ")})"
+    })
+
+    (stake, rest) = (
+      report.text_at("owners.{owner}.stake.fraction"),
+      report.text_at("owners.{owner}.other_chains.fraction"),
+    )
+    "{stake} = {listed.join(" + ")} + {rest}"
+  })
+}
+
+test "trips round a loop don't crowd out a real chain" {
+  with_server(() => {
+    ann = new_account("analyst")
+    holdings = [
+      ("Pia", "Acme", 490),
+      ("Birch", "Acme", 500),
+      ("Cedar", "Acme", 10),
+      ("Acme", "Birch", 80),
+      ("Quinn", "Birch", 20),
+      ("Pia", "Cedar", 100),
+    ]
+    acme = enter_group(ann, ["Acme", "Birch", "Cedar"], holdings, issued: [1000])
+    expect chains_shown(ann.get("{acme}/owners"))
+      == ["5/6 = 49/100 (Acme) + 1/100 (Cedar, Acme) + 1/3", "1/6 = 1/10 (Birch, Acme) + 1/15"]
+  })
+}
+
+test "a chain may go part of the way round a loop, from either side" {
+  with_server(() => {
+    ann = new_account("analyst")
+    holdings = [
+      ("Birch", "Acme", 60),
+      ("Cedar", "Acme", 40),
+      ("Cedar", "Birch", 50),
+      ("Birch", "Cedar", 50),
+      ("Pia", "Birch", 50),
+      ("Quinn", "Cedar", 50),
+    ]
+    acme = enter_group(ann, ["Acme", "Birch", "Cedar"], holdings)
+    expect chains_shown(ann.get("{acme}/owners")) == [
+      "8/15 = 3/10 (Birch, Acme) + 1/10 (Birch, Cedar, Acme) + 2/15",
+      "7/15 = 1/5 (Cedar, Acme) + 3/20 (Cedar, Birch, Acme) + 7/60",
+    ]
   })
 }
 

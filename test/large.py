@@ -14,11 +14,11 @@ MOST_SHARES = 10**15
 rng = random.Random(1)
 
 
-def enter(ann, size, holders_of):
+def enter(ann, size, holders_of, most_shares=MOST_SHARES):
     """Each company has the companies that `holders_of` lists, or a new person for each None."""
     companies = [ann.add("/companies", name=f"Company {at}") for at in range(size)]
     for at, company in enumerate(companies):
-        issued = MOST_SHARES - rng.randrange(10**9)
+        issued = most_shares - rng.randrange(min(10**9, most_shares // 2))
         path = f"/companies/{company}/share-classes"
         share_class = ann.add(path, name="A", issued=issued, votes_per_share=10**6)
         holders = holders_of(at, size)
@@ -27,9 +27,9 @@ def enter(ann, size, holders_of):
                 party = {"person": ann.add("/people", name="Person")}
             else:
                 party = {"company": companies[holder]}
-            shares = issued // len(holders) - rng.randrange(10**6)
+            shares = issued // len(holders) - rng.randrange(min(10**6, most_shares // 100))
             ann.add(f"/share-classes/{share_class}/holdings", holder=party, shares=shares)
-    return companies[0]
+    return companies
 
 
 # A name, the number of companies, and who holds each.
@@ -46,7 +46,7 @@ SHAPES = [
 with running():
     analyst = new_analyst()
     for name, size, holders_of in SHAPES:
-        customer = enter(analyst, int(size * SCALE) if size > 1 else 1, holders_of)
+        customer = enter(analyst, int(size * SCALE) if size > 1 else 1, holders_of)[0]
         started = time.monotonic()
         report = analyst.must("GET", f"/companies/{customer}/owners")
         middle = time.monotonic()
@@ -56,3 +56,8 @@ with running():
         stakes = sum(exact(owner["stake"]) for owner in report["owners"])
         assert report["owners"] and stakes + exact(report["unexplained"]) == 1, name
         assert (control["controller"] is not None) == (name == "tower"), name
+
+    ring = enter(analyst, 20, lambda at, size: [(at + 1) % size, None, None, None], 9_999_999)
+    for customer in ring:
+        report = analyst.must("GET", f"/companies/{customer}/owners?chains=100")
+        assert [len(owner["chains"]) for owner in report["owners"]] == [1] * 60

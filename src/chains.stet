@@ -30,10 +30,17 @@ spec fn product(links: [Link]) -> Ratio {
   product(links[..links.size - 1]).times(last.share.ratio())
 }
 
+spec fn names_each_once(links: [Link]) -> Bool {
+  every later in 0..links.size {
+    every earlier in 0..later { links[earlier].company != links[later].company }
+  }
+}
+
 pub spec fn Chain.is_real(self, person: Size, tables: [CapTable]) -> Bool {
   (every at, link in @links { is_holding(reached(person, @links, at), link, tables) })
     and reached(person, @links, @links.size) == :company(customer)
     and @stake.equals(product(@links))
+    and names_each_once(@links)
 }
 
 // A chain that has been followed up from the customer as far as `holder`. `below` is its last link,

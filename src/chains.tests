@@ -13,9 +13,21 @@ test "the strongest chain comes first, even if it's longer" {
   expect shown(tables, 0).is_empty()
 }
 
-test "each time round a loop is another chain" {
+test "a trip round a loop isn't another chain" {
   tables = [company(2, [(:person(0), 1), (:company(1), 1)]), company(2, [(:company(0), 1)])]
-  expect shown(tables, 3) == ["1/2 by [0]", "1/8 by [0, 1, 0]", "1/32 by [0, 1, 0, 1, 0]"]
+  expect shown(tables, 3) == ["1/2 by [0]"]
+}
+
+test "a company's weak chain is listed where all of its strong ones would repeat a company" {
+  // Company 4's two strongest chains go through company 1, so they're no use to that one.
+  tables = [
+    company(100, [(:company(1), 99), (:company(4), 1)]),
+    company(10, [(:company(2), 4), (:company(3), 4), (:company(4), 1), (:person(0), 1)]),
+    company(1, [(:company(4), 1)]),
+    company(1, [(:company(4), 1)]),
+    company(2, [(:company(1), 1)]),
+  ]
+  expect shown(tables, 2) == ["99/1000 by [1, 0]", "1/2000 by [1, 4, 0]"]
 }
 
 test "a closed loop doesn't keep the search going" {
@@ -28,15 +40,15 @@ fn share_of(holder: Holder, table: CapTable) -> Fraction {
   Fraction(structure.nat(units), structure.nat(table.total))
 }
 
-// Lists every chain of at most `depth` links from the holder down to the customer.
-fn every_chain(holder: Holder, tables: [CapTable], depth: Int) -> List<Chain> {
+// Lists every chain from the holder down to the customer that names none of `above`, and no company
+// twice.
+fn every_chain(holder: Holder, tables: [CapTable], above: [Int]) -> List<Chain> {
+  if holder == :company(customer) { return [Chain { stake: fraction.one(), links: [] }] }
   var found = List<Chain>()
-  if holder == :company(customer) { found.push(Chain { stake: fraction.one(), links: [] }) }
-  if depth == 0 { return found }
   for at, table in tables {
-    if not table.held.has(holder) { continue }
+    if above.has(at) or not table.held.has(holder) { continue }
     first: List<Link> = [Link { company: at, share: share_of(holder, table) }]
-    for rest in every_chain(:company(at), tables, depth - 1) {
+    for rest in every_chain(:company(at), tables, above + [at]) {
       found.push(Chain { stake: rest.stake.mul(first[0].share), links: first + rest.links })
     }
   }
@@ -44,23 +56,22 @@ fn every_chain(holder: Holder, tables: [CapTable], depth: Int) -> List<Chain> {
   found
 }
 
-test "the chains are real and different, and no stronger one is left out" (sketch: Sketch) {
-  (tables, most, depth) = (sketch.tables(), 3, 6)
+fn check_chains(tables: [CapTable], people: Size, most: Size) {
   found = strongest(tables, most)
-  for person in 0..person_count {
+  for person in 0..people {
     listed = found.of_person(person)
-    short_chains = every_chain(:person(person), tables, depth)
-    expect listed.size <= most
-    for at, chain in listed {
-      expect chain.links.size > depth or short_chains.has(chain)
-      expect not listed[..at].any(
-        earlier => earlier == chain or chain.stake.is_above(earlier.stake)
-      )
-    }
-
-    for chain in short_chains {
-      expect listed.has(chain)
-        or (listed.size == most and not chain.stake.is_above(listed[most - 1].stake))
-    }
+    var all = every_chain(:person(person), tables, [])
+    all.sort_with((a, b) => a.stake.is_above(b.stake))
+    expect listed.map(chain => chain.stake) == all.first_items(most).map(chain => chain.stake)
+    for at, chain in listed { expect all.has(chain) and not listed[..at].has(chain) }
   }
+}
+
+test "the chains are real and different, and no stronger one is left out" (sketch: Sketch) {
+  check_chains(sketch.tables(), person_count, 3)
+}
+
+test "that holds however the loops are tangled, and however many are asked for" (sketch: Sketch) {
+  tables = sketch.tangle()
+  for most in [1, 2, 3, 5, 100] { check_chains(tables, tables.size, most) }
 }

@@ -38,6 +38,23 @@ pub fn Sketch.tables(self) -> List<CapTable> {
   tables
 }
 
+// A structure with many loops. Each company has a person of its own, who may hold another too. The
+// shares are far apart or else equal, so that a detour is often much weaker, and often ties.
+pub fn Sketch.tangle(self) -> List<CapTable> {
+  var rng = random.new(@seed), tables = List<CapTable>()
+  (size, density) = (4 + rng.below(4), 3 + rng.below(5))
+  for at in 0..size {
+    var held: List<(Holder, Int)> = [(:person(at), 1), (:person(rng.below(size)), 1)]
+    for parent in 0..size {
+      if rng.below(10) < density { held.push((:company(parent), [1, 1, 30, 900][rng.below(4)])) }
+    }
+
+    tables.push(company(held.sum(pair => pair.1), held))
+  }
+
+  tables
+}
+
 // Names the parties. No id is a position, and the names sort the other way from the order of entry.
 pub fn group(tables: [CapTable]) -> Structure {
   Structure {

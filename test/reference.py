@@ -92,7 +92,22 @@ def gaps_of(capital, totals):
     return {gap: stakes_of(gap, completed) for gap in gaps}
 
 
+def every_chain(holder, customer, capital, above=()):
+    """Yields the stake of each chain from the holder to the customer that names no company twice."""
+    if holder == customer:
+        yield 1
+    for company, held in capital.items():
+        if holder in held and company not in above:
+            for rest in every_chain(company, customer, capital, (*above, company)):
+                yield held[holder] * rest
+
+
 def check_chains(owner, customer, capital):
+    strongest = sorted(every_chain(("person", owner["person"]["id"]), customer, capital))[::-1]
+    assert [exact(chain["stake"]) for chain in owner["chains"]] == strongest[:5], owner
+    routes = [tuple(link["company"]["id"] for link in chain["links"]) for chain in owner["chains"]]
+    assert len(set(routes)) == len(routes), owner
+    assert all(len(set(route)) == len(route) for route in routes), owner
     for chain in owner["chains"]:
         holder, product = ("person", owner["person"]["id"]), 1
         for link in chain["links"]:
@@ -102,7 +117,6 @@ def check_chains(owner, customer, capital):
         assert holder == customer and exact(chain["stake"]) == product, owner
     listed = sum(exact(chain["stake"]) for chain in owner["chains"])
     assert listed > 0 and listed + exact(owner["other_chains"]) == exact(owner["stake"]), owner
-    assert len(owner["chains"]) == 5 or listed == exact(owner["stake"]), owner
 
 
 def largest_first(amounts):

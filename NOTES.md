@@ -1,9 +1,7 @@
 # Notes
 
 ## Open questions
-SPEC.md is silent on these. Each says what the service does until the owner decides otherwise.
-
-- **Should a loop be listed once among the chains?** Each trip round it is another chain, so even a small ring can make `?chains=100` fail. Listing only the chains with no loop would be shorter, and would leave more in `other_chains`.
+None.
 
 ## Rules that must always hold
 1. The holdings in a share class never exceed the shares issued.
@@ -14,6 +12,7 @@ SPEC.md is silent on these. Each says what the service does until the owner deci
 6. Only a reviewer sets the threshold, only an analyst changes the register, and a stranger sees nothing.
 7. A report is never approximated. One that's too large fails.
 8. No request gives a company a second class of the same name.
+9. No listed chain names a company twice, and no unlisted chain of that kind is stronger than one listed for the same owner.
 
 ## Other rules
 - `must_disclose` is about the stake alone. Control is a separate report, and an analyst has to read both.
@@ -23,6 +22,7 @@ SPEC.md is silent on these. Each says what the service does until the owner deci
 - For stakes, shares that a company holds in itself are a loop like any other, so the other holders' stakes grow to cover them.
 - Someone whose shares carry votes but no capital isn't an owner, though they can be the controller.
 - Only a person is ever an owner or a controller. A company at the top, with no holders entered, is a gap.
+- Chains that tie come in the same order each time that the same report is asked for.
 - A closed loop's gap is shown at the company where the stake enters the loop.
 - Owners, gaps and blocs are listed largest first. Owners and blocs that tie are in the order that the people were entered.
 - Two people or two companies may have the same name.

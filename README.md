@@ -62,7 +62,7 @@ Send a token as a bearer. Any account may use the GET routes, apart from /accoun
 
 **The owners report** gives each part of the company as an exact `fraction`, and a `percent` that's rounded down.
 - `owners` has each person's `stake`, and whether they `must_disclose`.
-- An owner's `chains` are the strongest 5, or up to 100 by `?chains=`. A chain's `links` run from the person down to the customer, each with the `share` held of that company. Each trip round a loop is another chain, so `other_chains` gives what the unlisted ones add.
+- An owner's `chains` are the strongest 5 that name no company twice, or up to 100 by `?chains=`. A chain's `links` run from the person down to the customer, each with the `share` held of that company. `other_chains` is the rest of the stake, from weaker chains and from trips round loops.
 - `unexplained` is the rest of the company, and `gaps` says where it stops. The reason is `unrecorded_holders`, `no_capital` (no class with capital has been entered) or `closed_loop` (companies that hold all of each other).
 
 **The control report** gives counts of votes as strings, since they can pass 2^53.
@@ -79,11 +79,11 @@ A report gets 30 seconds and 256 MiB, and past those it fails with 504 or 507. I
 | 10,000 direct holders | 0.1 s |
 | A tree of 2,047 companies | 1.4 s |
 | A tower of 1,000 | 5 s |
-| A ring of 200 | 6 s, or 0.4 s with `?chains=0`. It fails with `?chains=100` |
+| A ring of 200 | 0.4 s, even with `?chains=100` |
 | 60 that all hold each other | 3 s, and 24 s for 100 |
 | A tower of 3,000, or a tree of 8,191 | Fails |
 
-Ordinary counts can reach the limit too. With counts of 7 digits that differ in every company, 5,000 companies as direct holders work, but 10,000 fail, as does the tree of 8,191. A ring of just 20 companies with 60 people can fail with `?chains=100`, so ask for fewer chains. When many heavy reports run at once, others have to wait, and may get 429.
+Ordinary counts can reach the limit too. With counts of 7 digits that differ in every company, 5,000 companies as direct holders work, but 10,000 fail, as does the tree of 8,191. A group with many long chains can fail with `?chains=100`, so ask for fewer. When many heavy reports run at once, others have to wait, and may get 429.
 
 ## What's proved, and what isn't
 The proofs about reports start from each company's table of votes or of capital, and end at the report that the route writes as JSON. They cover every report that's given, and don't say that one always is.
@@ -96,7 +96,7 @@ The proofs about reports start from each company's table of votes or of capital,
 - The owners are all the people with a stake, and nobody else. Each is listed once, largest first, and ties are in the order of entry.
 - The listed stakes and the unexplained portion total exactly one, and the gaps add up to that portion.
 - An owner is marked for disclosure exactly when their stake reaches the threshold, and the rounded percentage never says otherwise.
-- Each listed chain leads from its owner to the customer by recorded holdings, and its stake is the product of their shares. `other_chains` is the rest of the owner's stake.
+- Each listed chain leads from its owner to the customer by recorded holdings, names no company twice, and its stake is the product of their shares. `other_chains` is the rest of the owner's stake.
 
 **Proved of the control report**
 - In the customer and in each step, `treasury_votes` are the company's votes in itself, and `total_votes` are all the others. Every majority is of those others, and a company's votes in itself are pooled for nobody.
@@ -110,12 +110,13 @@ The proofs about reports start from each company's table of votes or of capital,
 **Checked at run time**
 - The database refuses any write that would take a class's holdings past its shares issued, or give a company a second class of the same name.
 - The solver for stakes isn't proved, so its answer is checked on every call. It has to meet each company's equation exactly, and may only write off a company that no chain to a person goes through. The proofs about stakes rest on this check.
+- A few companies in loops get a search of their own for chains (src/detours.stet). That isn't proved, so each chain that it finds is checked for a repeated company or a missing holding.
 - Reducing a fraction checks that it divides evenly, and a report checks that the people were read in the order of entry. A report that fails any of these checks gets 500.
 
 **Only tested**
 - Reading the classes and holdings above a company, making each report's tables from them, reading the threshold, and writing the JSON. Both reports of the built program are compared with an independent calculation on random groups.
 - That the solver's answer passes its check, and that fractions are in their lowest terms.
-- That the listed chains are the strongest, and all different.
+- That the listed chains are the strongest, in order and all different, and that as many are listed as were asked for, if there are that many. They're compared with a list of every chain, on random groups.
 - Where each gap is, its size and reason, and the order of the gaps.
 - That no step of control is repeated, that a later step pools the votes of each but the last, and that no company is named twice in one.
 - That a report reads about as much as the customer's group holds, whatever else is in the register.

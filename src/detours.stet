@@ -37,10 +37,9 @@ pub fn Detours.new(tables: [CapTable]) -> Detours {
 }
 
 fn add_offers(edit offers: Heap<Offer>, tables: [CapTable], company: Size, stake: Fraction) {
-  table = tables[company]
-  for each, units in table.held {
+  for each, _ in tables[company].held {
     if each is :company(holder) and holder != customer {
-      share = Fraction(structure.nat(units), structure.nat(table.total))
+      share = tables[company].share(each)
       offers.push(Offer { holder, company, stake: stake.mul(share) }, is_better)
     }
   }

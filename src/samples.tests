@@ -38,15 +38,18 @@ pub fn Sketch.tables(self) -> List<CapTable> {
   tables
 }
 
-// A structure with many loops. Each company has a person of its own, who may hold another too. The
-// shares are far apart or else equal, so that a detour is often much weaker, and often ties.
+// A structure with many loops. Each company has a person of its own, who may hold another too.
+// Every strong chain goes through one company, the gate, and the ways round that are far weaker.
+// Shares take few values, so that chains often tie.
 pub fn Sketch.tangle(self) -> List<CapTable> {
   var rng = random.new(@seed), tables = List<CapTable>()
-  (size, density) = (4 + rng.below(4), 3 + rng.below(5))
+  (size, density, gate) = (4 + rng.below(4), 3 + rng.below(6), rng.below(3))
   for at in 0..size {
     var held: List<(Holder, Int)> = [(:person(at), 1), (:person(rng.below(size)), 1)]
     for parent in 0..size {
-      if rng.below(10) < density { held.push((:company(parent), [1, 1, 30, 900][rng.below(4)])) }
+      if parent != at + 1 and rng.below(10) >= density { continue }
+      shares = if at < gate < parent { 1 } else { [100, 100, 300, 9000][rng.below(4)] }
+      held.push((:company(parent), shares))
     }
 
     tables.push(company(held.sum(pair => pair.1), held))

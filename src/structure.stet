@@ -1,5 +1,6 @@
 // Who holds which shares, as plain values.
 import big { Integer, Nat }
+import ./fraction { Fraction }
 
 // A count of shares. The limit keeps it exact for clients that read JSON numbers as floats.
 pub type Shares = Int where 1 <= it <= 1_000_000_000_000_000
@@ -51,6 +52,10 @@ pub type CapTable { pub readonly total: Amount = 0, pub readonly held: Map<Holde
   claim every _, amount in @held { amount > 0 }
 
 pub fn CapTable.unrecorded(self) -> Amount { @total - @held.values().sum() }
+
+pub fn CapTable.share(self, holder: Holder) -> Fraction {
+  Fraction(nat(@held.get(holder) else panic("it's a recorded holder")), nat(@total))
+}
 
 spec fn shares_of(holder: Holder, holdings: [Holding]) -> Int {
   holdings.sum(holding => if holding.holder == holder { holding.shares } else { 0 })

@@ -40,6 +40,8 @@ SHAPES = [
     ("tree", 255, lambda at, size: [up if up < size else None for up in (2 * at + 1, 2 * at + 2)]),
     ("hub", 100, lambda at, size: [*range(1, size), None] if at == 0 else [0, None]),
     ("all hold all", 25, lambda at, size: [*range(size), None]),
+    ("all hold all above", 25, lambda at, size: [*range(1, size), None] if at else [1, None]),
+    ("two-way ring", 50, lambda at, size: [(at + 1) % size, (at - 1) % size, None]),
     ("crowd", 1, lambda at, size: [None] * int(1000 * SCALE)),
 ]
 

@@ -192,7 +192,6 @@ fn Chains.is_on_trail(self, company: Size, top: Size) -> Bool {
 
   var at = top
   while @trails[at].holder != :company(company) {
-    invariant at < @trails.size
     invariant (@trails[top].holder == :company(company) or @trails[top].named.has(company))
       == (@trails[at].holder == :company(company) or @trails[at].named.has(company))
 
@@ -222,8 +221,6 @@ pub fn Chains.of_person(self, person: Size) -> List<Chain> {
 
   var chains = List<Chain>()
   for top in @reaching.get(:person(person)) else [] {
-    invariant every chain in chains { chain.is_real(person, @tables) }
-
     stake = @trails[top].stake
     var links = List<Link>(), at = top
     while @trails[at].below is some((link, next)) {

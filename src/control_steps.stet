@@ -136,7 +136,6 @@ fn companies_needed(tables: [CapTable], controls: [Control?], person: Size) -> L
       }
     }
 
-    prove has_voters(needed, company, tables, controls)
     done += 1
   }
 

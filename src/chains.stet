@@ -93,7 +93,7 @@ spec fn is_index(reaching: Map<Holder, List<Size>>, trails: [Trail]) -> Bool {
   }
 }
 
-// The trail at `from` could be extended to this holder, for this stake. `is_last` says that that
+// The trail at `from` could be extended to this holder, for this stake. `is_last` says that the
 // trail took the last place at its company, so any weaker ones there are dropped.
 type Offer { from: Size, holder: Holder, stake: Fraction, is_last: Bool }
 

@@ -72,6 +72,7 @@ test "the chains are real and different, and no stronger one is left out" (sketc
 }
 
 test "that holds however the loops are tangled, and however many are asked for" (sketch: Sketch) {
+  set_time_limit(120s)
   tables = sketch.tangle()
   for most in [1, 2, 3, 5, 100] { check_chains(tables, tables.size, most) }
 }

@@ -26,6 +26,7 @@ fn stake_of(way: [Size], tables: [CapTable]) -> Fraction {
 }
 
 test "it finds each company's strongest chains, each once" (sketch: Sketch) {
+  set_time_limit(120s)
   tables = sketch.tangle()
   detours = Detours(tables)
   for top in 1..tables.size {

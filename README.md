@@ -46,6 +46,7 @@ Send a token as a bearer. Any account may use the GET routes, apart from /accoun
 | /share-classes/:id/holdings | GET, POST | `holder`, `shares` | analyst |
 | /holdings/:id | GET, PATCH, DELETE | `shares` | analyst |
 | /threshold | GET, PUT | `percent`, above 0 and up to 100, with at most 4 places | reviewer |
+| /companies/:id/exemption | GET, PUT, DELETE | a `reason` of `listed` or `state_owned` | reviewer |
 | /companies/:id/owners | GET (`?chains=`) | | |
 | /companies/:id/control | GET | | |
 | /accounts | GET, POST | `name`, and a `role` of analyst, reviewer or admin | admin |

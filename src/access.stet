@@ -31,7 +31,7 @@ pub Analyst is verbs.Caller<Text> {
   }
 }
 
-pub check Reviewer { pub id: Int }
+pub check Reviewer { pub id: Int, pub caller: SignedIn<Text> }
 
 pub Reviewer is verbs.Caller<Text> {
   checks = ["reviewer"]
@@ -39,7 +39,8 @@ pub Reviewer is verbs.Caller<Text> {
     claim succeeds == (by.role == Int(Role.reviewer))
 
     if by.role != Int(Role.reviewer) { fail error.forbidden() }
-    Reviewer { id: by.id.to_int() else panic("sign_in gives an account's number") }
+    id = by.id.to_int() else panic("sign_in gives an account's number")
+    Reviewer { id, caller: by }
   }
 }
 
@@ -143,4 +144,17 @@ pub fn thresholds(_: SignedIn<Text>) -> sql.Rows<Thresholds> { Thresholds.rows()
 
 pub fn editable_thresholds(_: Reviewer) -> sql.Writable<Thresholds, sql.Everyone> {
   Thresholds.rows()
+}
+
+pub type Exemptions {}
+
+Exemptions is tables.Shared {
+  name = "exemption"
+  fixed = ["company_id"]
+}
+
+pub fn exemptions(_: SignedIn<Text>) -> sql.Rows<Exemptions> { Exemptions.rows().read_only() }
+
+pub fn editable_exemptions(_: Reviewer) -> sql.Writable<Exemptions, sql.Everyone> {
+  Exemptions.rows()
 }

@@ -122,5 +122,15 @@ pub Migrations is db.Schema {
 
     // The rules cover an exact repeat too, which this would refuse first, without their message.
     db.step("drop_exact_class_name", "alter table share_class drop constraint class_named_once"),
+    db.step(
+      "create_exemption",
+      """
+        create table exemption (
+          company_id bigint primary key references company on delete cascade,
+          reason text not null check (reason in ('listed', 'state_owned')),
+          set_by bigint not null references account,
+          set_at timestamptz not null default now())
+        """,
+    ),
   ]
 }

@@ -16,6 +16,7 @@ import ./people
 import ./share_classes
 import ./holdings
 import ./thresholds
+import ./exemptions
 import ./control_report
 import ./owners_report
 
@@ -31,6 +32,7 @@ fn add_routes(edit router: http.Router<Text>) {
   share_classes.add_routes(edit router)
   holdings.add_routes(edit router)
   thresholds.add_routes(edit router)
+  exemptions.add_routes(edit router)
   control_report.add_routes(edit router)
   owners_report.add_routes(edit router)
   router.health("/healthz", () => true)

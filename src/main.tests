@@ -512,6 +512,64 @@ test "a threshold is above 0 and at most 100, and is never rounded" {
   })
 }
 
+// ## Exemptions
+
+const as_listed: Str = `{"reason":"listed"}`
+const as_state_owned: Str = `{"reason":"state_owned"}`
+
+test "only a reviewer sets, replaces or ends an exemption" {
+  with_server(() => {
+    (ann, rex, roy) = (new_account("analyst"), new_account("reviewer"), new_account("reviewer"))
+    path = "/companies/{add_company(ann, "Acme")}/exemption"
+    other = "/companies/{add_company(ann, "Birch")}/exemption"
+    expect rex.put(other, as_listed).status() == 200
+    expect ann.get(path).status() == 404 and rex.delete(path).status() == 404
+
+    first = rex.put(path, as_listed)
+    expect first.status() == 200
+    expect first.body.starts_with(`{"reason":"listed","set_by":3,"set_at":"2027-03-01`)
+    for refused in [ann, admin()] {
+      expect refused.put(path, as_state_owned).status() == 403
+      expect refused.delete(path).status() == 403
+    }
+
+    for body in [`{"reason":"charity"}`, `{"reason":null}`, `{}`] {
+      expect rex.put(path, body).status() == 400
+    }
+
+    expect ann.get(path).body == first.body
+
+    scenarios.wait(24h)
+    expect roy.put(path, as_state_owned).status() == 200
+    expect ann.get(path).body.starts_with(`{"reason":"state_owned","set_by":4,"set_at":"2027-03-02`)
+    expect rex.delete(path).status() == 204 and ann.get(path).status() == 404
+    expect ann.get(other).text_at("reason") == "listed"
+  })
+}
+
+test "an exemption needs a company, and doesn't stop its deletion" {
+  with_server(() => {
+    (ann, rex) = (new_account("analyst"), new_account("reviewer"))
+    acme = "/companies/{add_company(ann, "Acme")}"
+    expect rex.put("{acme}/exemption", as_listed).status() == 200
+    expect ann.delete(acme).status() == 204
+    expect ann.get("{acme}/exemption").status() == 404
+    expect rex.put("{acme}/exemption", as_listed).status() == 404
+  })
+}
+
+test "reviewers who exempt a company at once leave one's exemption, whole" {
+  with_server(() => {
+    reviewers = List.filled_by(2, _ => new_account("reviewer"))
+    path = "/companies/{add_company(new_account("analyst"), "Acme")}/exemption"
+    bodies = [as_listed, as_state_owned]
+    replies = simulate(only: [], () => tasks.map_index(2, i => reviewers[i].put(path, bodies[i])))
+    kept = admin().get(path)
+    expect replies.all(reply => reply.status() == 200)
+    expect replies.count(reply => reply.body == kept.body) == 1
+  })
+}
+
 // ## Reports
 
 // Pia has few of Acme's shares, but they carry ten votes each, and she has 51% of Parent. Quinn has
@@ -825,6 +883,7 @@ fn set_up_team(name: Str) -> Customer {
   company = add_company(ann, name)
   give(ann, add_class(ann, company, 100, name), "person", add_person(ann, name), 60)
   _ = rex.put("/threshold", `{"percent":20}`)
+  _ = rex.put("/companies/{company}/exemption", as_listed)
 
   // These can be deleted, since nothing refers to them.
   _ = (add_company(ann, name), add_person(ann, name), add_class(ann, company, 1))
@@ -834,7 +893,8 @@ fn set_up_team(name: Str) -> Customer {
     staff_only: ["/accounts/*"],
     refused: [
       (ann, "PUT /threshold"),
-      (rex, "POST PUT PATCH DELETE /* except /threshold"),
+      (ann, "PUT DELETE /companies/:id/exemption"),
+      (rex, "POST PUT PATCH DELETE /* except /threshold /companies/:id/exemption"),
       (admin(), "POST PUT PATCH DELETE /* except /accounts/*"),
     ],
   }
@@ -849,10 +909,12 @@ test "each route keeps the roles to their duties" {
 test "a stranger can't read anything" {
   with_server(() => {
     _ = enter_dual_class_group(new_account("analyst"))
+    rex = new_account("reviewer")
+    _ = rex.put("/companies/1/exemption", as_listed)
     for path in [
       "/accounts", "/threshold", "/people", "/people/1", "/companies", "/companies/1",
       "/companies/1/owners", "/companies/1/control", "/companies/1/share-classes",
-      "/share-classes/1", "/share-classes/1/holdings", "/holdings/1",
+      "/share-classes/1", "/share-classes/1/holdings", "/holdings/1", "/companies/1/exemption",
     ] {
       expect admin().get(path).status() == 200 and anonymous().get(path).status() == 401
     }

@@ -49,6 +49,7 @@ Send a token as a bearer. Any account may use the GET routes, apart from /accoun
 | /companies/:id/exemption | GET, PUT, DELETE | a `reason` of `listed` or `state_owned` | reviewer |
 | /companies/:id/owners | GET (`?chains=`) | | |
 | /companies/:id/control | GET | | |
+| /companies/:id/disclosure | GET | | |
 | /accounts | GET, POST | `name`, and a `role` of analyst, reviewer or admin | admin |
 | /accounts/:id/token | POST, DELETE | | admin |
 

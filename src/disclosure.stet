@@ -1,6 +1,7 @@
-// When a stake calls for disclosure.
+// What calls for disclosure.
 import big { Nat }
 import ./fraction { Fraction }
+import ./structure { Amount, nat }
 
 pub type Percent = Decimal(4)
 pub type Threshold = Percent where 0 < it <= 100
@@ -19,8 +20,29 @@ pub fn must_disclose(stake: Fraction, threshold: Threshold) -> Bool {
   claim if stake.numerator.value() == stake.denominator.value() { result }
   claim if stake.numerator.value() == 0 { not result }
 
-  needed = stake.denominator.mul(Nat.from_u64(u64(threshold.units)))
-  stake.numerator.mul(Nat.from_u64(units_in_whole)).compare(needed) >= 0
+  reaches(stake.numerator, stake.denominator, threshold)
+}
+
+fn reaches(part: Nat, whole: Nat, threshold: Threshold) -> Bool {
+  needed = whole.mul(Nat.from_u64(u64(threshold.units)))
+  part.mul(Nat.from_u64(units_in_whole)).compare(needed) >= 0
+}
+
+pub type Reason = stake | votes | control
+
+// A person's say in the customer. Their bloc has their own votes, and their companies'.
+pub data VotingPower { bloc: Amount, total_votes: Amount, has_control: Bool }
+
+// The stake is a numerator over `whole`, since reducing everyone's would be slow.
+pub fn reasons(stake: Nat, whole: Nat, power: VotingPower, threshold: Threshold) -> List<Reason> {
+  var found = List<Reason>()
+  if reaches(stake, whole, threshold) { found.push(:stake) }
+  if power.bloc > 0 and reaches(nat(power.bloc), nat(power.total_votes), threshold) {
+    found.push(:votes)
+  }
+
+  if power.has_control { found.push(:control) }
+  found
 }
 
 // It rounds down, so a stake that's just short of a threshold is never shown as reaching it.

@@ -44,3 +44,9 @@ fn set_exemption(reviewer: Reviewer, edit tx: Tx, id: Int, new: NewExemption) ->
 fn end_exemption(reviewer: Reviewer, edit tx: Tx, id: Int) {
   tx.must_change("delete from {access.editable_exemptions(reviewer)} where company_id = {id}")
 }
+
+// Returns those of the companies that are exempt.
+pub fn among(caller: SignedIn<Text>, edit tx: Tx, company_ids: [Int]) -> Set<Int> {
+  rows = access.exemptions(caller)
+  Set.of(tx.all<Int>("select company_id from {rows} where company_id = any({company_ids})"))
+}

@@ -19,6 +19,7 @@ import ./thresholds
 import ./exemptions
 import ./control_report
 import ./owners_report
+import ./disclosure_report
 
 fn add_routes(edit router: http.Router<Text>) {
   // A stranger can only ask whether the service is up.
@@ -35,6 +36,7 @@ fn add_routes(edit router: http.Router<Text>) {
   exemptions.add_routes(edit router)
   control_report.add_routes(edit router)
   owners_report.add_routes(edit router)
+  disclosure_report.add_routes(edit router)
   router.health("/healthz", () => true)
 }
 

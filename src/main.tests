@@ -844,6 +844,125 @@ test "a chain may go part of the way round a loop, from either side" {
   })
 }
 
+// ## Disclosure
+
+// Some fields of each item in a list.
+fn rows_at(reply: Reply, list: Str, fields: [Str]) -> List<Text> {
+  List.filled_by(
+    reply.int_at("{list}.size"),
+    at => texts_at(reply, "{list}.{at}.", fields).join(" "),
+  )
+}
+
+fn reasons_at(reply: Reply, list: Str) -> Text {
+  List.filled_by(reply.int_at("{list}.size"), at => reply.text_at("{list}.{at}")).join(" ")
+}
+
+// Each person's name, stake, votes and reasons.
+fn entries_at(reply: Reply, list: Str) -> List<Text> {
+  people = rows_at(reply, list, ["person.name", "stake.fraction", "votes"])
+  List.filled_by(people.size, at => "{people[at]}: {reasons_at(reply, "{list}.{at}.reasons")}")
+}
+
+// `part` is "open" or "excused". Its gaps follow it.
+fn gaps_at(report: Reply, part: Str) -> List<Text> {
+  texts_at(report, part, [".fraction"])
+    + rows_at(report, "{part}_gaps", ["company.name", "reason", "stake.fraction"])
+}
+
+test "someone who controls the customer through layers of 51% is disclosed" {
+  with_server(() => {
+    ann = new_account("analyst")
+    holdings = [
+      ("Birch", "Acme", 51),
+      ("Quinn", "Acme", 49),
+      ("Cedar", "Birch", 51),
+      ("Pia", "Cedar", 51),
+    ]
+    acme = enter_group(ann, ["Acme", "Birch", "Cedar"], holdings)
+    report = ann.get("{acme}/disclosure")
+    expect report.body.starts_with(
+      `{"company":{"id":1,"name":"Acme"},"threshold_percent":25.0000,"total_votes":"100",`
+    )
+    expect report.json_at("disclose.0")
+      == `{"person":{"id":1,"name":"Quinn"},`
+        + `"stake":{"fraction":"49/100","percent":49.0000},"votes":"49","reasons":["stake","votes"]}`
+    expect entries_at(report, "disclose")
+      == ["Quinn 49/100 49: stake votes", "Pia 132651/1000000 51: votes control"]
+    expect report.text_at("open.fraction") == "377349/1000000"
+    expect ann.get("{acme}/owners").json_at("owners.1.must_disclose") == "false"
+    expect ann.get("/companies/99/disclosure").status() == 404
+  })
+}
+
+test "an exemption excuses only what's missing at its own company" {
+  with_server(() => {
+    (ann, rex) = (new_account("analyst"), new_account("reviewer"))
+    holdings = [
+      ("Birch", "Acme", 80),
+      ("Pia", "Acme", 20),
+      ("Quinn", "Birch", 40),
+      ("Cedar", "Birch", 5),
+    ]
+    acme = enter_group(ann, ["Acme", "Birch", "Cedar"], holdings)
+    expect ann.delete("/share-classes/3").status() == 204
+    others = ["owners", "control"].map(route => ann.get("{acme}/{route}").body)
+    first = ann.get("{acme}/disclosure")
+    expect entries_at(first, "disclose") == ["Quinn 8/25 0: stake"]
+    expect gaps_at(first, "excused") == ["0/1"]
+    expect gaps_at(first, "open")
+      == ["12/25", "Birch unrecorded_holders 11/25", "Cedar no_capital 1/25"]
+
+    expect rex.put("/companies/2/exemption", as_listed).status() == 200
+    report = ann.get("{acme}/disclosure")
+    expect report.json_at("disclose") == first.json_at("disclose")
+    expect gaps_at(report, "excused") == ["11/25", "Birch unrecorded_holders 11/25"]
+    expect gaps_at(report, "open") == ["1/25", "Cedar no_capital 1/25"]
+    expect ["owners", "control"].map(route => ann.get("{acme}/{route}").body) == others
+
+    expect rex.delete("/companies/2/exemption").status() == 204
+    expect ann.get("{acme}/disclosure").body == first.body
+  })
+}
+
+test "a single vote that carries no capital decides an enquiry" {
+  with_server(() => {
+    ann = new_account("analyst")
+    acme = add_company(ann, "Acme")
+    silent = add_class(ann, acme, 100, votes: 0)
+    five = ["Mia", "Zed", "Abe", "Kit", "Bo"]
+    for name in five { give(ann, silent, "person", add_person(ann, name), 20) }
+    golden = add_class(ann, acme, 1, name: "Golden", capital: 0)
+    first = ann.get("/companies/{acme}/disclosure")
+    expect entries_at(first, "disclose") == [] and gaps_at(first, "open") == ["0/1"]
+
+    give(ann, golden, "person", add_person(ann, "Pia"), 1)
+    report = ann.get("/companies/{acme}/disclosure")
+    expect entries_at(report, "disclose") == ["Pia 0/1 1: votes control"]
+  })
+}
+
+test "a closed loop is open, though none of its votes are missing" {
+  with_server(() => {
+    ann = new_account("analyst")
+    holdings = [
+      ("Acme", "Acme", 20),
+      ("Pia", "Acme", 44),
+      ("Quinn", "Acme", 20),
+      ("Rae", "Acme", 8),
+      ("Birch", "Acme", 8),
+      ("Birch", "Cedar", 100),
+      ("Cedar", "Birch", 100),
+    ]
+    acme = enter_group(ann, ["Acme", "Birch", "Cedar"], holdings)
+    report = ann.get("{acme}/disclosure")
+    expect report.text_at("total_votes") == "80"
+    expect entries_at(report, "disclose")
+      == ["Pia 11/20 44: stake votes control", "Quinn 1/4 20: stake votes"]
+    expect gaps_at(report, "open") == ["1/10", "Birch closed_loop 1/10"]
+  })
+}
+
 // ## Accounts
 
 test "only an admin hands out tokens, and a new token ends the last one" {
@@ -915,6 +1034,7 @@ test "a stranger can't read anything" {
       "/accounts", "/threshold", "/people", "/people/1", "/companies", "/companies/1",
       "/companies/1/owners", "/companies/1/control", "/companies/1/share-classes",
       "/share-classes/1", "/share-classes/1/holdings", "/holdings/1", "/companies/1/exemption",
+      "/companies/1/disclosure",
     ] {
       expect admin().get(path).status() == 200 and anonymous().get(path).status() == 401
     }

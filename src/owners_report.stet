@@ -50,9 +50,9 @@ data Report is Json {
 }
 
 // A part of the customer. The fraction is exact, and the percentage is rounded down.
-data Portion { fraction: Fraction, percent: Percent }
+pub data Portion { fraction: Fraction, percent: Percent }
 
-fn portion(part: Fraction) -> Portion {
+pub fn portion(part: Fraction) -> Portion {
   Portion { fraction: part, percent: disclosure.percent(part) }
 }
 
@@ -69,9 +69,9 @@ data Chain { stake: Portion, links: List<Link> }
 data Link { company: Party, share: Fraction }
 
 // Where some of the unexplained portion stops, which is where an analyst has to look next.
-data Gap { company: Party, reason: Reason, stake: Portion }
+pub data Gap { company: Party, reason: Reason, stake: Portion }
 
-type Reason = unrecorded_holders | no_capital | closed_loop
+pub type Reason = unrecorded_holders | no_capital | closed_loop
 
 spec fn total(parts: [Fraction]) -> Ratio {
   claim result.bottom > 0
@@ -149,7 +149,7 @@ fn report(group: Structure, threshold: Threshold, most_chains: ChainCount) -> Re
 
   found = stakes.find(group.tables, group.people.size)
   owners = list_owners(group, found, threshold, most_chains)
-  gaps = list_gaps(group, found)
+  gaps = list_gaps(group, found, found.companies_with_gaps())
   unexplained = portion(found.unexplained())
   proof totals_one(
     found,
@@ -205,11 +205,11 @@ fn list_owners(
   owners
 }
 
-fn list_gaps(group: Structure, found: Stakes) -> List<Gap> {
+// Describes the gap at each company in `order`.
+pub fn list_gaps(group: Structure, found: Stakes, order: [Size]) -> List<Gap> {
   claim total(result.map(gap => gap.stake.fraction))
-    .equals(found.over_whole(stakes.sum(found.gaps)))
+    .equals(found.over_whole(order.sum(at => stakes.value_at(found.gaps, at))))
 
-  order = found.companies_with_gaps()
   var gaps = List<Gap>()
   for at, company in order {
     invariant gaps.size == at

@@ -68,7 +68,9 @@ fn plan_for_lookups(edit tx: Tx) {
   _ = tx.one<Text>("select set_config('jit', 'off', true)")
 }
 
-// The same, with positions in place of ids. The customer is the first company, and each other comes
+pub fn Extract.company_ids(self) -> List<Int> { @companies.map(company => company.id) }
+
+// An extract, with positions for its ids. The customer is the first company, and each other comes
 // after one that it holds. The people are in the order that they were entered, which settles ties.
 pub data Structure { companies: List<Party>, people: List<Party>, tables: List<CapTable> }
   where tables.size == companies.size
@@ -79,6 +81,7 @@ pub proof fn in_order_of_entry(group: Structure, earlier: Int, later: Int) {
   claim group.people[earlier].id < group.people[later].id
 }
 
+// Each company and person has the same position for either right.
 pub fn Extract.structure(self, right: Right) -> Structure {
   classes_of = @classes.group_by(class => class.company_id)
   holdings_of = @holdings.group_by(holding => holding.share_class_id)

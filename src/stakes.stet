@@ -76,6 +76,15 @@ pub fn Stakes.gap_at(self, company: Size) -> Fraction {
   Fraction(@gaps[company], @whole)
 }
 
+// Returns a numerator over `whole`.
+pub fn Stakes.sum_of_gaps(self, companies: [Size]) -> Nat {
+  claim result.value() == companies.sum(at => value_at(@gaps, at))
+
+  var total = Nat.zero()
+  for company in companies { total = total.add(@gaps[company]) }
+  total
+}
+
 pub fn Stakes.unexplained(self) -> Fraction {
   claim result.equals(@over_whole(@whole.value() - sum(@people)))
 

@@ -39,7 +39,7 @@ pub fn unit_worths(tables: [CapTable]) -> List<Fraction?> {
 }
 
 // Has an edge from each company to each company that holds it.
-fn holder_graph(tables: [CapTable]) -> Graph {
+pub fn holder_graph(tables: [CapTable]) -> Graph {
   Graph.of(tables, (edges, table) => {
     for holder, _ in table.held {
       if holder is :company(parent) { edges.add(parent) }

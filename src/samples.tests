@@ -10,6 +10,13 @@ pub fn company(issued: Int, held: [(Holder, Int)]) -> CapTable {
   structure.cap_table([class], :capital)
 }
 
+// Records a holder for some of a company's unrecorded shares.
+pub fn with_holding(table: CapTable, holder: Holder, shares: Int) -> CapTable {
+  if shares == 0 { return table }
+  held = table.held.map((each, amount) => (each, Int(amount)))
+  company(Int(table.total), held + [(holder, shares)])
+}
+
 pub const company_count = 5
 pub const person_count = 3
 

@@ -73,6 +73,13 @@ Send a token as a bearer. Any account may use the GET routes, apart from /accoun
 - `blocs` has each person's own and controlled votes in the customer, and `unattributed_votes` has the rest.
 - `steps` shows the majority in each controlled company whose votes were pooled, ending with the customer. A majority may have been enough without some of them.
 
+**The disclosure report** says who must be disclosed, and whether anyone else still might be. People are listed by largest stake, and then in the order of entry.
+- `disclose` has everyone who has `reasons`: their `stake` reaches the threshold, their bloc of `votes` is above zero and reaches that percentage of `total_votes`, or they have `control`.
+- `excused` is the unexplained portion at exempt companies, and `open` is the rest. `excused_gaps` and `open_gaps` say where. An exempt company's recorded holders are still followed.
+- A company has *missing votes* if it isn't exempt, and some have no recorded holder or its `total_votes` is 0. `vote_gaps` lists those, among the customer and the companies with a chain of voting shares to it.
+- In a person's *best case*, their stake grows by `open`. Where votes are missing, they hold the unrecorded ones, or control the company if it has none, and control spreads as usual.
+- `possible` has every other holder of a share in the group who has a reason in their best case. An entry has today's `stake` and `votes`, and the best case's `reasons`. `unknown_person` has those of someone who holds nothing. The report is `complete` if both are empty.
+
 ## Size
 A report gets 30 seconds and 256 MiB, and past those it fails with 504 or 507. It's never approximated. The cost is in the fractions' length, so these times are for the worst share counts, which have 15 digits and differ in every company. The control report took under 0.1 s on each.
 

@@ -3,6 +3,7 @@ import json { Json }
 import server/db
 import server/http { SignedIn }
 import server/verbs { Verbs }
+import ./best_case { Votes }
 import ./disclosure { Reason, Threshold, VotingPower }
 import ./fraction { Fraction }
 import ./owners_report { Gap, Portion, list_gaps, portion }
@@ -37,7 +38,7 @@ pub fn read_enquiry(caller: SignedIn<Text>, customer_id: Int) -> Enquiry {
 pub fn Enquiry.report(self) -> Report {
   group = @extract.structure(:capital)
   is_exempt = group.companies.map(company => @exempt_ids.has(company.id))
-  report(group, @extract.structure(:votes).tables, is_exempt, @threshold)
+  report(group, Votes { tables: @extract.structure(:votes).tables, is_exempt }, @threshold)
 }
 
 pub data Report is Json {
@@ -49,33 +50,52 @@ pub data Report is Json {
   open: Portion,
   excused_gaps: List<Gap>,
   open_gaps: List<Gap>,
+  vote_gaps: List<Party>,
+  // These have today's stake and votes, and the reasons of their best case.
+  possible: List<Entry>,
+  unknown_person: List<Reason>,
+  complete: Bool,
 }
 
 pub data Entry { person: Party, stake: Portion, votes: Amount, reasons: List<Reason> }
 
-// `group` has the companies' tables of capital, and `votes` has theirs of votes.
-fn report(group: Structure, votes: [CapTable], is_exempt: [Bool], threshold: Threshold) -> Report {
-  require votes.size == group.tables.size, is_exempt.size == group.tables.size
+// `group` has the companies' tables of capital.
+fn report(group: Structure, votes: Votes, threshold: Threshold) -> Report {
+  require votes.tables.size == group.tables.size
 
-  powers = voting_powers(votes, group.people.size)
   found = stakes.find(group.tables, group.people.size)
+  with_gaps = found.companies_with_gaps()
+  excused_at = with_gaps.filter(company => votes.is_exempt[company])
+  open_at = with_gaps.filter(company => not votes.is_exempt[company])
+  open = found.sum_of_gaps(open_at)
+
+  powers = voting_powers(votes.tables, group.people.size)
   today = List.filled_by(
     group.people.size,
     person => disclosure.reasons(found.people[person], found.whole, powers[person], threshold),
   )
 
-  with_gaps = found.companies_with_gaps()
-  excused_at = with_gaps.filter(company => is_exempt[company])
-  open_at = with_gaps.filter(company => not is_exempt[company])
+  best = best_case.find(votes, group.people.size)
+  at_best = List<List<Reason>>.filled_by(group.people.size, person => {
+    if not today[person].is_empty() { return [] }
+    disclosure.reasons(found.people[person].add(open), found.whole, best.people[person], threshold)
+  })
+
+  possible = list_people(group, found, powers, at_best)
+  unknown_person = disclosure.reasons(open, found.whole, best.unknown, threshold)
   Report {
     company: group.companies[customer],
     threshold_percent: threshold,
-    total_votes: control.total_votes(votes[customer], customer),
+    total_votes: control.total_votes(votes.tables[customer], customer),
     disclose: list_people(group, found, powers, today),
     excused: portion(Fraction(found.sum_of_gaps(excused_at), found.whole)),
-    open: portion(Fraction(found.sum_of_gaps(open_at), found.whole)),
+    open: portion(Fraction(open, found.whole)),
     excused_gaps: list_gaps(group, found, excused_at),
     open_gaps: list_gaps(group, found, open_at),
+    vote_gaps: votes.gaps().map(at => group.companies[at]).sorted_by(company => company.id),
+    complete: possible.is_empty() and unknown_person.is_empty(),
+    possible,
+    unknown_person,
   }
 }
 

@@ -66,10 +66,10 @@ pub fn Sketch.tangle(self) -> List<CapTable> {
 }
 
 // Names the parties. No id is a position, and the names sort the other way from the order of entry.
-pub fn group(tables: [CapTable]) -> Structure {
+pub fn group(tables: [CapTable], people: Size = person_count) -> Structure {
   Structure {
     companies: List.filled_by(tables.size, at => Party { id: 99 - at, name: "Company {at}" }),
-    people: List.filled_by(person_count, at => Party { id: 10 + at, name: "Person {9 - at}" }),
+    people: List.filled_by(people, at => Party { id: 10 + at, name: "Person {9 - at}" }),
     tables,
   }
 }

@@ -50,6 +50,8 @@ Send a token as a bearer. Any account may use the GET routes, apart from /accoun
 | /companies/:id/owners | GET (`?chains=`) | | |
 | /companies/:id/control | GET | | |
 | /companies/:id/disclosure | GET | | |
+| /companies/:id/sign-offs | GET, POST | `people`, and an optional `note` | reviewer |
+| /sign-offs/:id | GET | | |
 | /accounts | GET, POST | `name`, and a `role` of analyst, reviewer or admin | admin |
 | /accounts/:id/token | POST, DELETE | | admin |
 
@@ -79,6 +81,10 @@ Send a token as a bearer. Any account may use the GET routes, apart from /accoun
 - A company has *missing votes* if it isn't exempt, and some have no recorded holder or its `total_votes` is 0. `vote_gaps` lists those, among the customer and the companies with a chain of voting shares to it.
 - In a person's *best case*, their stake grows by `open`. Where votes are missing, they hold the unrecorded ones, or control the company if it has none, and control spreads as usual.
 - `possible` has every other holder of a share in the group who has a reason in their best case. An entry has today's `stake` and `votes`, and the best case's `reasons`. `unknown_person` has those of someone who holds nothing. The report is `complete` if both are empty.
+
+**A sign-off** saves the whole disclosure `report`, with an `id`, `signed_by`, `signed_at` and the `note` or null. Nothing changes or removes it, and its customer can no longer be deleted. A customer's list has the oldest first, without their reports.
+- `people` has the ids in `disclose`, in any order. Any other people get 409, and a repeated id gets 400.
+- An incomplete report gets 409 without a note. A note has up to 2,000 characters, and gets 400 if it would be blank as a name.
 
 ## Size
 A report gets 30 seconds and 256 MiB, and past those it fails with 504 or 507. It's never approximated. The cost is in the fractions' length, so these times are for the worst share counts, which have 15 digits and differ in every company. The control report took under 0.1 s on each.

@@ -158,3 +158,19 @@ pub fn exemptions(_: SignedIn<Text>) -> sql.Rows<Exemptions> { Exemptions.rows()
 pub fn editable_exemptions(_: Reviewer) -> sql.Writable<Exemptions, sql.Everyone> {
   Exemptions.rows()
 }
+
+pub type SignOffs {}
+
+SignOffs is tables.Shared {
+  name = "sign_off"
+  fixed = ["company_id", "signed_by", "signed_at", "note", "report"]
+}
+
+pub SignOffs is row_ids.Table {
+  Key = Int
+  fn column() -> row_ids.Column { SignOffs.whole().ids_in("id") }
+}
+
+pub fn sign_offs(_: SignedIn<Text>) -> sql.Rows<SignOffs> { SignOffs.rows().read_only() }
+
+pub fn editable_sign_offs(_: Reviewer) -> sql.Writable<SignOffs, sql.Everyone> { SignOffs.rows() }

@@ -132,5 +132,20 @@ pub Migrations is db.Schema {
           set_at timestamptz not null default now())
         """,
     ),
+    db.step(
+      "create_sign_off",
+      """
+        create table sign_off (
+          id bigserial primary key,
+          company_id bigint not null references company,
+          signed_by bigint not null references account,
+          signed_at timestamptz not null default now(),
+          note text,
+          report text not null);
+        create index sign_off_by_company on sign_off (company_id, id)
+        """,
+    ),
+    db_rules.on_update("sign_off_is_final", "sign_off", "false"),
+    db_rules.on_delete("sign_off_is_kept", "sign_off", "false"),
   ]
 }

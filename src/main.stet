@@ -20,6 +20,7 @@ import ./exemptions
 import ./control_report
 import ./owners_report
 import ./disclosure_report
+import ./sign_offs
 
 fn add_routes(edit router: http.Router<Text>) {
   // A stranger can only ask whether the service is up.
@@ -37,6 +38,7 @@ fn add_routes(edit router: http.Router<Text>) {
   control_report.add_routes(edit router)
   owners_report.add_routes(edit router)
   disclosure_report.add_routes(edit router)
+  sign_offs.add_routes(edit router)
   router.health("/healthz", () => true)
 }
 

@@ -1050,6 +1050,153 @@ test "a closed loop is open, though none of its votes are missing" {
   })
 }
 
+// ## Sign-offs
+
+fn sign_off(reviewer: TestClient, customer: Str, people: [Int], note: Str? = none) -> Reply {
+  var body = json.object().put("people", people)
+  if note is some(text) { body = body.put("note", text) }
+  reviewer.post("{customer}/sign-offs", body.finish())
+}
+
+fn is_refused_for_people(reply: Reply) -> Bool {
+  reply.status() == 409 and reply.contains("aren't exactly the people")
+}
+
+// Pia is person 1, Quinn 2 and Rae 3, and their holdings have the same ids.
+fn enter_three_holders(ann: TestClient) -> Text {
+  enter_group(ann, ["Acme"], [("Pia", "Acme", 60), ("Quinn", "Acme", 30), ("Rae", "Acme", 10)])
+}
+
+test "an incomplete report is only signed off with a note" {
+  with_server(() => {
+    (ann, rex) = (new_account("analyst"), new_account("reviewer"))
+    acme = "/companies/{add_company(ann, "Acme")}"
+    first = ann.get("{acme}/disclosure")
+    expect entries_at(first, "disclose") == [] and doubts(first) == ["unknown: stake control"]
+    expect first.text_at("open.fraction") == "1/1" and vote_gaps(first) == ["Acme"]
+
+    refused = sign_off(rex, acme, [])
+    expect refused.status() == 409 and refused.contains("needs a note")
+    expect is_refused_for_people(sign_off(rex, acme, [1]))
+    expect sign_off(rex, acme, [], " ").status() == 400
+    expect sign_off(rex, acme, [], "Papers requested").status() == 201
+
+    expect rex.put("{acme}/exemption", as_state_owned).status() == 200
+    second = ann.get("{acme}/disclosure")
+    expect second.text_at("excused.fraction") == "1/1" and doubts(second) == []
+    expect sign_off(rex, acme, []).status() == 201
+
+    list = ann.get("{acme}/sign-offs")
+    expect rows_at(list, "items", ["id", "signed_by"]) == ["1 3", "2 3"]
+    expect list.text_at("items.0.note") == "Papers requested"
+    expect list.json_at("items.1.note") == "null" and not list.body.contains("report")
+    expect ann.get("/sign-offs/1").json_at("report") == first.body
+    expect ann.delete(acme).status() == 409
+  })
+}
+
+test "a sign-off names exactly the people, and reads the same whatever happens afterwards" {
+  with_server(() => {
+    (ann, rex) = (new_account("analyst"), new_account("reviewer"))
+    acme = enter_three_holders(ann)
+    wrong: List<List<Int>> = [[], [1], [1, 2, 3], [1, 3], [1, 2, 99]]
+    for people in wrong {
+      expect is_refused_for_people(sign_off(rex, acme, people))
+      expect is_refused_for_people(sign_off(rex, acme, people, "A note doesn't help"))
+    }
+
+    expect sign_off(ann, acme, [2, 1]).status() == 403
+    retrying = rex.with_header("idempotency-key", "k")
+    signed = sign_off(retrying, acme, [2, 1])
+    expect signed.status() == 201 and signed.json_at("report") == ann.get("{acme}/disclosure").body
+    expect signed.body.starts_with(`{"id":1,"signed_by":3,"signed_at":"2027-03-01`)
+    expect sign_off(retrying, acme, [2, 1]).body == signed.body
+
+    expect ann.delete("/holdings/2").status() == 204 and ann.delete("/people/2").status() == 204
+    expect ann.patch("/holdings/3", `{"shares":40}`).status() == 200
+    expect ann.patch("/people/1", named("Pia Stone")).status() == 200
+    expect ann.patch(acme, named("Acme Two")).status() == 200
+    expect rex.put("/threshold", `{"percent":10}`).status() == 200
+    scenarios.kill()
+    scenarios.start([])
+    expect ann.get("/sign-offs/1").body == signed.body
+    expect sign_off(retrying, acme, [2, 1]).body == signed.body
+    expect ann.get("{acme}/sign-offs").int_at("items.size") == 1
+  })
+}
+
+test "a sign-off needs a customer, people who aren't repeated, and any note within its limits" {
+  with_server(() => {
+    (ann, rex) = (new_account("analyst"), new_account("reviewer"))
+    acme = enter_three_holders(ann)
+    expect sign_off(rex, "/companies/99", []).status() == 404
+    expect sign_off(rex, acme, [1, 2, 1]).status() == 400
+    for body in [`{}`, `{"people":null}`, `{"people":["Pia"]}`] {
+      expect rex.post("{acme}/sign-offs", body).status() == 400
+    }
+
+    for note in ["", "\u{200b}\u{a0}", "x".repeat(2001), "a\u{0}b"] {
+      expect sign_off(rex, acme, [1, 2], note).status() == 400
+    }
+
+    expect ann.get("{acme}/sign-offs").int_at("items.size") == 0
+    expect sign_off(rex, acme, [1, 2], "é".repeat(2000)).text_at("note") == "é".repeat(2000)
+    expect rex.post("{acme}/sign-offs", `{"people":[1,2],"note":null}`).status() == 201
+  })
+}
+
+test "a customer's own sign-offs come in pages, and don't stop a parent's deletion" {
+  with_server(() => {
+    (ann, rex) = (new_account("analyst"), new_account("reviewer"))
+    acme = enter_group(ann, ["Acme", "Birch", "Cedar"], [("Birch", "Acme", 100)])
+    for customer in [acme, "/companies/3", acme, acme] { _ = sign_off(rex, customer, [], "Asked") }
+    page = ann.get("{acme}/sign-offs?limit=2")
+    expect rows_at(page, "items", ["id"]) == ["1", "3"]
+    expect rows_at(ann.get("{acme}/sign-offs?after={page.text_at("next")}"), "items", ["id"])
+      == ["4"]
+
+    for path in ["/holdings/1", "/share-classes/2", "/companies/2"] {
+      expect ann.delete(path).status() == 204
+    }
+
+    expect ann.get("/sign-offs/1").text_at("report.vote_gaps.0.name") == "Birch"
+    expect ann.get("/companies/2/sign-offs").status() == 404
+    expect ann.get("/sign-offs/99").status() == 404
+  })
+}
+
+test "a retry doesn't sign off twice, even if a reply is lost" {
+  with_server(() => {
+    acme = enter_three_holders(new_account("analyst"))
+    retrying = new_account("reviewer").with_header("idempotency-key", "k")
+    _ = simulate(only: [:lost_reply], () => sign_off(retrying, acme, [1, 2]))
+    expect sign_off(retrying, acme, [1, 2]).status() == 201
+    expect test_db.rows("select id from sign_off").size == 1
+  })
+}
+
+test "a sign-off that races changes holds a report that was once true, of the people it named" {
+  with_server(() => {
+    (ann, rex, roy) = (new_account("analyst"), new_account("reviewer"), new_account("reviewer"))
+    acme = enter_three_holders(ann)
+    first = ann.get("{acme}/disclosure").body
+    _ = simulate(only: [], () => tasks.map_index(2, i => {
+      if i == 0 {
+        // The old holdings with the new threshold would name the same two people.
+        expect ann.patch("/holdings/2", `{"shares":5}`).status() == 200
+        expect roy.put("/threshold", `{"percent":20}`).status() == 200
+      } else {
+        reply = sign_off(rex, acme, [1, 2], "Seen")
+        expect is_refused_for_people(reply) or reply.json_at("report") == first
+      }
+
+      i
+    }))
+
+    expect test_db.rows("select report from sign_off").all(row => row[0] == first)
+  })
+}
+
 // ## Accounts
 
 test "only an admin hands out tokens, and a new token ends the last one" {
@@ -1087,9 +1234,13 @@ test "a token is one account's, and the admin's setting outlasts its stored toke
 fn set_up_team(name: Str) -> Customer {
   (ann, rex) = (new_account("analyst"), new_account("reviewer"))
   company = add_company(ann, name)
-  give(ann, add_class(ann, company, 100, name), "person", add_person(ann, name), 60)
+  class = add_class(ann, company, 100, name)
+  holders = [add_person(ann, name), add_person(ann, name)]
+  give(ann, class, "person", holders[0], 60)
+  give(ann, class, "person", holders[1], 25)
   _ = rex.put("/threshold", `{"percent":20}`)
   _ = rex.put("/companies/{company}/exemption", as_listed)
+  expect sign_off(rex, "/companies/{company}", holders, name).status() == 201
 
   // These can be deleted, since nothing refers to them.
   _ = (add_company(ann, name), add_person(ann, name), add_class(ann, company, 1))
@@ -1100,7 +1251,11 @@ fn set_up_team(name: Str) -> Customer {
     refused: [
       (ann, "PUT /threshold"),
       (ann, "PUT DELETE /companies/:id/exemption"),
-      (rex, "POST PUT PATCH DELETE /* except /threshold /companies/:id/exemption"),
+      (ann, "POST /companies/:id/sign-offs"),
+      (
+        rex,
+        "POST PUT PATCH DELETE /* except /threshold /companies/:id/exemption /companies/:id/sign-offs",
+      ),
       (admin(), "POST PUT PATCH DELETE /* except /accounts/*"),
     ],
   }
@@ -1117,11 +1272,12 @@ test "a stranger can't read anything" {
     _ = enter_dual_class_group(new_account("analyst"))
     rex = new_account("reviewer")
     _ = rex.put("/companies/1/exemption", as_listed)
+    _ = sign_off(rex, "/companies/1", [1, 2])
     for path in [
       "/accounts", "/threshold", "/people", "/people/1", "/companies", "/companies/1",
       "/companies/1/owners", "/companies/1/control", "/companies/1/share-classes",
       "/share-classes/1", "/share-classes/1/holdings", "/holdings/1", "/companies/1/exemption",
-      "/companies/1/disclosure",
+      "/companies/1/disclosure", "/companies/1/sign-offs", "/sign-offs/1",
     ] {
       expect admin().get(path).status() == 200 and anonymous().get(path).status() == 401
     }

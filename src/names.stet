@@ -7,8 +7,10 @@ import server/http
 // A name is only a label. Two people or two companies may have the same one.
 pub type Name = Text where is_name(it), "must have 1 to 200 characters, and not be blank"
 
-pub fn is_name(text: Str) -> Bool {
-  text.char_count() <= 200 and not text.chars.all(char => char.is_space() or is_invisible(char))
+pub fn is_name(text: Str) -> Bool { text.char_count() <= 200 and not is_blank(text) }
+
+pub fn is_blank(text: Str) -> Bool {
+  text.chars.all(char => char.is_space() or is_invisible(char))
 }
 
 fn is_invisible(char: Char) -> Bool {

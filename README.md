@@ -51,7 +51,7 @@ Send a token as a bearer. Any account may use the GET routes, apart from /accoun
 | /companies/:id/control | GET | | |
 | /companies/:id/disclosure | GET | | |
 | /companies/:id/sign-offs | GET, POST | `people`, and an optional `note` | reviewer |
-| /sign-offs/:id | GET | | |
+| /sign-offs/:id, /sign-offs/:id/changes | GET | | |
 | /accounts | GET, POST | `name`, and a `role` of analyst, reviewer or admin | admin |
 | /accounts/:id/token | POST, DELETE | | admin |
 
@@ -85,6 +85,7 @@ Send a token as a bearer. Any account may use the GET routes, apart from /accoun
 **A sign-off** saves the whole disclosure `report`, with an `id`, `signed_by`, `signed_at` and the `note` or null. Nothing changes or removes it, and its customer can no longer be deleted. A customer's list has the oldest first, without their reports.
 - `people` has the ids in `disclose`, in any order. Any other people get 409, and a repeated id gets 400.
 - An incomplete report gets 409 without a note. A note has up to 2,000 characters, and gets 400 if it would be blank as a name.
+- Its changes compare the people in its `disclose` with today's. They have today's entries for those `added`, the saved ones for those `removed`, and today's `complete`.
 
 ## Size
 A report gets 30 seconds and 256 MiB, and past those it fails with 504 or 507. It's never approximated. The cost is in the fractions' length, so these times are for the worst share counts, which have 15 digits and differ in every company. The control report took under 0.1 s on each.

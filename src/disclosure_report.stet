@@ -59,6 +59,8 @@ pub data Report is Json {
 
 pub data Entry { person: Party, stake: Portion, votes: Amount, reasons: List<Reason> }
 
+pub fn Report.disclosed_ids(self) -> Set<Int> { Set.of(@disclose.map(entry => entry.person.id)) }
+
 // `group` has the companies' tables of capital.
 fn report(group: Structure, votes: Votes, threshold: Threshold) -> Report {
   require votes.tables.size == group.tables.size

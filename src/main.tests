@@ -1080,6 +1080,7 @@ test "an incomplete report is only signed off with a note" {
     expect is_refused_for_people(sign_off(rex, acme, [1]))
     expect sign_off(rex, acme, [], " ").status() == 400
     expect sign_off(rex, acme, [], "Papers requested").status() == 201
+    expect ann.get("/sign-offs/1/changes").json_at("complete") == "false"
 
     expect rex.put("{acme}/exemption", as_state_owned).status() == 200
     second = ann.get("{acme}/disclosure")
@@ -1091,6 +1092,7 @@ test "an incomplete report is only signed off with a note" {
     expect list.text_at("items.0.note") == "Papers requested"
     expect list.json_at("items.1.note") == "null" and not list.body.contains("report")
     expect ann.get("/sign-offs/1").json_at("report") == first.body
+    expect ann.get("/sign-offs/1/changes").body == `{"added":[],"removed":[],"complete":true}`
     expect ann.delete(acme).status() == 409
   })
 }
@@ -1122,6 +1124,12 @@ test "a sign-off names exactly the people, and reads the same whatever happens a
     expect ann.get("/sign-offs/1").body == signed.body
     expect sign_off(retrying, acme, [2, 1]).body == signed.body
     expect ann.get("{acme}/sign-offs").int_at("items.size") == 1
+
+    changes = ann.get("/sign-offs/1/changes")
+    expect entries_at(changes, "added") == ["Rae 2/5 40: stake votes"]
+    expect entries_at(changes, "removed") == ["Quinn 3/10 30: stake votes"]
+    expect changes.json_at("removed.0") == signed.json_at("report.disclose.1")
+    expect changes.json_at("complete") == "true"
   })
 }
 
@@ -1160,8 +1168,9 @@ test "a customer's own sign-offs come in pages, and don't stop a parent's deleti
     }
 
     expect ann.get("/sign-offs/1").text_at("report.vote_gaps.0.name") == "Birch"
-    expect ann.get("/companies/2/sign-offs").status() == 404
-    expect ann.get("/sign-offs/99").status() == 404
+    for path in ["/companies/2/sign-offs", "/sign-offs/99", "/sign-offs/99/changes"] {
+      expect ann.get(path).status() == 404
+    }
   })
 }
 
@@ -1238,6 +1247,7 @@ fn set_up_team(name: Str) -> Customer {
   holders = [add_person(ann, name), add_person(ann, name)]
   give(ann, class, "person", holders[0], 60)
   give(ann, class, "person", holders[1], 25)
+  _ = ann.patch("/share-classes/{class}", `{"issued":100}`)
   _ = rex.put("/threshold", `{"percent":20}`)
   _ = rex.put("/companies/{company}/exemption", as_listed)
   expect sign_off(rex, "/companies/{company}", holders, name).status() == 201
@@ -1277,7 +1287,7 @@ test "a stranger can't read anything" {
       "/accounts", "/threshold", "/people", "/people/1", "/companies", "/companies/1",
       "/companies/1/owners", "/companies/1/control", "/companies/1/share-classes",
       "/share-classes/1", "/share-classes/1/holdings", "/holdings/1", "/companies/1/exemption",
-      "/companies/1/disclosure", "/companies/1/sign-offs", "/sign-offs/1",
+      "/companies/1/disclosure", "/companies/1/sign-offs", "/sign-offs/1", "/sign-offs/1/changes",
     ] {
       expect admin().get(path).status() == 200 and anonymous().get(path).status() == 401
     }

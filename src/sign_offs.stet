@@ -11,12 +11,14 @@ import server/row_ids { Id }
 import server/verbs { Verbs }
 import ./access { Reviewer, SignOffs }
 import ./companies { Company }
-import ./disclosure_report { Report }
+import ./disclosure_report { Entry, Report }
 import ./names
+import ./register { Party }
 
 pub fn add_routes(edit router: http.Router<Text>) {
   router.query("GET /companies/:id/sign-offs", list_sign_offs)
   router.query("GET /sign-offs/:id", show_sign_off)
+  router.read("GET /sign-offs/:id/changes", show_changes)
 
   // The body has room for more people than a report can hold.
   router.with(http.Options { max_body: 8 << 20 }, group => {
@@ -45,7 +47,7 @@ fn list_sign_offs(
   tx.page<Summary>(access.sign_offs(caller).where("company_id = {id}"), "id", paging.page())
 }
 
-data Saved is Row { summary: Summary, company_id: Int, report: json.AsText<RawJson> }
+data Saved is Row { summary: Summary, report: json.AsText<RawJson> }
 
 fn show_sign_off(caller: SignedIn<Text>, edit tx: Tx, id: Int) -> SignOff {
   saved = error.found(tx.find<Saved>(access.sign_offs(caller), id))
@@ -65,8 +67,7 @@ data NewSignOff is Json { people: PersonIds, note: Note? }
 type Refusal = wrong_people | needs_note
 
 fn refusal(report: Report, new: NewSignOff) -> Refusal? {
-  disclosed = Set.of(report.disclose.map(entry => entry.person.id))
-  if disclosed != Set.of(new.people) { return :wrong_people }
+  if report.disclosed_ids() != Set.of(new.people) { return :wrong_people }
   if not report.complete and new.note is none { return :needs_note }
   none
 }
@@ -102,4 +103,36 @@ fn save(reviewer: Reviewer, edit tx: Tx, approved: Approved) -> Created<SignOff>
     returning id, signed_by, signed_at, note
     """))
   Created(summary.with_report(approved.report))
+}
+
+// ## Changes since
+
+// The entries stay as they were written, so that their fractions needn't be read.
+data Disclosed is Row { company_id: Int, entries: json.AsText<List<RawJson>>? }
+data SavedEntry is Json { person: Party }
+
+data Changes is Json { added: List<Entry>, removed: List<RawJson>, complete: Bool }
+
+fn show_changes(caller: SignedIn<Text>, request: http.Request, id: Int) -> http.Response {
+  signed = error.found(db.one<Disclosed>("""
+    select company_id, report::json -> 'disclose' as entries
+    from {access.sign_offs(caller)} where id = {id}
+    """))
+  entries = signed.entries else panic("every report has `disclose`")
+  enquiry = disclosure_report.read_enquiry(caller, signed.company_id)
+  http.json(200, request.compute(() => json.encode(changes(entries.value, enquiry.report()))))
+}
+
+fn changes(saved: [RawJson], today: Report) -> Changes {
+  (saved_ids, todays_ids) = (Set.of(saved.map(person_id)), today.disclosed_ids())
+  Changes {
+    added: today.disclose.filter(entry => not saved_ids.has(entry.person.id)),
+    removed: saved.filter(entry => not todays_ids.has(person_id(entry))),
+    complete: today.complete,
+  }
+}
+
+fn person_id(saved: RawJson) -> Int {
+  entry = saved.decode<SavedEntry>() catch _ { panic("every entry has a person") }
+  entry.person.id
 }

@@ -3,7 +3,7 @@
 from concurrent.futures import ThreadPoolExecutor
 from fractions import Fraction
 
-from service import PORT, Client, exact, new_analyst, running
+from service import PORT, Client, disclosed_ids, exact, new_account, new_analyst, running
 
 
 def race_for_shares(ann):
@@ -62,14 +62,46 @@ def read_while_changing(ann):
         changes.result()
 
 
+def sign_while_changing(ann, rex):
+    """The company is only exempt while Pia holds none of it, so no true report has both."""
+    company, person = ann.add("/companies", name="Dale"), ann.add("/people", name="Pia")
+    path = f"/companies/{company}"
+    holdings = f"/share-classes/{ann.add(f'{path}/share-classes', name='A', issued=10)}/holdings"
+
+    def change():
+        analyst, reviewer = Client(ann.token, PORT + 1), Client(rex.token, PORT + 1)
+        for _ in range(100):
+            holding = analyst.add(holdings, holder={"person": person}, shares=6)
+            analyst.must("DELETE", f"/holdings/{holding}")
+            reviewer.must("PUT", f"{path}/exemption", {"reason": "listed"})
+            reviewer.must("DELETE", f"{path}/exemption")
+
+    signed = []
+    with ThreadPoolExecutor(1) as pool:
+        changes = pool.submit(change)
+        while not changes.done():
+            for people in [[], [person]]:
+                status, reply = rex.call("POST", f"{path}/sign-offs", {"people": people, "note": "Seen"})
+                assert status in (201, 409), reply
+                if status == 201:
+                    assert disclosed_ids(reply["report"]) == people, reply
+                    assert not (people and exact(reply["report"]["excused"])), reply
+                    signed.append(reply)
+        changes.result()
+    return signed
+
+
 with running(), running(PORT + 1):
     analyst = new_analyst()
     acme = race_for_shares(analyst)
     for _ in range(20):
         race_for_name(analyst)
     read_while_changing(analyst)
+    sign_offs = sign_while_changing(analyst, new_account("reviewer"))
 
 with running():
     report = Client(analyst.token).must("GET", f"/companies/{acme}/owners")
     assert [exact(owner["stake"]) for owner in report["owners"]] == [Fraction(7, 100)] * 14
     assert exact(report["unexplained"]) == Fraction(2, 100)
+    reader = Client(analyst.token)
+    assert sign_offs and [reader.must("GET", f"/sign-offs/{s['id']}") for s in sign_offs] == sign_offs

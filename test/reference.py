@@ -1,25 +1,28 @@
 #!/usr/bin/env python3
-"""Enters random groups, and compares both reports with a plain reading of the brief."""
+"""Enters random groups, and compares each report with a plain reading of its rules."""
 import math
 import random
 from collections import Counter
 from fractions import Fraction
 
-from service import exact, new_analyst, running
+from service import exact, new_account, new_analyst, running
 
 
 def enter_group(ann, rng):
     """Returns the people, and for each right and company, its total and each holder's fraction.
 
     The votes that a company holds in itself are in neither, and are counted as "treasury".
+    It also returns the holders of any share in each company.
     """
     companies = [("company", ann.add("/companies", name=rng.choice("ABC"))) for _ in range(6)]
     people = [("person", ann.add("/people", name=rng.choice("PQR"))) for _ in range(3)]
     parts, sizes = {"votes": {}, "capital": {}}, {"votes": {}, "capital": {}, "treasury": {}}
+    members = {company: set() for company in companies}
     for company in companies:
         totals, held = Counter(), {right: Counter() for right in parts}
         for name in "AB"[: rng.choice([0, 1, 1, 1, 2, 2])]:
             holders = rng.sample(companies + people, rng.randint(1, 3))
+            members[company].update(holders)
             scale = rng.choice([4, 10**14])
             shares = {holder: rng.randint(1, scale) for holder in holders}
             issued = sum(shares.values()) + rng.choice([0, 0, 1])
@@ -37,7 +40,7 @@ def enter_group(ann, rng):
         for right in parts:
             parts[right][company] = {h: Fraction(n, totals[right]) for h, n in held[right].items()}
             sizes[right][company] = totals[right]
-    return people, parts, sizes
+    return people, parts, sizes, members
 
 
 def stakes_of(person, capital):
@@ -181,15 +184,92 @@ def compare_control(ann, people, votes, totals, treasury):
         seen[f"{len(report['steps'])} steps"] += 1
 
 
+def standing(person, stake, customer, votes, total, percent):
+    """Returns the person's bloc and reasons."""
+    controlled = controlled_by(person, votes)
+    bloc = total * sum(votes[customer].get(holder, 0) for holder in [person, *controlled])
+    tests = {
+        "stake": 100 * stake >= percent,
+        "votes": bloc > 0 and 100 * bloc >= percent * total,
+        "control": customer in controlled,
+    }
+    return bloc, [reason for reason, holds in tests.items() if holds]
+
+
+def with_missing_votes(person, votes, missing):
+    """A company with no votes has no holders of any, so this gives the person all of it."""
+    rest = {c: 1 - sum(votes[c].values()) for c in missing}
+    return votes | {c: votes[c] | {person: votes[c].get(person, 0) + rest[c]} for c in missing}
+
+
+def compare_disclosure(ann, people, votes, totals, members, exempt, percent):
+    """It takes the stakes and gaps from the owners report, which has been compared already."""
+    missing = [c for c in votes if c not in exempt and sum(votes[c].values()) < 1]
+    for company, total in totals.items():
+        report = ann.must("GET", f"/companies/{company[1]}/disclosure")
+        owners = ann.must("GET", f"/companies/{company[1]}/owners")
+        assert report["company"] == owners["company"] and report["threshold_percent"] == percent
+        assert report["total_votes"] == str(total), report
+        for part, is_exempt in [("open", False), ("excused", True)]:
+            gaps = [g for g in owners["gaps"] if (("company", g["company"]["id"]) in exempt) == is_exempt]
+            assert report[f"{part}_gaps"] == gaps, report
+            assert exact(report[part]) == sum(exact(gap["stake"]) for gap in gaps), report
+
+        voters = holders_above(company, votes) | {company}
+        assert [c["id"] for c in report["vote_gaps"]] == [c[1] for c in missing if c in voters], report
+
+        def at_best(person, stake):
+            filled = with_missing_votes(person, votes, missing)
+            return standing(person, stake + exact(report["open"]), company, filled, total, percent)[1]
+
+        stakes = {owner["person"]["id"]: exact(owner["stake"]) for owner in owners["owners"]}
+        expected = {"disclose": [], "possible": []}
+        for person in sorted(people, key=lambda person: -stakes.get(person[1], 0)):
+            stake = stakes.get(person[1], 0)
+            bloc, reasons = standing(person, stake, company, votes, total, percent)
+            if reasons:
+                expected["disclose"].append((person[1], stake, bloc, reasons))
+            elif person in holders_above(company, members) and at_best(person, stake):
+                expected["possible"].append((person[1], stake, bloc, at_best(person, stake)))
+        for name, entries in expected.items():
+            listed = [
+                (e["person"]["id"], exact(e["stake"]), int(e["votes"]), e["reasons"])
+                for e in report[name]
+            ]
+            assert listed == entries, report
+            seen.update(f"{name} for {reason}" for entry in entries for reason in entry[3])
+
+        unknown = at_best(("person", None), 0)
+        assert report["unknown_person"] == unknown, report
+        assert report["complete"] == (not expected["possible"] and not unknown), report
+        seen["complete despite gaps"] += report["complete"] and bool(report["vote_gaps"])
+
+
+def review(rex, companies, rng):
+    """Exempts some companies and sets a threshold, and returns both."""
+    exempt, percent = rng.sample(companies, rng.randrange(3)), rng.choice([1, 10, 25, 50, 100])
+    for _, company in exempt:
+        rex.must("PUT", f"/companies/{company}/exemption", {"reason": "listed"})
+    rex.must("PUT", "/threshold", {"percent": percent})
+    return exempt, percent
+
+
 seen = Counter()
 with running():
-    analyst = new_analyst()
+    analyst, reviewer = new_analyst(), new_account("reviewer")
     for seed in range(60):
-        group, parts, sizes = enter_group(analyst, random.Random(seed))
+        rng = random.Random(seed)
+        group, parts, sizes, members = enter_group(analyst, rng)
         compare_owners(analyst, group, parts["capital"], sizes["capital"])
         compare_control(analyst, group, parts["votes"], sizes["votes"], sizes["treasury"])
+        settings = review(reviewer, list(members), rng)
+        compare_disclosure(analyst, group, parts["votes"], sizes["votes"], members, *settings)
+        reviewer.must("PUT", "/threshold", {"percent": 25})
 
 # The groups have to reach the cases that this is meant to compare.
 for case in ["unrecorded_holders", "no_capital", "closed_loop", "0 steps", "3 steps"]:
     assert seen[case], seen
 assert seen["a parent's treasury"], seen
+for reason in ["stake", "votes", "control"]:
+    assert seen[f"disclose for {reason}"] and seen[f"possible for {reason}"], seen
+assert seen["complete despite gaps"], seen

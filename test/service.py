@@ -58,11 +58,19 @@ def wait_until_ready(server, port):
     raise TimeoutError("the server didn't start")
 
 
-def new_analyst():
+def new_account(role):
     admin = Client(ADMIN_TOKEN)
-    account = admin.add("/accounts", name="Ann", role="analyst")
+    account = admin.add("/accounts", name=role, role=role)
     return Client(admin.must("POST", f"/accounts/{account}/token")["token"])
+
+
+def new_analyst():
+    return new_account("analyst")
 
 
 def exact(portion):
     return Fraction(portion["fraction"])
+
+
+def disclosed_ids(report):
+    return [entry["person"]["id"] for entry in report["disclose"]]

@@ -1143,6 +1143,9 @@ test "a sign-off needs a customer, people who aren't repeated, and any note with
       expect rex.post("{acme}/sign-offs", body).status() == 400
     }
 
+    // So many people are too large a body for any other route.
+    expect is_refused_for_people(sign_off(rex, acme, List.filled_by(10_000, at => 1_000_000 + at)))
+
     for note in ["", "\u{200b}\u{a0}", "x".repeat(2001), "a\u{0}b"] {
       expect sign_off(rex, acme, [1, 2], note).status() == 400
     }

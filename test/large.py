@@ -1,5 +1,5 @@
 #!/usr/bin/env python3
-"""Runs both reports on large groups of each awkward shape, with the largest share counts.
+"""Runs each report and a sign-off on large groups of each awkward shape, with the largest share counts.
 
 A number as its argument multiplies the sizes.
 """
@@ -7,7 +7,7 @@ import random
 import sys
 import time
 
-from service import exact, new_analyst, running
+from service import disclosed_ids, exact, new_account, new_analyst, running
 
 SCALE = float(sys.argv[1]) if len(sys.argv) > 1 else 1
 MOST_SHARES = 10**15
@@ -46,7 +46,7 @@ SHAPES = [
 ]
 
 with running():
-    analyst = new_analyst()
+    analyst, reviewer = new_analyst(), new_account("reviewer")
     for name, size, holders_of in SHAPES:
         customer = enter(analyst, int(size * SCALE) if size > 1 else 1, holders_of)[0]
         started = time.monotonic()
@@ -58,6 +58,14 @@ with running():
         stakes = sum(exact(owner["stake"]) for owner in report["owners"])
         assert report["owners"] and stakes + exact(report["unexplained"]) == 1, name
         assert (control["controller"] is not None) == (name == "tower"), name
+
+        disclosure = analyst.must("GET", f"/companies/{customer}/disclosure")
+        assert disclosure["open_gaps"] == report["gaps"], name
+        path, people = f"/companies/{customer}/sign-offs", disclosed_ids(disclosure)
+        signed = f"/sign-offs/{reviewer.add(path, people=people, note='Seen')}"
+        assert analyst.must("GET", signed)["report"] == disclosure, name
+        changes = analyst.must("GET", f"{signed}/changes")
+        assert changes["added"] == changes["removed"] == [], name
 
     ring = enter(analyst, 20, lambda at, size: [(at + 1) % size, None, None, None], 9_999_999)
     for customer in ring:

@@ -27,6 +27,8 @@ pub data BestCases { people: List<VotingPower>, unknown: VotingPower }
 // Everyone has at least what the missing votes give by themselves. So that's worked out once, and
 // each person only costs what their own holdings add to it.
 pub fn find(votes: Votes, person_count: Size) -> BestCases {
+  claim result.people.size == person_count
+
   holdings = by_holder(votes.tables)
   var unknown = Pool.of_missing(votes)
   unknown.spread(votes, holdings)

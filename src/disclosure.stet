@@ -1,6 +1,7 @@
 // What calls for disclosure.
 import big { Nat }
 import ./fraction { Fraction }
+import ./ratio { Ratio }
 import ./structure { Amount, nat }
 
 pub type Percent = Decimal(4)
@@ -33,8 +34,25 @@ pub type Reason = stake | votes | control
 // A person's say in the customer. Their bloc has their own votes, and their companies'.
 pub data VotingPower { bloc: Amount, total_votes: Amount, has_control: Bool }
 
+// The list has each reason that applies, once, in the order that they're declared.
+pub spec fn are_reasons(
+  listed: [Reason],
+  stake: Ratio,
+  power: VotingPower,
+  threshold: Threshold,
+) -> Bool {
+  needed = Ratio { top: threshold.units, bottom: 100 * 10_000 }
+  share_of_votes = Ratio { top: power.bloc, bottom: power.total_votes }
+  listed.has(:stake) == (not needed.exceeds(stake))
+    and listed.has(:votes) == (power.bloc > 0 and not needed.exceeds(share_of_votes))
+    and listed.has(:control) == power.has_control
+    and every at in 1..listed.size { Int(listed[at - 1]) < Int(listed[at]) }
+}
+
 // The stake is a numerator over `whole`, since reducing everyone's would be slow.
 pub fn reasons(stake: Nat, whole: Nat, power: VotingPower, threshold: Threshold) -> List<Reason> {
+  claim are_reasons(result, Ratio { top: stake.value(), bottom: whole.value() }, power, threshold)
+
   var found = List<Reason>()
   if reaches(stake, whole, threshold) { found.push(:stake) }
   if power.bloc > 0 and reaches(nat(power.bloc), nat(power.total_votes), threshold) {

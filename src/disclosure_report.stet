@@ -1,14 +1,15 @@
 // The report on who must be disclosed, and who still might be.
+import big { Nat }
 import json { Json }
 import server/db
 import server/http { SignedIn }
 import server/verbs { Verbs }
 import ./best_case { Votes }
-import ./disclosure { Reason, Threshold, VotingPower }
+import ./disclosure { Reason, Threshold, VotingPower, are_reasons }
 import ./fraction { Fraction }
-import ./owners_report { Gap, Portion, list_gaps, portion }
+import ./owners_report { Gap, Portion, list_gaps, portion, total }
 import ./register { Extract, Party, Structure }
-import ./stakes { Stakes }
+import ./stakes { Stakes, value_at }
 import ./structure { Amount, CapTable, customer }
 import ./control
 import ./exemptions
@@ -64,36 +65,52 @@ pub fn Report.disclosed_ids(self) -> Set<Int> { Set.of(@disclose.map(entry => en
 // `group` has the companies' tables of capital.
 fn report(group: Structure, votes: Votes, threshold: Threshold) -> Report {
   require votes.tables.size == group.tables.size
+  spec owned = stakes.find(group.tables, group.people.size)
+  spec voted = voting_powers(votes.tables, group.people.size)
+  spec now = reasons_today(owned, voted, threshold)
+  spec cases = best_case.find(votes, group.people.size)
+  spec gain = split_gaps(owned, votes.is_exempt).open
+  claim result.company == group.companies[customer] and result.threshold_percent == threshold
+  claim result.total_votes == control.castable(votes.tables[customer], customer)
+
+  // Nothing that settles `disclose` depends on an exemption.
+  claim lists(result.disclose, group, owned, voted, now)
+  claim lists(
+    result.possible,
+    group,
+    owned,
+    voted,
+    reasons_at_best(now, owned, gain, cases.people, threshold),
+  )
+  claim are_reasons(result.unknown_person, owned.over_whole(gain.value()), cases.unknown, threshold)
+  claim result.complete == (result.possible.size + result.unknown_person.size == 0)
+
+  // Everyone's stakes, `open` and `excused` total exactly one, and the gaps add up to those two.
+  claim result.open.fraction.equals(owned.over_whole(gain.value()))
+  claim result.excused.fraction.equals(
+    owned.over_whole(owned.whole.value() - stakes.sum(owned.people) - gain.value())
+  )
+  claim result.open.fraction.equals(total(result.open_gaps.map(gap => gap.stake.fraction)))
+  claim result.excused.fraction.equals(total(result.excused_gaps.map(gap => gap.stake.fraction)))
 
   found = stakes.find(group.tables, group.people.size)
-  with_gaps = found.companies_with_gaps()
-  excused_at = with_gaps.filter(company => votes.is_exempt[company])
-  open_at = with_gaps.filter(company => not votes.is_exempt[company])
-  open = found.sum_of_gaps(open_at)
-
+  gaps = split_gaps(found, votes.is_exempt)
   powers = voting_powers(votes.tables, group.people.size)
-  today = List.filled_by(
-    group.people.size,
-    person => disclosure.reasons(found.people[person], found.whole, powers[person], threshold),
-  )
+  today = reasons_today(found, powers, threshold)
 
   best = best_case.find(votes, group.people.size)
-  at_best = List<List<Reason>>.filled_by(group.people.size, person => {
-    if not today[person].is_empty() { return [] }
-    disclosure.reasons(found.people[person].add(open), found.whole, best.people[person], threshold)
-  })
-
+  at_best = reasons_at_best(today, found, gaps.open, best.people, threshold)
   possible = list_people(group, found, powers, at_best)
-  unknown_person = disclosure.reasons(open, found.whole, best.unknown, threshold)
+  unknown_person = disclosure.reasons(gaps.open, found.whole, best.unknown, threshold)
   Report {
     company: group.companies[customer],
     threshold_percent: threshold,
     total_votes: control.total_votes(votes.tables[customer], customer),
     disclose: list_people(group, found, powers, today),
-    excused: portion(Fraction(found.sum_of_gaps(excused_at), found.whole)),
-    open: portion(Fraction(open, found.whole)),
-    excused_gaps: list_gaps(group, found, excused_at),
-    open_gaps: list_gaps(group, found, open_at),
+    excused: portion(Fraction(gaps.excused, found.whole)),
+    open: portion(Fraction(gaps.open, found.whole)),
+    excused_gaps: list_gaps(group, found, gaps.excused_at),
+    open_gaps: list_gaps(group, found, gaps.open_at),
     vote_gaps: votes.gaps().map(at => group.companies[at]).sorted_by(company => company.id),
     complete: possible.is_empty() and unknown_person.is_empty(),
     possible,
@@ -101,9 +118,42 @@ fn report(group: Structure, votes: Votes, threshold: Threshold) -> Report {
   }
 }
 
+// The companies with each kind of gap, largest first, and their sums as numerators over `whole`.
+data Split { excused_at: List<Size>, open_at: List<Size>, excused: Nat, open: Nat }
+
+fn split_gaps(found: Stakes, is_exempt: [Bool]) -> Split {
+  claim every at in result.excused_at { is_exempt.get(at) == true }
+  claim every at in result.open_at { is_exempt.get(at) == false }
+  claim result.excused.value() == result.excused_at.sum(at => value_at(found.gaps, at))
+  claim result.open.value() == result.open_at.sum(at => value_at(found.gaps, at))
+  claim result.excused.value() + result.open.value() == stakes.sum(found.gaps)
+
+  with_gaps = found.companies_with_gaps()
+  excused_at = with_gaps.filter(company => is_exempt[company])
+  open_at = with_gaps.filter(company => not is_exempt[company])
+  Split {
+    excused: found.sum_of_gaps(excused_at),
+    open: found.sum_of_gaps(open_at),
+    excused_at,
+    open_at,
+  }
+}
+
 // Returns what each person has today.
 fn voting_powers(votes: [CapTable], person_count: Size) -> List<VotingPower> {
+  claim result.size == person_count
+  claim every person, power in result {
+    (table, found) = (votes[customer], control.find(votes))
+    power.bloc == control.pooled(table, customer, person, found, votes.size)
+      and power.total_votes == control.castable(table, customer)
+      and power.has_control == control.has_majority(table, customer, person, found, votes.size)
+  }
+
   controls = control.find(votes)
+  if controls[customer] is some(found) {
+    proof control.keeps_majority(votes[customer], customer, controls, found, votes.size)
+  }
+
   blocs = control.tally(votes[customer], customer, controls, controls.size)
   total_votes = control.total_votes(votes[customer], customer)
   List.filled_by(person_count, person => VotingPower {
@@ -113,20 +163,123 @@ fn voting_powers(votes: [CapTable], person_count: Size) -> List<VotingPower> {
   })
 }
 
-// Takes each person's reasons, and lists those who have any.
+// Returns each person's reasons.
+fn reasons_today(found: Stakes, powers: [VotingPower], threshold: Threshold) -> List<List<Reason>> {
+  claim result.size == powers.size
+  claim every person, power in powers {
+    are_reasons(result[person], found.stake(person), power, threshold)
+  }
+
+  List.filled_by(
+    powers.size,
+    person => disclosure.reasons(found.people[person], found.whole, powers[person], threshold),
+  )
+}
+
+// Returns the reasons in the best case of each person who has none today.
+fn reasons_at_best(
+  today: [List<Reason>],
+  found: Stakes,
+  open: Nat,
+  powers: [VotingPower],
+  threshold: Threshold,
+) -> List<List<Reason>> {
+  require today.size == powers.size
+  claim result.size == powers.size
+  claim every person, power in powers {
+    stake = found.over_whole(value_at(found.people, person) + open.value())
+    if today[person].size > 0 {
+      result[person].size == 0
+    } else {
+      are_reasons(result[person], stake, power, threshold)
+    }
+  }
+
+  List<List<Reason>>.filled_by(powers.size, person => {
+    if not today[person].is_empty() { return [] }
+    disclosure.reasons(found.people[person].add(open), found.whole, powers[person], threshold)
+  })
+}
+
+// `order` has each person who has reasons, once, by largest stake and then in the order of entry.
+spec fn ranks(order: [Size], found: Stakes, reasons: [List<Reason>]) -> Bool {
+  (every person in order { person < reasons.size and reasons[person].size > 0 })
+    and (every person in 0..reasons.size {
+      if reasons[person].size > 0 { order.has(person) }
+    })
+    and every j in 0..order.size {
+      every i in 0..j {
+        (earlier, later) = (value_at(found.people, order[i]), value_at(found.people, order[j]))
+        earlier > later or (earlier == later and order[i] < order[j])
+      }
+    }
+}
+
+spec fn Entry.is_for(
+  self,
+  person: Size,
+  group: Structure,
+  found: Stakes,
+  powers: [VotingPower],
+  reasons: [List<Reason>],
+) -> Bool {
+  person < min(group.people.size, min(powers.size, reasons.size))
+    and @person == group.people[person]
+    and @stake.fraction.equals(found.stake(person))
+    and @votes == powers[person].bloc
+    and @reasons == reasons[person]
+}
+
+// The entries are those of the people who have reasons, in that order.
+spec fn lists(
+  entries: [Entry],
+  group: Structure,
+  found: Stakes,
+  powers: [VotingPower],
+  reasons: [List<Reason>],
+) -> Bool {
+  opaque
+
+  any order: List<Size> {
+    ranks(order, found, reasons)
+      and order.size == entries.size
+      and every at, entry in entries { entry.is_for(order[at], group, found, powers, reasons) }
+  }
+}
+
 fn list_people(
   group: Structure,
   found: Stakes,
   powers: [VotingPower],
   reasons: [List<Reason>],
 ) -> List<Entry> {
-  var order = List<Size>.filled_by(group.people.size, person => person)
+  claim lists(result, group, found, powers, reasons)
+
+  order = people_with_reasons(found, reasons)
+  var entries = List<Entry>()
+  for at, person in order {
+    invariant entries.size == at
+    invariant every done, entry in entries {
+      entry.is_for(order[done], group, found, powers, reasons)
+    }
+
+    entries.push(Entry {
+      person: group.people[person],
+      stake: portion(found.of_person(person)),
+      votes: powers[person].bloc,
+      reasons: reasons[person],
+    })
+  }
+
+  entries
+}
+
+fn people_with_reasons(found: Stakes, reasons: [List<Reason>]) -> List<Size> {
+  require reasons.size == found.people.size
+  claim ranks(result, found, reasons)
+
+  var order = List<Size>.filled_by(reasons.size, person => person)
   order.retain(person => not reasons[person].is_empty())
   order.sort_with((a, b) => found.people[a].compare(found.people[b]) > 0)
-  order.map(person => Entry {
-    person: group.people[person],
-    stake: portion(found.of_person(person)),
-    votes: powers[person].bloc,
-    reasons: reasons[person],
-  })
+  order
 }

@@ -73,7 +73,7 @@ pub data Gap { company: Party, reason: Reason, stake: Portion }
 
 pub type Reason = unrecorded_holders | no_capital | closed_loop
 
-spec fn total(parts: [Fraction]) -> Ratio {
+pub spec fn total(parts: [Fraction]) -> Ratio {
   claim result.bottom > 0
 
   last = parts.last() else return Ratio { top: 0, bottom: 1 }

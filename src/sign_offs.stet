@@ -67,6 +67,14 @@ data NewSignOff is Json { people: PersonIds, note: Note? }
 type Refusal = wrong_people | needs_note
 
 fn refusal(report: Report, new: NewSignOff) -> Refusal? {
+  spec are_the_people = (every entry in report.disclose { new.people.has(entry.person.id) })
+    and every id in new.people {
+      any entry in report.disclose { entry.person.id == id }
+    }
+
+  claim (result == :wrong_people) == not are_the_people
+  claim (result is none) == (are_the_people and (report.complete or new.note is not none))
+
   if report.disclosed_ids() != Set.of(new.people) { return :wrong_people }
   if not report.complete and new.note is none { return :needs_note }
   none

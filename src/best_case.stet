@@ -1,7 +1,7 @@
 // The say that each person would have in the customer, if all of the missing votes were theirs.
-part proofs/best_case
+part proofs/best_case, proofs/more_holders
 
-import ./control { castable, total_votes }
+import ./control { Control, castable, has_majority, pooled, total_votes }
 import ./disclosure { VotingPower }
 import ./look_through
 import ./structure { Amount, CapTable, Holder, customer }

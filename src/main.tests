@@ -1177,6 +1177,19 @@ test "a customer's own sign-offs come in pages, and don't stop a parent's deleti
   })
 }
 
+test "the database refuses to change or delete a sign-off, whatever a later route may ask" {
+  with_server(() => {
+    signed = sign_off(new_account("reviewer"), enter_three_holders(new_account("analyst")), [1, 2])
+    with db.Pool = db.new_pool(), db.Db = test_db.of_scene() {
+      db.transaction(tx => tx.execute("update company set name = 'Renamed'"))
+      expect db.transaction(tx => tx.execute("update sign_off set note = 'Later'")) fails _
+      expect db.transaction(tx => tx.execute("delete from sign_off")) fails _
+    }
+
+    expect admin().get("/sign-offs/1").body == signed.body
+  })
+}
+
 test "a retry doesn't sign off twice, even if a reply is lost" {
   with_server(() => {
     acme = enter_three_holders(new_account("analyst"))

@@ -1,6 +1,6 @@
 # Who Owns This Company
 
-An HTTP service on Postgres that finds the people behind a business customer. Analysts enter companies, people, share classes and holdings. The service multiplies the holdings through every chain, including companies that hold each other, to give each person's exact stake. Separately, it works out who controls the company by votes. NOTES.md has the rules and the open questions.
+An HTTP service on Postgres that finds the people behind a business customer. Analysts enter companies, people, share classes and holdings. The service multiplies the holdings through every chain, including companies that hold each other, to give each person's exact stake. Separately, it works out who controls the company by votes. From both, it says who must be disclosed and who still might be, and a reviewer signs that off. NOTES.md has the rules and the open questions.
 
 ## Running it
 Postgres 14 or later has to be installed. The database needs a UTF-8 encoding and locale, or searches and the names of classes only ignore case in ASCII.
@@ -31,8 +31,9 @@ On an empty database, in a shell with the same ADMIN_TOKEN. Acme and Birch each 
 
     api '/companies/1/owners?chains=1'
     api /companies/1/control
+    api /companies/1/disclosure
 
-Pia owns 2/3 of Acme and Quinn 4/15, and 1/15 is unexplained at Birch. Nobody controls it, since Pia has only half of the votes.
+Pia owns 2/3 of Acme and Quinn 4/15, and 1/15 is unexplained at Birch. Nobody controls it, since Pia has only half of the votes. Both must be disclosed, and the enquiry is complete, since Birch's last 10 shares can't add anyone.
 
 ## Routes
 Send a token as a bearer. Any account may use the GET routes, apart from /accounts. The last column says who may use the others.
@@ -122,21 +123,31 @@ The proofs about reports start from each company's table of votes or of capital,
 - Each step has the table's own votes, pools only the controller's and those of earlier steps' companies, and exceeds half. The last is the customer's.
 - Everyone with votes has one bloc, of their own and controlled votes, largest first and with ties in the order of entry. With `unattributed_votes`, they add up to the total.
 
+**Proved of the disclosure report**
+- `disclose` has exactly the people who have a reason, each with their own stake, bloc and reasons, in order. Those stakes, blocs and control are the other reports', and none of it depends on an exemption.
+- Everyone's stakes, `open` and `excused` total exactly one. `excused` only counts gaps at exempt companies, and `open` only the others. Each list of gaps adds up to its portion.
+- `possible` has exactly the others who have a reason in their best case, and `unknown_person` and `complete` are as described above. A best case controls exactly the companies that control spreads to.
+- However many more holders are recorded for companies that aren't exempt, nobody comes to have a larger part of the votes than in their best case, or control that it lacks (src/proofs/more_holders.stet). The same for stakes is only tested.
+
 **Proved of the routes**
+- The check on a sign-off passes exactly when the people are those in `disclose`, and the report is complete or there's a note.
 - Every route but /healthz needs a caller who has signed in. The check for an analyst passes just that role, and so does the one for a reviewer.
 
 **Checked at run time**
-- The database refuses any write that would take a class's holdings past its shares issued, or give a company a second class of the same name.
+- The database refuses any write that would take a class's holdings past its shares issued, or give a company a second class of the same name. It also refuses to change or delete a sign-off, or to delete its customer.
 - The solver for stakes isn't proved, so its answer is checked on every call. It has to meet each company's equation exactly, and may only write off a company that no chain to a person goes through. The proofs about stakes rest on this check.
 - A few companies in loops get a search of their own for chains (src/detours.stet). That isn't proved, so each chain that it finds is checked for a repeated company or a missing holding.
 - Reducing a fraction checks that it divides evenly, and a report checks that the people were read in the order of entry. A report that fails any of these checks gets 500.
 
 **Only tested**
-- Reading the classes and holdings above a company, making each report's tables from them, reading the threshold, and writing the JSON. Both reports of the built program are compared with an independent calculation on random groups.
+- Reading the classes and holdings above a company, making each report's tables from them, reading the threshold and the exemptions, and writing the JSON. All three reports of the built program are compared with an independent calculation on random groups.
 - That the solver's answer passes its check, and that fractions are in their lowest terms.
 - That the listed chains are the strongest, in order and all different, and that as many are listed as were asked for, if there are that many. They're compared with a list of every chain, on random groups.
 - Where each gap is, its size and reason, and the order of the gaps.
 - That no step of control is repeated, that a later step pools the votes of each but the last, and that no company is named twice in one.
-- That a report reads about as much as the customer's group holds, whatever else is in the register.
+- That nobody's stake grows by more than `open` when more holders are recorded, and so that they never add anyone to a complete report. That's tried on random groups.
+- Which companies are in `vote_gaps`, and their order.
+- That a sign-off saves the report that was checked, that it's of one moment and reads back the same, and its changes.
+- That the owners and control reports read about as much as the customer's group holds, whatever else is in the register.
 - Searching by name, which names are blank, and which names of classes are the same.
 - Whose a token is, which role each route asks for, simultaneous changes, retries and restarts.

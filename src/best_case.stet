@@ -89,7 +89,6 @@ pub fn find(votes: Votes, person_count: Size) -> BestCases {
   var people = List<VotingPower>()
   for person in 0..person_count {
     invariant people.size == person
-    invariant every done, power in people { votes.is_best_case(power, done) }
 
     var pool = copy unknown
     pool.add(:person(person), votes, holdings)

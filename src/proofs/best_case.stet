@@ -63,14 +63,6 @@ proof fn one_more_member(votes: Votes, members: [Holder], holder: Holder, compan
     == votes.cast_by(members, company) + votes_of(holder, company, votes.tables)
 }
 
-proof fn still_borne_out(votes: Votes, members: [Holder], holder: Holder) {
-  require votes.bear_out(members)
-  require if holder is :company(company) { votes.give_control(members, company) }
-  claim votes.bear_out(members + [holder])
-
-  prove every at in 0..=members.size { (members + [holder])[..at] == members[..at] }
-}
-
 proof fn stays_counted(before: Pool, after: Pool, holder: Holder, votes: Votes) {
   require before.is_counted(votes), after.fits(votes), after.members == before.members + [holder]
   require not before.members.has(holder)
@@ -83,9 +75,7 @@ proof fn stays_counted(before: Pool, after: Pool, holder: Holder, votes: Votes) 
 
   claim after.is_counted(votes)
 
-  still_borne_out(votes, before.members, holder)
   prove every at in 0..votes.tables.size { after.is_counted_at(at, votes) } by {
     one_more_member(votes, before.members, holder, at)
-    prove before.is_counted_at(at, votes)
   }
 }

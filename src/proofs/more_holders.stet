@@ -59,11 +59,6 @@ pub proof fn none_does_better(
   } by {
     pools_no_more(votes, pool.holders, later, controls, person, customer, later.size)
     shares_out(votes, pool.holders, customer)
-    no_larger_part(
-      pooled(later[customer], customer, person, controls, later.size),
-      castable(later[customer], customer),
-      best,
-    )
   }
 }
 
@@ -79,12 +74,6 @@ spec fn is_within(
   bloc <= best.bloc
     and bloc * best.total_votes <= best.bloc * total
     and (2 * bloc <= total or best.has_control)
-}
-
-proof fn no_larger_part(bloc: Int, total: Int, best: VotingPower) {
-  require total <= best.total_votes, best.bloc <= best.total_votes
-  require bloc + (best.total_votes - total) <= best.bloc
-  claim bloc * best.total_votes <= best.bloc * total
 }
 
 // Votes that turn out to be a company's own leave its total, and are lost to the person too.

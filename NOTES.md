@@ -36,6 +36,6 @@ None.
 - Setting an exemption again replaces its reason, `set_by` and `set_at`. Ending one that isn't there gets 404, and deleting a company ends its exemption.
 - A sign-off's report is of the register as it was when the request began to be worked on. `signed_at` is when it was saved, which for a large group is some seconds later.
 - A sign-off that names the wrong people and also lacks a note that it needs is told about the people. An id that's nobody's is a wrong person.
-- A sign-off that's sent again with its `idempotency-key` gets the first reply, or 409 `already_done` if that was over 1 MiB. Either way it's saved once.
+- A sign-off that's sent again with its `idempotency-key` gets the first reply, or 409 `already_done` if that was over 1 MiB. Either way it's saved once. If the first lost its connection to the database, a retry can get 503 for up to a minute.
 - The register keeps no history, so a report is about the present, unless a sign-off saved it. Each threshold is kept with who set it and when, and the routes show the last.
 - An account's role can't be changed. A new token ends its last one, and ADMIN_TOKEN ends only when that setting changes.

@@ -1195,6 +1195,9 @@ test "a retry doesn't sign off twice, even if a reply is lost" {
     acme = enter_three_holders(new_account("analyst"))
     retrying = new_account("reviewer").with_header("idempotency-key", "k")
     _ = simulate(only: [:lost_reply], () => sign_off(retrying, acme, [1, 2]))
+
+    // A sign-off holds its key while the report is made, and can't free it without the database.
+    scenarios.wait(1m)
     expect sign_off(retrying, acme, [1, 2]).status() == 201
     expect test_db.rows("select id from sign_off").size == 1
   })

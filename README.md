@@ -102,7 +102,7 @@ A report gets 30 seconds and 256 MiB, and past those it fails with 504 or 507. I
 
 Ordinary counts can reach the limit too. With counts of 7 digits that differ in every company, 5,000 companies as direct holders work, but 10,000 fail, as does the tree of 8,191. A group with many long chains can fail with `?chains=100`, so ask for fewer. When many heavy reports run at once, others have to wait, and may get 429.
 
-The disclosure report and a sign-off's changes take about as long as the owners report at each of these sizes, and signing off takes up to 2 s more. slow/full_size.py runs them all. The largest of those reports is 23 MB, and one of over about 60 MB is too large to sign off.
+The disclosure report and a sign-off's changes take about as long as the owners report at each of these sizes, and signing off takes up to 3 s more. slow/full_size.py runs them all. The largest of those reports is 23 MB, and one of over about 60 MB is too large to sign off.
 
 ## What's proved, and what isn't
 The proofs about reports start from each company's table of votes or of capital, and end at the report that the route writes as JSON. They cover every report that's given, and don't say that one always is.

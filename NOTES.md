@@ -1,7 +1,7 @@
 # Notes
 
 ## Open questions
-None.
+- A sign-off names two entries, they're merged, and that person later stops being disclosed. Should its changes show them once or twice? For now `removed` has both saved entries, as they were signed, since either alone would understate the stake, and a combined one was never signed.
 
 ## Rules that must always hold
 1. The holdings in a share class never exceed the shares issued.
@@ -16,6 +16,9 @@ None.
 10. When a disclosure report is complete, recording more holders of companies that aren't exempt can never add anyone to `disclose`.
 11. An exemption never changes `disclose`, and everyone's stakes, `open` and `excused` total exactly one.
 12. A sign-off holds a report that was true at one moment, of exactly the people that the reviewer named, and nothing afterwards changes or removes it.
+13. After a merge, the person's stake in every company is exactly the sum of the two entries' stakes. Nobody else's stake changes, and nor does any unexplained portion.
+14. A merge happens whole or not at all. No report shows half of one, and a change to a holding that succeeds at the same time is never lost.
+15. A merge is never presented as one person leaving and another arriving.
 
 ## Other rules
 - `must_disclose` is about the stake alone. The disclosure report goes by votes and control too.
@@ -33,9 +36,12 @@ None.
 - An entry that was stored with an invisible name can still be read, searched for, reported on and changed. Sending that name again gets 400.
 - A holder appears once in a class. To move shares, lower one holding and then raise or add the other. In between, those shares have no recorded holder.
 - A company, a person or a class can't be deleted while a class or a holding refers to it.
+- A merge at an id that's nobody's gets 404, whatever its `duplicate`.
+- A merge that's sent again with its `idempotency-key` gets the first reply, even if the kept entry has since been renamed, merged or deleted.
+- A change to a holding that arrives during a merge takes effect wholly before it or wholly after. If after, it replaces the sum in the kept entry's holding, and gets 404 for a holding that the merge deleted.
 - Setting an exemption again replaces its reason, `set_by` and `set_at`. Ending one that isn't there gets 404, and deleting a company ends its exemption.
 - A sign-off's report is of the register as it was when the request began to be worked on. `signed_at` is when it was saved, which for a large group is some seconds later.
 - A sign-off that names the wrong people and also lacks a note that it needs is told about the people. An id that's nobody's is a wrong person.
 - A sign-off that's sent again with its `idempotency-key` gets the first reply, or 409 `already_done` if that was over 1 MiB. Either way it's saved once. If the first lost its connection to the database, a retry can get 503 for up to a minute.
-- The register keeps no history, so a report is about the present, unless a sign-off saved it. Each threshold is kept with who set it and when, and the routes show the last.
+- The register keeps no history, so a report is about the present, unless a sign-off saved it. Each threshold is kept with who set it and when, and the routes show the last. Of a merged duplicate, only its id is kept, so that a sign-off's changes can recognize the person.
 - An account's role can't be changed. A new token ends its last one, and ADMIN_TOKEN ends only when that setting changes.

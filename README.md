@@ -42,6 +42,7 @@ Send a token as a bearer. Any account may use the GET routes, apart from /accoun
 |-|-|-|-|
 | /companies, /people | GET (`?name=` searches), POST | `name` | analyst |
 | /companies/:id, /people/:id | GET, PATCH, DELETE | `name` | analyst |
+| /people/:id/merge | POST | `duplicate` | analyst |
 | /companies/:id/share-classes | GET, POST | `name`, `issued`, `votes_per_share`, `capital_per_share` | analyst |
 | /share-classes/:id | GET, PATCH, DELETE | any of those | analyst |
 | /share-classes/:id/holdings | GET, POST | `holder`, `shares` | analyst |
@@ -64,6 +65,11 @@ Send a token as a bearer. Any account may use the GET routes, apart from /accoun
 - A list has up to 100 `items`. Pass its `next` as `?after=` for more.
 - A change that's sent again with the same `idempotency-key` header is made once, except on a token.
 - /healthz needs no token.
+
+**A merge** makes two entries for one person into one, and can't be undone. It keeps the entry at :id, and answers with its `id` and `name`. Companies can't be merged.
+- The duplicate's holdings pass to the kept entry, with their ids. Where both hold shares in one class, the kept entry's holding gets the sum, and the other is deleted.
+- The duplicate is then gone, and the person has the kept entry's place in the order of entry.
+- A `duplicate` that's missing, nobody's or the same as :id gets 400.
 
 **The owners report** gives each part of the company as an exact `fraction`, and a `percent` that's rounded down.
 - `owners` has each person's `stake`, and whether they `must_disclose`.

@@ -126,7 +126,7 @@ pub type Holdings {}
 
 Holdings is tables.Shared {
   name = "holding"
-  fixed = ["share_class_id", "holder_person_id", "holder_company_id"]
+  fixed = ["share_class_id", "holder_company_id"]  // A merge sets holder_person_id.
 }
 
 pub fn holdings(_: SignedIn<Text>) -> sql.Rows<Holdings> { Holdings.rows().read_only() }

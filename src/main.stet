@@ -15,6 +15,7 @@ import ./database
 import ./people
 import ./share_classes
 import ./holdings
+import ./merges
 import ./thresholds
 import ./exemptions
 import ./control_report
@@ -33,6 +34,7 @@ fn add_routes(edit router: http.Router<Text>) {
   people.add_routes(edit router)
   share_classes.add_routes(edit router)
   holdings.add_routes(edit router)
+  merges.add_routes(edit router)
   thresholds.add_routes(edit router)
   exemptions.add_routes(edit router)
   control_report.add_routes(edit router)

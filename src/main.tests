@@ -1225,6 +1225,168 @@ test "a sign-off that races changes holds a report that was once true, of the pe
   })
 }
 
+// ## Merges
+
+fn merge(analyst: TestClient, kept: Int, duplicate: Int) -> Reply {
+  analyst.post("/people/{kept}/merge", json.object().put("duplicate", duplicate).finish())
+}
+
+// Each holding's id, person and shares, in a class that only people hold.
+fn holdings_in(ann: TestClient, class: Int) -> List<Text> {
+  rows_at(ann.get("/share-classes/{class}/holdings"), "items", ["id", "holder.person", "shares"])
+}
+
+fn owners_of(ann: TestClient, customer: Str) -> List<Text> {
+  rows_at(ann.get("{customer}/owners"), "owners", ["person.name", "stake.fraction"])
+}
+
+fn controller_of(ann: TestClient, customer: Str) -> Text {
+  ann.get("{customer}/control").json_at("controller")
+}
+
+// Quinn is person 1, Pia Stone 2, Rae 3 and P. Stone 4.
+fn enter_hidden_owner(ann: TestClient) -> Text {
+  holdings = [
+    ("Quinn", "Acme", 55),
+    ("Birch", "Acme", 30),
+    ("Pia Stone", "Acme", 15),
+    ("Rae", "Birch", 55),
+    ("P. Stone", "Birch", 45),
+  ]
+  enter_group(ann, ["Acme", "Birch"], holdings)
+}
+
+test "someone who was entered twice is disclosed once the entries are merged" {
+  with_server(() => {
+    ann = new_account("analyst")
+    acme = enter_hidden_owner(ann)
+    (quinn, rae) = ("Quinn 11/20 55: stake votes control", "Rae 33/200 30: votes")
+    expect entries_at(ann.get("{acme}/disclosure"), "disclose") == [quinn, rae]
+
+    merged = merge(ann, kept: 2, duplicate: 4)
+    expect merged.status() == 200 and merged.body == `{"id":2,"name":"Pia Stone"}`
+    expect entries_at(ann.get("{acme}/disclosure"), "disclose")
+      == [quinn, "Pia Stone 57/200 15: stake", rae]
+    expect chains_shown(ann.get("{acme}/owners"))[1]
+      == "57/200 = 3/20 (Acme) + 27/200 (Birch, Acme) + 0/1"
+    expect holdings_in(ann, 2) == ["4 3 55", "5 2 45"]
+
+    expect ann.get("/people/4").status() == 404
+    expect rows_at(ann.get("/people?name=stone"), "items", ["name"]) == ["Pia Stone"]
+    expect hold(ann, 1, "person", 4, 1).status() == 400
+  })
+}
+
+test "two holdings in one class become the kept entry's" {
+  with_server(() => {
+    ann = new_account("analyst")
+    holdings = [("Pia Stone", "Acme", 30), ("P. Stone", "Acme", 25), ("Quinn", "Acme", 45)]
+    acme = enter_group(ann, ["Acme"], holdings)
+    expect controller_of(ann, acme) == "null"
+
+    expect merge(ann, kept: 1, duplicate: 2).status() == 200
+    expect holdings_in(ann, 1) == ["1 1 55", "3 3 45"] and ann.get("/holdings/2").status() == 404
+    expect owners_of(ann, acme) == ["Pia Stone 11/20", "Quinn 9/20"]
+    expect controller_of(ann, acme) == `{"id":1,"name":"Pia Stone"}`
+  })
+}
+
+test "a merge can give control of a parent, and so of the customer" {
+  with_server(() => {
+    ann = new_account("analyst")
+    holdings = [
+      ("Quinn", "Acme", 49),
+      ("Birch", "Acme", 30),
+      ("Pia Stone", "Acme", 21),
+      ("Rae", "Birch", 49),
+      ("Pia Stone", "Birch", 26),
+      ("P. Stone", "Birch", 25),
+    ]
+    acme = enter_group(ann, ["Acme", "Birch"], holdings)
+    expect controller_of(ann, acme) == "null" and controller_of(ann, "/companies/2") == "null"
+    expect owners_of(ann, acme)
+      == ["Quinn 49/100", "Pia Stone 36/125", "Rae 147/1000", "P. Stone 3/40"]
+
+    expect merge(ann, kept: 2, duplicate: 4).status() == 200
+    expect owners_of(ann, acme) == ["Quinn 49/100", "Pia Stone 363/1000", "Rae 147/1000"]
+    report = ann.get("{acme}/control")
+    expect report.text_at("controller.name") == "Pia Stone"
+    expect rows_at(report, "steps", ["company.name", "pooled_votes"]) == ["Birch 51", "Acme 51"]
+  })
+}
+
+test "a merged person has the kept entry's place in the order of entry" {
+  with_server(() => {
+    ann = new_account("analyst")
+    holdings = [("P. Stone", "Acme", 20), ("Quinn", "Acme", 50), ("Pia Stone", "Acme", 30)]
+    acme = enter_group(ann, ["Acme"], holdings)
+    (kept, duplicate, owners) =
+      each((3, 1, "Quinn 1/2, Pia Stone 1/2"), (1, 3, "P. Stone 1/2, Quinn 1/2"))
+    expect merge(ann, kept, duplicate).status() == 200
+    expect owners_of(ann, acme).join(", ") == owners and controller_of(ann, acme) == "null"
+  })
+}
+
+test "a kept entry can be merged in its turn, and that outlasts a restart" {
+  with_server(() => {
+    ann = new_account("analyst")
+    holdings = [("Pia Stone", "Acme", 10), ("P. Stone", "Acme", 5), ("Quinn", "Acme", 80)]
+    acme = enter_group(ann, ["Acme"], holdings)
+    (silent, third) = (add_class(ann, 1, 100, name: "Silent", votes: 0), add_person(ann, "Pia S."))
+    for (person, shares) in [(2, 15), (third, 20), (3, 65)] {
+      give(ann, silent, "person", person, shares)
+    }
+
+    expect owners_of(ann, acme)[0] == "Quinn 29/40"
+    unexplained = ann.get("{acme}/owners").json_at("unexplained")
+    expect unexplained == `{"fraction":"1/40","percent":2.5000}`
+
+    expect merge(ann, kept: 2, duplicate: third).status() == 200
+    expect owners_of(ann, acme) == ["Quinn 29/40", "P. Stone 1/5", "Pia Stone 1/20"]
+    expect ann.get("{acme}/owners").json_at("unexplained") == unexplained
+
+    expect merge(ann, kept: 1, duplicate: 2).status() == 200
+    scenarios.kill()
+    scenarios.start([])
+    expect holdings_in(ann, 1) == ["1 1 15", "3 3 80"]
+    expect holdings_in(ann, silent) == ["4 1 35", "6 3 65"]
+    expect entries_at(ann.get("{acme}/disclosure"), "disclose")
+      == ["Quinn 29/40 80: stake votes control", "Pia Stone 1/4 15: stake"]
+    expect ann.get("{acme}/owners").json_at("unexplained") == unexplained
+  })
+}
+
+test "a merge needs an analyst and two people, and its repeat gets the first reply" {
+  with_server(() => {
+    ann = new_account("analyst")
+    (pia, twin) = (add_person(ann, "Pia Stone"), add_person(ann, "P. Stone"))
+    for other in [new_account("reviewer"), admin()] {
+      expect merge(other, pia, twin).status() == 403
+    }
+
+    expect merge(anonymous(), pia, twin).status() == 401
+    for duplicate in [twin, 98, 99] { expect merge(ann, 99, duplicate).status() == 404 }
+    for duplicate in [99, pia] { expect merge(ann, pia, duplicate).status() == 400 }
+    for body in [`{}`, `{"duplicate":null}`, `{"duplicate":"P. Stone"}`] {
+      expect ann.post("/people/{pia}/merge", body).status() == 400
+      expect ann.post("/people/99/merge", body).status() == 404
+    }
+
+    _ = (add_company(ann, "Acme"), add_company(ann, "Acme"))
+    expect ann.post("/companies/1/merge", `{"duplicate":2}`).status() == 404
+    expect ann.get("/people").int_at("items.size") == 2
+
+    retrying = ann.with_header("idempotency-key", "k")
+    first = merge(retrying, pia, twin)
+    expect first.status() == 200 and merge(retrying, pia, twin).body == first.body
+    expect merge(ann, pia, twin).status() == 400
+
+    expect merge(ann, add_person(ann, "Pia S."), pia).status() == 200
+    again = merge(retrying, pia, twin)
+    expect again.status() == 200 and again.body == first.body
+  })
+}
+
 // ## Accounts
 
 test "only an admin hands out tokens, and a new token ends the last one" {

@@ -93,6 +93,7 @@ Send a token as a bearer. Any account may use the GET routes, apart from /accoun
 - `people` has the ids in `disclose`, in any order. Any other people get 409, and a repeated id gets 400.
 - An incomplete report gets 409 without a note. A note has up to 2,000 characters, and gets 400 if it would be blank as a name.
 - Its changes compare the people in its `disclose` with today's. They have today's entries for those `added`, the saved ones for those `removed`, and today's `complete`.
+- A saved entry that has since been merged stands for the person who was kept. So a merge removes nobody, and only adds someone who wasn't named under any of their entries.
 
 ## Size
 A report gets 30 seconds and 256 MiB, and past those it fails with 504 or 507. It's never approximated. The cost is in the fractions' length, so these times are for the worst share counts, which have 15 digits and differ in every company. The control report took under 0.1 s on each.

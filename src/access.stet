@@ -102,6 +102,17 @@ pub fn people(_: SignedIn<Text>) -> sql.Rows<People> { People.rows().read_only()
 
 pub fn editable_people(_: Analyst) -> sql.Writable<People, sql.Everyone> { People.rows() }
 
+pub type FormerIds {}
+
+FormerIds is tables.Shared {
+  name = "former_id"
+  fixed = ["id"]
+}
+
+pub fn former_ids(_: SignedIn<Text>) -> sql.Rows<FormerIds> { FormerIds.rows().read_only() }
+
+pub fn editable_former_ids(_: Analyst) -> sql.Writable<FormerIds, sql.Everyone> { FormerIds.rows() }
+
 pub type ShareClasses {}
 
 ShareClasses is tables.Shared {

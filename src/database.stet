@@ -147,5 +147,16 @@ pub Migrations is db.Schema {
     ),
     db_rules.on_update("sign_off_is_final", "sign_off", "false"),
     db_rules.on_delete("sign_off_is_kept", "sign_off", "false"),
+
+    // The ids that each person has had, since a sign-off may name them by one.
+    db.step(
+      "create_former_id",
+      """
+        create table former_id (
+          id bigint primary key,
+          person_id bigint not null references person on delete cascade);
+        create index former_id_by_person on former_id (person_id)
+        """,
+    ),
   ]
 }

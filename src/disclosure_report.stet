@@ -1,7 +1,7 @@
 // The report on who must be disclosed, and who still might be.
 import big { Nat }
 import json { Json }
-import server/db
+import server/db { Tx }
 import server/http { SignedIn }
 import server/verbs { Verbs }
 import ./best_case { Votes }
@@ -20,20 +20,18 @@ pub fn add_routes(edit router: http.Router<Text>) {
 }
 
 fn show_disclosure(caller: SignedIn<Text>, request: http.Request, id: Int) -> http.Response {
-  enquiry = read_enquiry(caller, id)
+  enquiry = db.snapshot(tx => read_enquiry(caller, edit tx, id))
   http.json(200, request.compute(() => json.encode(enquiry.report())))
 }
 
 // All that a report goes by, as it was at one moment.
-pub type Enquiry { extract: Extract, exempt_ids: Set<Int>, threshold: Threshold }
+pub type Enquiry { pub readonly extract: Extract, exempt_ids: Set<Int>, threshold: Threshold }
 
-// Fails with 404 if there's no such company.
-pub fn read_enquiry(caller: SignedIn<Text>, customer_id: Int) -> Enquiry {
-  db.snapshot(tx => {
-    extract = register.extract(caller, edit tx, customer_id)
-    exempt_ids = exemptions.among(caller, edit tx, extract.company_ids())
-    Enquiry { extract, exempt_ids, threshold: thresholds.current(caller, edit tx).percent }
-  })
+// Fails with 404 if there's no such company. `tx` has to be a snapshot.
+pub fn read_enquiry(caller: SignedIn<Text>, edit tx: Tx, customer_id: Int) -> Enquiry {
+  extract = register.extract(caller, edit tx, customer_id)
+  exempt_ids = exemptions.among(caller, edit tx, extract.company_ids())
+  Enquiry { extract, exempt_ids, threshold: thresholds.current(caller, edit tx).percent }
 }
 
 pub fn Enquiry.report(self) -> Report {

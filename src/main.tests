@@ -1387,6 +1387,64 @@ test "a merge needs an analyst and two people, and its repeat gets the first rep
   })
 }
 
+const no_changes: Str = `{"added":[],"removed":[],"complete":true}`
+
+test "a sign-off reads the same after merges, and they show nobody leaving or arriving" {
+  with_server(() => {
+    (ann, rex) = (new_account("analyst"), new_account("reviewer"))
+    acme = enter_three_holders(ann)
+    signed = sign_off(rex, acme, [1, 2])
+
+    // Quinn goes into an entry that was also named, one that wasn't, or one that holds nothing.
+    kept = each(1, 3, add_person(ann, "Q."))
+    expect merge(ann, kept, duplicate: 2).status() == 200
+    expect ann.get("/sign-offs/1/changes").body == no_changes
+
+    last = add_person(ann, "Quinn Ash")
+    expect merge(ann, last, duplicate: kept).status() == 200
+    scenarios.kill()
+    scenarios.start([])
+    expect ann.get("/sign-offs/1/changes").body == no_changes
+    expect ann.get("/sign-offs/1").body == signed.body
+
+    // A new sign-off has to name the entry that was kept.
+    expect is_refused_for_people(sign_off(rex, acme, [1, 2]))
+    expect sign_off(rex, acme, if kept == 1 { [last] } else { [1, last] }).status() == 201
+    expect ann.get("/sign-offs/2/changes").body == no_changes
+  })
+}
+
+test "someone whom a merge brings to light has been added since the sign-off" {
+  with_server(() => {
+    (ann, rex) = (new_account("analyst"), new_account("reviewer"))
+    expect sign_off(rex, enter_hidden_owner(ann), [1, 3]).status() == 201
+    expect merge(ann, kept: 2, duplicate: 4).status() == 200
+    changes = ann.get("/sign-offs/1/changes")
+    expect entries_at(changes, "added") == ["Pia Stone 57/200 15: stake"]
+    expect entries_at(changes, "removed") == []
+  })
+}
+
+test "a merged person who really leaves is removed as they were signed, and can be deleted" {
+  with_server(() => {
+    (ann, rex) = (new_account("analyst"), new_account("reviewer"))
+    signed = sign_off(rex, enter_three_holders(ann), [1, 2])
+    expect merge(ann, kept: 3, duplicate: 2).status() == 200
+    expect ann.patch("/holdings/3", `{"shares":5}`).status() == 200
+    expect ann.get("/sign-offs/1/changes").json_at("removed")
+      == "[{signed.json_at("report.disclose.1")}]"
+
+    expect merge(ann, kept: 3, duplicate: 1).status() == 200
+    expect entries_at(ann.get("/sign-offs/1/changes"), "removed") == []
+    for path in ["/holdings/3", "/people/3"] {
+      expect ann.delete(path).status() == 204
+      changes = ann.get("/sign-offs/1/changes")
+      expect changes.json_at("removed") == signed.json_at("report.disclose")
+      expect entries_at(changes, "added") == []
+    }
+  })
+}
+
 // ## Accounts
 
 test "only an admin hands out tokens, and a new token ends the last one" {

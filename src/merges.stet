@@ -1,8 +1,9 @@
-// The route that merges two entries for one person.
+// The route that merges two entries for one person, and the ids that it leaves behind.
 import error
 import json { Json }
+import sql { Row }
 import server/db { Tx }
-import server/http
+import server/http { SignedIn }
 import server/row_ids
 import server/verbs { Verbs }
 import ./access { Analyst }
@@ -30,6 +31,7 @@ fn merge(analyst: Analyst, edit tx: Tx, id: Int, body: http.Later<Merge>) -> Kep
   _ = error.check_field("duplicate", other, "isn't another known person")
 
   pass_holdings(analyst, edit tx, duplicate, id)
+  pass_ids(analyst, edit tx, duplicate, id)
   tx.must_change("delete from {rows} where id = {duplicate}")
   Kept { id, name: kept.name }
 }
@@ -55,4 +57,20 @@ fn pass_holdings(analyst: Analyst, edit tx: Tx, duplicate: Int, kept: Int) {
       select other.share_class_id from {rows} other where other.holder_person_id = {kept})
     """)
   tx.execute("update {rows} set holder_person_id = {kept} where holder_person_id = {duplicate}")
+}
+
+// The duplicate's own former ids pass on too, so that each leads to its person in one step.
+fn pass_ids(analyst: Analyst, edit tx: Tx, duplicate: Int, kept: Int) {
+  rows = access.editable_former_ids(analyst)
+  tx.execute("update {rows} set person_id = {kept} where person_id = {duplicate}")
+  tx.execute("insert into {rows} (id, person_id) values ({duplicate}, {kept})")
+}
+
+data FormerId is Row { id: Int, person_id: Int }
+
+// Maps the id of each entry that was merged into one of these people to that person's.
+pub fn into(caller: SignedIn<Text>, edit tx: Tx, person_ids: [Int]) -> Map<Int, Int> {
+  rows = access.former_ids(caller)
+  found = tx.all<FormerId>("select * from {rows} where person_id = any({person_ids})")
+  Map.of(found, former => (former.id, former.person_id))
 }

@@ -70,6 +70,8 @@ fn plan_for_lookups(edit tx: Tx) {
 
 pub fn Extract.company_ids(self) -> List<Int> { @companies.map(company => company.id) }
 
+pub fn Extract.person_ids(self) -> List<Int> { @people.map(person => person.id) }
+
 // An extract, with positions for its ids. The customer is the first company, and each other comes
 // after one that it holds. The people are in the order that they were entered, which settles ties.
 pub data Structure { companies: List<Party>, people: List<Party>, tables: List<CapTable> }

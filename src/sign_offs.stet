@@ -12,6 +12,7 @@ import server/verbs { Verbs }
 import ./access { Reviewer, SignOffs }
 import ./companies { Company }
 import ./disclosure_report { Entry, Report }
+import ./merges
 import ./names
 import ./register { Party }
 
@@ -91,7 +92,7 @@ fn approve(
   id: Int,
   new: NewSignOff,
 ) -> Approved {
-  enquiry = disclosure_report.read_enquiry(reviewer.caller, id)
+  enquiry = db.snapshot(tx => disclosure_report.read_enquiry(reviewer.caller, edit tx, id))
   request.compute(() => {
     report = enquiry.report()
     match refusal(report, new) {
@@ -127,20 +128,30 @@ fn show_changes(caller: SignedIn<Text>, request: http.Request, id: Int) -> http.
     from {access.sign_offs(caller)} where id = {id}
     """))
   entries = signed.entries else panic("every report has `disclose`")
-  enquiry = disclosure_report.read_enquiry(caller, signed.company_id)
-  http.json(200, request.compute(() => json.encode(changes(entries.value, enquiry.report()))))
+
+  // The merges are of the same moment as the report, or one in between would look like a change.
+  (enquiry, merged_into) = db.snapshot(tx => {
+    today = disclosure_report.read_enquiry(caller, edit tx, signed.company_id)
+    merged = merges.into(caller, edit tx, today.extract.person_ids())
+    (today, merged)
+  })
+
+  body = request.compute(() => json.encode(changes(entries.value, merged_into, enquiry.report())))
+  http.json(200, body)
 }
 
-fn changes(saved: [RawJson], today: Report) -> Changes {
-  (saved_ids, todays_ids) = (Set.of(saved.map(person_id)), today.disclosed_ids())
+fn changes(saved: [RawJson], merged_into: Map<Int, Int>, today: Report) -> Changes {
+  saved_ids = Set.of(saved.map(entry => person_id(entry, merged_into)))
+  todays_ids = today.disclosed_ids()
   Changes {
     added: today.disclose.filter(entry => not saved_ids.has(entry.person.id)),
-    removed: saved.filter(entry => not todays_ids.has(person_id(entry))),
+    removed: saved.filter(entry => not todays_ids.has(person_id(entry, merged_into))),
     complete: today.complete,
   }
 }
 
-fn person_id(saved: RawJson) -> Int {
+// The id that a saved entry's person has today.
+fn person_id(saved: RawJson, merged_into: Map<Int, Int>) -> Int {
   entry = saved.decode<SavedEntry>() catch _ { panic("every entry has a person") }
-  entry.person.id
+  merged_into.get(entry.person.id) else entry.person.id
 }

@@ -66,7 +66,9 @@ fn add_holding(analyst: Analyst, edit tx: Tx, id: Int, new: NewHolding) -> Creat
   var person_id: Int? = none, company_id: Int? = none
   match new.holder {
     :person(holder) => {
-      found = tx.find<Person>(access.editable_people(analyst), holder)
+      // This waits for a merge. The foreign key would too, but by then the two could deadlock.
+      rows = access.editable_people(analyst)
+      found = tx.one<Person>("select * from {rows} where id = {holder} for key share")
       person_id = error.check_field("holder", found, "isn't a known person").id.value
     }
     :company(holder) => {

@@ -1445,6 +1445,124 @@ test "a merged person who really leaves is removed as they were signed, and can 
   })
 }
 
+test "of two analysts who merge in opposite directions at once, one has their way" {
+  with_server(() => {
+    analysts = List.filled_by(2, _ => new_account("analyst"))
+    _ = enter_group(analysts[0], ["Acme"], [("Pia Stone", "Acme", 60), ("P. Stone", "Acme", 40)])
+    statuses =
+      simulate(only: [], () => tasks.map_index(2, i => merge(analysts[i], 1 + i, 2 - i).status()))
+    expect statuses.sorted() == [200, 404]
+
+    kept = if statuses[0] == 200 { 1 } else { 2 }
+    expect rows_at(admin().get("/people"), "items", ["id"]) == ["{kept}"]
+    expect holdings_in(admin(), 1) == ["{kept} {kept} 100"]
+  })
+}
+
+// Pia Stone is person 1 and P. Stone 2, who have holdings 1 and 2 in class 1. P. Stone also has
+// holding 3, in class 2.
+fn enter_twins(ann: TestClient) -> Text {
+  holdings = [("Pia Stone", "Acme", 30), ("P. Stone", "Acme", 20), ("P. Stone", "Birch", 10)]
+  enter_group(ann, ["Acme", "Birch"], holdings)
+}
+
+// Merges person 2 into person 1 while another analyst acts. Returns the status that they get.
+fn race_merge(ann: TestClient, act: fn(TestClient) -> Reply) -> Int {
+  bo = new_account("analyst")
+  statuses = simulate(only: [], () => tasks.map_index(2, i => {
+    if i == 0 { merge(ann, kept: 1, duplicate: 2).status() } else { act(bo).status() }
+  }))
+
+  expect statuses[0] == 200
+  statuses[1]
+}
+
+test "a holding that's corrected during a merge has the correction" {
+  with_server(() => {
+    ann = new_account("analyst")
+    _ = enter_twins(ann)
+    holding = each(1, 2, 3)
+    status = race_merge(ann, bo => bo.patch("/holdings/{holding}", `{"shares":5}`))
+
+    // The first of two outcomes is that of a correction which came before the merge.
+    outcome = (status, (holdings_in(ann, 1) + holdings_in(ann, 2)).join(", "))
+    match holding {
+      1 => expect outcome is (200, "1 1 25, 3 1 10") | (200, "1 1 5, 3 1 10")
+      2 => expect outcome is (200, "1 1 35, 3 1 10") | (404, "1 1 50, 3 1 10")
+      else => expect outcome is (200, "1 1 50, 3 1 5")
+    }
+  })
+}
+
+test "a holding that's deleted during a merge stays deleted" {
+  with_server(() => {
+    ann = new_account("analyst")
+    _ = enter_twins(ann)
+    holding = each(1, 2, 3)
+    status = race_merge(ann, bo => bo.delete("/holdings/{holding}"))
+    outcome = (status, (holdings_in(ann, 1) + holdings_in(ann, 2)).join(", "))
+    match holding {
+      1 => expect outcome is (204, "2 1 20, 3 1 10") | (204, "3 1 10")
+      2 => expect outcome is (204, "1 1 30, 3 1 10") | (404, "1 1 50, 3 1 10")
+      else => expect outcome is (204, "1 1 50")
+    }
+  })
+}
+
+test "a holding that's added during a merge is counted, or refused as it would be afterwards" {
+  with_server(() => {
+    ann = new_account("analyst")
+    _ = enter_twins(ann)
+    if each(true, false) {
+      status = race_merge(ann, bo => hold(bo, 2, "person", 1, 5))
+      expect (status, holdings_in(ann, 2).join(", ")) is (201, "4 1 15") | (409, "3 1 10")
+    } else {
+      class = add_class(ann, 1, 100, name: "Preferred")
+      status = race_merge(ann, bo => hold(bo, class, "person", 2, 5))
+      expect (status, holdings_in(ann, class).join(", ")) is (201, "4 1 5") | (400, "")
+    }
+  })
+}
+
+test "no report shows half of a merge" {
+  with_server(() => {
+    (ann, rex) = (new_account("analyst"), new_account("reviewer"))
+    holdings = [("Pia Stone", "Acme", 10), ("P. Stone", "Acme", 30), ("Birch", "Acme", 60)]
+    acme = enter_group(ann, ["Acme", "Birch"], holdings)
+    give(ann, 2, "person", 2, 100)
+    expect sign_off(rex, acme, [2]).status() == 201
+
+    path = each("{acme}/owners", "{acme}/control", "{acme}/disclosure", "/sign-offs/1/changes")
+    before = rex.get(path).body
+    replies = simulate(only: [], () => tasks.map_index(3, i => {
+      if i == 0 { merge(ann, kept: 1, duplicate: 2) } else { rex.get(path) }
+    }))
+
+    after = rex.get(path).body
+    expect replies[0].status() == 200
+    expect replies[1..].all(reply => reply.body == before or reply.body == after)
+  })
+}
+
+test "whatever fails, a merge happens whole or not at all, and its retry gets 200" {
+  set_time_limit(5m)
+  with_server(() => {
+    ann = new_account("analyst")
+    _ = enter_twins(ann)
+    retrying = ann.with_header("idempotency-key", "k")
+    first = simulate(() => merge(retrying, kept: 1, duplicate: 2))
+
+    held = holdings_in(ann, 1) + holdings_in(ann, 2)
+    is_merged = ann.get("/people/2").status() == 404
+    expect held.join(", ") == if is_merged { "1 1 50, 3 1 10" } else { "1 1 30, 2 2 20, 3 2 10" }
+    expect test_db.rows("select id from former_id").is_empty() != is_merged
+    expect is_merged or first.end is not :status(200)
+
+    expect merge(retrying, kept: 1, duplicate: 2).body == `{"id":1,"name":"Pia Stone"}`
+    expect holdings_in(ann, 1) + holdings_in(ann, 2) == ["1 1 50", "3 1 10"]
+  })
+}
+
 // ## Accounts
 
 test "only an admin hands out tokens, and a new token ends the last one" {

@@ -91,13 +91,103 @@ def sign_while_changing(ann, rex):
     return signed
 
 
+def at_once(ann, calls):
+    """Sends the calls to the two servers in turn, and returns their statuses."""
+    def send(at):
+        return Client(ann.token, PORT + at % 2).call(*calls[at])[0]
+
+    with ThreadPoolExecutor(len(calls)) as pool:
+        return list(pool.map(send, range(len(calls))))
+
+
+def merging(kept, duplicate):
+    return "POST", f"/people/{kept}/merge", {"duplicate": duplicate}
+
+
+def enter_classes(ann, count):
+    """Returns a new company's path, and that of each class's holdings."""
+    path = f"/companies/{ann.add('/companies', name='Elm')}"
+    classes = [ann.add(f"{path}/share-classes", name=f"Class {n}", issued=100) for n in range(count)]
+    return path, [f"/share-classes/{each}/holdings" for each in classes]
+
+
+def shares_in(ann, holdings):
+    return {each["holder"]["person"]: each["shares"] for each in ann.must("GET", holdings)["items"]}
+
+
+def merge_while_changing(ann):
+    """Each class has a change of its own, which has to show exactly if it succeeded."""
+    _, classes = enter_classes(ann, 4)
+    kept, duplicate = ann.add("/people", name="Pia"), ann.add("/people", name="P.")
+    held = [ann.add(path, holder={"person": duplicate}, shares=20) for path in classes[:3]]
+    ann.add(classes[0], holder={"person": kept}, shares=30)
+    summed, moved, merged, to_kept, to_duplicate = at_once(ann, [
+        ("PATCH", f"/holdings/{held[0]}", {"shares": 5}),
+        ("PATCH", f"/holdings/{held[1]}", {"shares": 5}),
+        merging(kept, duplicate),
+        ("POST", classes[2], {"holder": {"person": kept}, "shares": 5}),
+        ("POST", classes[3], {"holder": {"person": duplicate}, "shares": 5}),
+    ])
+    assert merged == moved == 200, (merged, moved)
+    assert [shares_in(ann, path) for path in classes] == [
+        {kept: {200: 35, 404: 50}[summed]},
+        {kept: 5},
+        {kept: {201: 25, 409: 20}[to_kept]},
+        {201: {kept: 5}, 400: {}}[to_duplicate],
+    ]
+
+
+def merge_in_a_ring(ann, rex):
+    """Each of four entries is merged into the one before. Whichever merges win, nobody has left."""
+    company, [holdings] = enter_classes(ann, 1)
+    people = [ann.add("/people", name="Pia") for _ in range(4)]
+    for person in people:
+        ann.add(holdings, holder={"person": person}, shares=25)
+    changes = f"/sign-offs/{rex.add(f'{company}/sign-offs', people=people)}/changes"
+
+    statuses = at_once(ann, [merging(people[at - 1], people[at]) for at in range(4)])
+    assert statuses.count(200) >= 2 and set(statuses) <= {200, 400, 404}, statuses
+    expected = {}
+    for at in range(4):
+        while statuses[at] == 200:
+            at -= 1
+        expected[people[at]] = expected.get(people[at], 0) + 25
+    assert shares_in(ann, holdings) == expected, statuses
+    assert ann.must("GET", changes) == {"added": [], "removed": [], "complete": True}
+
+
+def read_while_merging(ann, rex):
+    """Pia's holdings pass from one new entry to the next, and she owns it all throughout."""
+    company, classes = enter_classes(ann, 3)
+    first = ann.add("/people", name="Pia")
+    for path in classes:
+        ann.add(path, holder={"person": first}, shares=100)
+    changes = f"/sign-offs/{rex.add(f'{company}/sign-offs', people=[first])}/changes"
+
+    def merge():
+        other, duplicate = Client(ann.token, PORT + 1), first
+        for _ in range(100):
+            duplicate = other.must(*merging(other.add("/people", name="Pia"), duplicate))["id"]
+
+    with ThreadPoolExecutor(1) as pool:
+        merges = pool.submit(merge)
+        while not merges.done():
+            owners = ann.must("GET", f"{company}/owners")["owners"]
+            assert [exact(owner["stake"]) for owner in owners] == [1], owners
+            assert ann.must("GET", changes) == {"added": [], "removed": [], "complete": True}
+        merges.result()
+
+
 with running(), running(PORT + 1):
-    analyst = new_analyst()
+    analyst, reviewer = new_analyst(), new_account("reviewer")
     acme = race_for_shares(analyst)
     for _ in range(20):
         race_for_name(analyst)
+        merge_while_changing(analyst)
+        merge_in_a_ring(analyst, reviewer)
     read_while_changing(analyst)
-    sign_offs = sign_while_changing(analyst, new_account("reviewer"))
+    read_while_merging(analyst, reviewer)
+    sign_offs = sign_while_changing(analyst, reviewer)
 
 with running():
     report = Client(analyst.token).must("GET", f"/companies/{acme}/owners")

@@ -5,7 +5,7 @@ import random
 from collections import Counter
 from fractions import Fraction
 
-from service import exact, new_account, new_analyst, running
+from service import disclosed_ids, exact, new_account, new_analyst, running
 
 
 def enter_group(ann, rng):
@@ -254,6 +254,53 @@ def review(rex, companies, rng):
     return exempt, percent
 
 
+def as_one(held, kept, duplicate):
+    """Returns a company's holders as if the duplicate's shares had been entered as the kept entry's."""
+    merged = Counter()
+    for holder, part in held.items():
+        merged[kept if holder == duplicate else holder] += part
+    return dict(merged)
+
+
+def stakes_in(report):
+    return {("person", owner["person"]["id"]): exact(owner["stake"]) for owner in report["owners"]}
+
+
+def compare_merge(ann, rex, companies, kept, duplicate):
+    """Merges two entries, and compares what's reported of each company with what was before."""
+    before = {}
+    for _, company in companies:
+        path = f"/companies/{company}"
+        named = disclosed_ids(ann.must("GET", f"{path}/disclosure"))
+        sign_off = rex.add(f"{path}/sign-offs", people=named, note="Seen")
+        before[path] = ann.must("GET", f"{path}/owners"), named, sign_off
+
+    ann.must("POST", f"/people/{kept[1]}/merge", {"duplicate": duplicate[1]})
+    for path, (old, named, sign_off) in before.items():
+        new = ann.must("GET", f"{path}/owners")
+        assert stakes_in(new) == as_one(stakes_in(old), kept, duplicate), (old, new)
+        assert (new["unexplained"], new["gaps"]) == (old["unexplained"], old["gaps"]), (old, new)
+
+        known = [kept[1] if person == duplicate[1] else person for person in named]
+        today = ann.must("GET", f"{path}/disclosure")["disclose"]
+        changes = ann.must("GET", f"/sign-offs/{sign_off}/changes")
+        assert changes["added"] == [e for e in today if e["person"]["id"] not in known], changes
+        assert changes["removed"] == [], changes
+        seen["two stakes merged"] += {kept, duplicate} <= set(stakes_in(old))
+        seen["only the duplicate was named"] += duplicate[1] in named and kept[1] not in named
+
+
+def merge_two(ann, rex, people, parts, members, rng):
+    """Merges two of the people, in the service and in what `enter_group` returned."""
+    kept, duplicate = rng.sample(people, 2)
+    compare_merge(ann, rex, members, kept, duplicate)
+    people.remove(duplicate)
+    for company, holders in members.items():
+        members[company] = {kept if holder == duplicate else holder for holder in holders}
+        for table in parts.values():
+            table[company] = as_one(table[company], kept, duplicate)
+
+
 seen = Counter()
 with running():
     analyst, reviewer = new_analyst(), new_account("reviewer")
@@ -264,7 +311,12 @@ with running():
         compare_control(analyst, group, parts["votes"], sizes["votes"], sizes["treasury"])
         settings = review(reviewer, list(members), rng)
         compare_disclosure(analyst, group, parts["votes"], sizes["votes"], members, *settings)
+
+        merge_two(analyst, reviewer, group, parts, members, rng)
+        compare_disclosure(analyst, group, parts["votes"], sizes["votes"], members, *settings)
         reviewer.must("PUT", "/threshold", {"percent": 25})
+        compare_owners(analyst, group, parts["capital"], sizes["capital"])
+        compare_control(analyst, group, parts["votes"], sizes["votes"], sizes["treasury"])
 
 # The groups have to reach the cases that this is meant to compare.
 for case in ["unrecorded_holders", "no_capital", "closed_loop", "0 steps", "3 steps"]:
@@ -273,3 +325,4 @@ assert seen["a parent's treasury"], seen
 for reason in ["stake", "votes", "control"]:
     assert seen[f"disclose for {reason}"] and seen[f"possible for {reason}"], seen
 assert seen["complete despite gaps"], seen
+assert seen["two stakes merged"] and seen["only the duplicate was named"], seen

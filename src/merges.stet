@@ -44,17 +44,20 @@ fn pass_holdings(analyst: Analyst, edit tx: Tx, duplicate: Int, kept: Int) {
     "select id from {rows} where holder_person_id in ({duplicate}, {kept}) order by id for update"
   )
 
-  // Where both hold shares in one class, the kept entry's holding takes the other's.
+  // Where both hold shares in one class, the kept entry's holding takes the other's. Postgres would
+  // turn `in` or `exists` into a join, and try every pair if it expects a person to hold little.
   tx.execute("""
     update {rows} set shares = shares + (
       select other.shares from {rows} other
       where other.holder_person_id = {duplicate} and other.share_class_id = holding.share_class_id)
-    where holder_person_id = {kept} and share_class_id in (
-      select other.share_class_id from {rows} other where other.holder_person_id = {duplicate})
+    where holder_person_id = {kept} and 0 < (
+      select count(*) from {rows} other
+      where other.holder_person_id = {duplicate} and other.share_class_id = holding.share_class_id)
     """)
   tx.execute("""
-    delete from {rows} where holder_person_id = {duplicate} and share_class_id in (
-      select other.share_class_id from {rows} other where other.holder_person_id = {kept})
+    delete from {rows} where holder_person_id = {duplicate} and 0 < (
+      select count(*) from {rows} other
+      where other.holder_person_id = {kept} and other.share_class_id = holding.share_class_id)
     """)
   tx.execute("update {rows} set holder_person_id = {kept} where holder_person_id = {duplicate}")
 }

@@ -1,6 +1,7 @@
 #!/usr/bin/env python3
 """Checks that a report's reading grows with the customer's group, and not with the whole register.
 
+It also checks that a merge's grows only as the two entries' holdings do.
 It counts the pages that Postgres touches, since a time would depend on the machine.
 """
 import os
@@ -9,13 +10,16 @@ import subprocess
 import sys
 import time
 
-from service import ADMIN_TOKEN, Client, exact, running
+from service import ADMIN_TOKEN, Client, exact, new_analyst, running
 
 TABLES = ["company", "person", "share_class", "holding"]
 TOWER = 200
 
 # A row takes a few lookups, and each goes down an index of about three levels.
 MOST_PAGES_PER_COMPANY = 40
+
+# A merge also writes to each of a holding's four indexes, and has its class checked.
+MOST_PAGES_PER_HOLDING = 60
 
 
 def sql(statements):
@@ -70,6 +74,18 @@ def add_fund(first, size):
         """)
 
 
+def add_twins(first, size):
+    """A fund's classes all have one person as a holder, and every second one has the next too."""
+    add_fund(first, size)
+    sql(f"""
+        update share_class set issued = 2 where company_id = {first};
+        insert into person values ({first}, 'P. Stone'), ({first + 1}, 'Pia Stone');
+        insert into holding (share_class_id, holder_person_id, shares)
+          select n, {first} + twin, 1 from generate_series(0, 1) twin,
+            generate_series({first}, {first + size - 1}, 1 + twin) n;
+        """)
+
+
 def pages_so_far():
     """A session's counts are only sure to be in once it has ended."""
     others = "datname = current_database() and usename = current_user and pid <> pg_backend_pid()"
@@ -90,6 +106,17 @@ def pages_per_company():
             assert exact(client.must("GET", "/companies/1/owners")["owners"][0]["stake"]) == 1
             assert len(client.must("GET", "/companies/1/control")["steps"]) == TOWER
     return (pages_so_far() - before) / (2 * rounds * TOWER)
+
+
+def pages_per_holding(first, size):
+    """Merges the people of `add_twins`."""
+    before = pages_so_far()
+    with running():
+        new_analyst().must("POST", f"/people/{first + 1}/merge", {"duplicate": first})
+    pages = pages_so_far() - before
+    held = sql(f"select count(*), sum(shares) from holding where holder_person_id = {first + 1}")
+    assert held.strip() == f"{size}|{size * 3 // 2}", held
+    return pages / (size * 3 // 2)
 
 
 # What else is in the register. Each misleads Postgres about a different lookup.
@@ -120,3 +147,11 @@ for name, add_the_rest in REGISTERS.items():
 
 wrong = {case: round(n) for case, n in pages.items() if not 1 <= n <= MOST_PAGES_PER_COMPANY}
 assert not wrong, wrong
+
+# The statistics are of the first pair, so Postgres expects the second to hold next to nothing.
+start_again()
+add_twins(100_000, 10_000)
+sql("analyze")
+add_twins(200_000, 10_000)
+merges = [pages_per_holding(first, 10_000) for first in (200_000, 100_000)]
+assert all(1 <= n <= MOST_PAGES_PER_HOLDING for n in merges), merges

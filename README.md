@@ -138,6 +138,7 @@ The proofs about reports start from each company's table of votes or of capital,
 
 **Proved of the routes**
 - The check on a sign-off passes exactly when the people are those in `disclose`, and the report is complete or there's a note.
+- A sign-off's changes have exactly the entries that match nobody on the other side, in their order. Working out who a saved entry is today, after any merges, is only tested.
 - Every route but /healthz needs a caller who has signed in. The check for an analyst passes just that role, and so does the one for a reviewer.
 
 **Checked at run time**

@@ -141,6 +141,14 @@ fn show_changes(caller: SignedIn<Text>, request: http.Request, id: Int) -> http.
 }
 
 fn changes(saved: [RawJson], merged_into: Map<Int, Int>, today: Report) -> Changes {
+  claim result.added == today.disclose.filter(now => {
+    not saved.any(then => person_id(then, merged_into) == now.person.id)
+  })
+
+  claim result.removed == saved.filter(then => {
+    not today.disclose.any(now => person_id(then, merged_into) == now.person.id)
+  })
+
   saved_ids = Set.of(saved.map(entry => person_id(entry, merged_into)))
   todays_ids = today.disclosed_ids()
   Changes {

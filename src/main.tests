@@ -1494,6 +1494,32 @@ test "a holding that's corrected during a merge has the correction" {
   })
 }
 
+// A route's transaction is too quick for a simulation to start a merge inside it.
+test "a merge waits for a correction that's under way, and adds up the corrected shares" {
+  with_server(() => {
+    ann = new_account("analyst")
+    _ = enter_twins(ann)
+    (holding, sum) = each((1, 25), (2, 35))
+    with db.Pool = db.new_pool(), db.Db = test_db.of_scene() {
+      _ = tasks.map_index(2, i => {
+        if i == 0 {
+          db.transaction_no_retry(tx => {
+            _ = tx.execute_and_count("update holding set shares = 5 where id = {holding}")
+            _ = tasks.sleep(2s)
+          })
+        } else {
+          _ = tasks.sleep(1s)
+          expect merge(ann, kept: 1, duplicate: 2).status() == 200
+        }
+
+        i
+      })
+    }
+
+    expect holdings_in(ann, 1) == ["1 1 {sum}"]
+  })
+}
+
 test "a holding that's deleted during a merge stays deleted" {
   with_server(() => {
     ann = new_account("analyst")

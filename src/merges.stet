@@ -13,8 +13,7 @@ pub fn add_routes(edit router: http.Router<Text>) { router.change("POST /people/
 
 data Merge is Json { duplicate: Int }
 
-// It has no row's `Id`, so a repeat gets the first reply even once this entry is merged in its
-// turn.
+// It has no row's `Id`, so a repeat gets the first reply even if this entry has since gone.
 data Kept is Json { id: Int, name: Text }
 Kept is row_ids.Searchable { skip name }
 

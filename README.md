@@ -111,6 +111,8 @@ Ordinary counts can reach the limit too. With counts of 7 digits that differ in 
 
 The disclosure report and a sign-off's changes take about as long as the owners report at each of these sizes, and signing off takes up to 3 s more. slow/full_size.py runs them all. The largest of those reports is 23 MB, and one of over about 60 MB is too large to sign off.
 
+A merge takes 0.6 s for a duplicate with 10,000 holdings, and 7 s for 100,000. One that passes 30 seconds fails.
+
 ## What's proved, and what isn't
 The proofs about reports start from each company's table of votes or of capital, and end at the report that the route writes as JSON. They cover every report that's given, and don't say that one always is.
 
@@ -156,6 +158,7 @@ The proofs about reports start from each company's table of votes or of capital,
 - That nobody's stake grows by more than `open` when more holders are recorded, and so that they never add anyone to a complete report. That's tried on random groups.
 - Which companies are in `vote_gaps`, and their order.
 - That a sign-off saves the report that was checked, that it's of one moment and reads back the same, and its changes.
+- Merges. On random groups, the two stakes add up, no other stake or gap changes, and every report is as if there had been one entry. They're also raced with each other, with changes to holdings and with reports, and cut short by crashes.
 - That the owners and control reports read about as much as the customer's group holds, whatever else is in the register.
 - Searching by name, which names are blank, and which names of classes are the same.
 - Whose a token is, which role each route asks for, simultaneous changes, retries and restarts.

@@ -114,9 +114,11 @@ The disclosure report and a sign-off's changes take about as long as the owners 
 A merge takes 0.6 s for a duplicate with 10,000 holdings, and 7 s for 100,000. One that passes 30 seconds fails.
 
 ## What's proved, and what isn't
-The proofs about reports start from each company's table of votes or of capital, and end at the report that the route writes as JSON. They cover every report that's given, and don't say that one always is.
+The proofs about reports start from the votes and capital that each holder has in each company, and end at the finished report. Reading those from the database and writing the JSON are only tested. The proofs hold for every report that's given, but a request can still fail.
 
-**Proved of the tables**
+Stakes come from a solver that isn't proved, so its answer is checked on every call. What's proved below about stakes rests on that check.
+
+**Proved of votes and capital**
 - A holder's votes and capital in a company are their shares times each class's weight, added over the classes.
 
 **Proved of the owners report**
@@ -129,36 +131,37 @@ The proofs about reports start from each company's table of votes or of capital,
 **Proved of the control report**
 - In the customer and in each step, `treasury_votes` are the company's votes in itself, and `total_votes` are all the others. Every majority is of those others, and a company's votes in itself are pooled for nobody.
 - The controller's own votes, with those of companies that they were already found to control, exceed half. Whoever has such a majority is named, and two people never both have one.
-- Each step has the table's own votes, pools only the controller's and those of earlier steps' companies, and exceeds half. The last is the customer's.
+- Each step shows a majority, made only of the recorded votes of the controller and of the companies in earlier steps. The last step is the customer's.
 - Everyone with votes has one bloc, of their own and controlled votes, largest first and with ties in the order of entry. With `unattributed_votes`, they add up to the total.
 
 **Proved of the disclosure report**
 - `disclose` has exactly the people who have a reason, each with their own stake, bloc and reasons, in order. Those stakes, blocs and control are the other reports', and none of it depends on an exemption.
-- Everyone's stakes, `open` and `excused` total exactly one. `excused` only counts gaps at exempt companies, and `open` only the others. Each list of gaps adds up to its portion.
-- `possible` has exactly the others who have a reason in their best case, and `unknown_person` and `complete` are as described above. A best case controls exactly the companies that control spreads to.
-- However many more holders are recorded for companies that aren't exempt, nobody comes to have a larger part of the votes than in their best case, or control that it lacks (src/proofs/more_holders.stet). The same for stakes is only tested.
+- Everyone's stakes, `open` and `excused` total exactly one, and each list of gaps adds up to its portion.
+- A gap is excused only if its company is exempt, and is open otherwise. But finding how large a gap each company has is only tested, and `open`, `possible`, `unknown_person` and `complete` all depend on that.
+- `possible` has exactly the others who have a reason in their best case, and `unknown_person` and `complete` are as described above. In a best case, control spreads by the usual rule, no further and no less.
+- Recording more holders of companies that aren't exempt never gives anyone a larger part of the votes than their best case did, or control that it didn't (src/proofs/more_holders.stet). The same for stakes is only tested. Both cover only the classes that are already entered: a new class can add someone to a complete report.
 
 **Proved of the routes**
 - The check on a sign-off passes exactly when the people are those in `disclose`, and the report is complete or there's a note.
-- A sign-off's changes have exactly the entries that match nobody on the other side, in their order. Working out who a saved entry is today, after any merges, is only tested.
-- Every route but /healthz needs a caller who has signed in. The check for an analyst passes just that role, and so does the one for a reviewer.
+- In a sign-off's changes, `added` has exactly those who are disclosed today and weren't then, and `removed` the reverse, each in its report's order. Working out who a saved entry is today, after any merges, is only tested.
+- Every route but /healthz needs a caller who has signed in. Only an analyst passes the check for an analyst, and only a reviewer the one for a reviewer. Which check each route uses is only tested.
 
 **Checked at run time**
 - The database refuses any write that would take a class's holdings past its shares issued, or give a company a second class of the same name. It also refuses to change or delete a sign-off, or to delete its customer.
-- The solver for stakes isn't proved, so its answer is checked on every call. It has to meet each company's equation exactly, and may only write off a company that no chain to a person goes through. The proofs about stakes rest on this check.
+- The solver's stakes have to balance exactly at every company, apart from those that no chain to a person goes through.
 - A few companies in loops get a search of their own for chains (src/detours.stet). That isn't proved, so each chain that it finds is checked for a repeated company or a missing holding.
 - Reducing a fraction checks that it divides evenly, and a report checks that the people were read in the order of entry. A report that fails any of these checks gets 500.
 
 **Only tested**
-- Reading the classes and holdings above a company, making each report's tables from them, reading the threshold and the exemptions, and writing the JSON. All three reports of the built program are compared with an independent calculation on random groups.
+- Reading the classes and holdings above a company, giving each report its votes and capital from them, reading the threshold and the exemptions, and writing the JSON. All three reports of the built program are compared with an independent calculation on random groups.
 - That the solver's answer passes its check, and that fractions are in their lowest terms.
 - That the listed chains are the strongest, in order and all different, and that as many are listed as were asked for, if there are that many. They're compared with a list of every chain, on random groups.
 - Where each gap is, its size and reason, and the order of the gaps.
 - That no step of control is repeated, that a later step pools the votes of each but the last, and that no company is named twice in one.
-- That nobody's stake grows by more than `open` when more holders are recorded, and so that they never add anyone to a complete report. That's tried on random groups.
+- That nobody's stake grows by more than `open` when more holders are recorded, and so that they never add anyone to a complete report. That's tried on random groups, but not with a first class for a company that had none.
 - Which companies are in `vote_gaps`, and their order.
-- That a sign-off saves the report that was checked, that it's of one moment and reads back the same, and its changes.
+- That a sign-off is saved only if its check passes, with the report that was checked, and that this is of one moment and reads back the same.
 - Merges. On random groups, the two stakes add up, no other stake or gap changes, and every report is as if there had been one entry. They're also raced with each other, with changes to holdings and with reports, and cut short by crashes.
 - That the owners and control reports read about as much as the customer's group holds, whatever else is in the register.
 - Searching by name, which names are blank, and which names of classes are the same.
-- Whose a token is, which role each route asks for, simultaneous changes, retries and restarts.
+- Whose a token is, simultaneous changes, retries and restarts.

@@ -1133,6 +1133,44 @@ test "a sign-off names exactly the people, and reads the same whatever happens a
   })
 }
 
+// Each item's saved entries, and then today's.
+fn changed_in(changes: Reply) -> List<Text> {
+  List.filled_by(changes.int_at("changed.size"), at => {
+    then = entries_at(changes, "changed.{at}.then").join(", ")
+    now = texts_at(changes, "changed.{at}.now.", ["person.name", "stake.fraction", "votes"])
+    "{then} -> {now.join(" ")}: {reasons_at(changes, "changed.{at}.now.reasons")}"
+  })
+}
+
+test "a sign-off's changes show control passing between people whom it named" {
+  with_server(() => {
+    (ann, rex) = (new_account("analyst"), new_account("reviewer"))
+    acme = enter_group(ann, ["Acme"], [("Pia", "Acme", 60), ("Quinn", "Acme", 40)])
+    signed = sign_off(rex, acme, [1, 2])
+    expect changed_in(changes_with(ann, pia: 55, quinn: 45)) == []
+
+    passed = changes_with(ann, pia: 30, quinn: 70)
+    expect changed_in(passed) == [
+      "Quinn 2/5 40: stake votes -> Quinn 7/10 70: stake votes control",
+      "Pia 3/5 60: stake votes control -> Pia 3/10 30: stake votes",
+    ]
+    expect passed.json_at("changed.0.then.0") == signed.json_at("report.disclose.1")
+    expect passed.json_at("changed.0.now") == ann.get("{acme}/disclosure").json_at("disclose.0")
+    expect entries_at(passed, "added") == [] and entries_at(passed, "removed") == []
+
+    left = changes_with(ann, pia: 10, quinn: 90)
+    expect changed_in(left) == ["Quinn 2/5 40: stake votes -> Quinn 9/10 90: stake votes control"]
+    expect entries_at(left, "removed") == ["Pia 3/5 60: stake votes control"]
+  })
+}
+
+// Moves shares from holding 1 to holding 2, and returns the first sign-off's changes.
+fn changes_with(ann: TestClient, pia: Int, quinn: Int) -> Reply {
+  expect ann.patch("/holdings/1", json.object().put("shares", pia).finish()).status() == 200
+  expect ann.patch("/holdings/2", json.object().put("shares", quinn).finish()).status() == 200
+  ann.get("/sign-offs/1/changes")
+}
+
 test "a sign-off needs a customer, people who aren't repeated, and any note within its limits" {
   with_server(() => {
     (ann, rex) = (new_account("analyst"), new_account("reviewer"))
@@ -1422,6 +1460,44 @@ test "someone whom a merge brings to light has been added since the sign-off" {
     changes = ann.get("/sign-offs/1/changes")
     expect entries_at(changes, "added") == ["Pia Stone 57/200 15: stake"]
     expect entries_at(changes, "removed") == []
+  })
+}
+
+test "a merged person's reasons are compared with those of all of their saved entries" {
+  with_server(() => {
+    (ann, rex) = (new_account("analyst"), new_account("reviewer"))
+    holdings = [("Pia", "Acme", 30), ("P. Stone", "Acme", 30), ("Quinn", "Acme", 40)]
+    signed = sign_off(rex, enter_group(ann, ["Acme"], holdings), [1, 2, 3])
+    both = "[{signed.json_at("report.disclose.1")},{signed.json_at("report.disclose.2")}]"
+    expect merge(ann, kept: 1, duplicate: 2).status() == 200
+    merged = ann.get("/sign-offs/1/changes")
+    expect changed_in(merged) == [
+      "Pia 3/10 30: stake votes, P. Stone 3/10 30: stake votes -> Pia 3/5 60: stake votes control",
+    ]
+    expect merged.json_at("changed.0.then") == both
+    expect entries_at(merged, "added") == [] and entries_at(merged, "removed") == []
+
+    expect ann.patch("/holdings/1", `{"shares":5}`).status() == 200
+    cut = ann.get("/sign-offs/1/changes")
+    expect changed_in(cut) == [] and cut.json_at("removed") == both
+  })
+}
+
+test "a merge changes nothing if the saved entries had the same reasons between them" {
+  with_server(() => {
+    (ann, rex) = (new_account("analyst"), new_account("reviewer"))
+    acme = add_company(ann, "Acme")
+    (pia, twin) = (add_person(ann, "Pia"), add_person(ann, "P. Stone"))
+    give(ann, add_class(ann, acme, 100, name: "Silent", votes: 0), "person", pia, 100)
+    give(ann, add_class(ann, acme, 1, name: "Golden", capital: 0), "person", twin, 1)
+    expect entries_at(sign_off(rex, "/companies/{acme}", [pia, twin]), "report.disclose")
+      == ["Pia 1/1 0: stake", "P. Stone 0/1 1: votes control"]
+    expect merge(ann, kept: twin, duplicate: pia).status() == 200
+    expect changed_in(ann.get("/sign-offs/1/changes")) == []
+
+    expect ann.delete("/holdings/2").status() == 204
+    expect changed_in(ann.get("/sign-offs/1/changes"))
+      == ["Pia 1/1 0: stake, P. Stone 0/1 1: votes control -> P. Stone 1/1 0: stake"]
   })
 }
 

@@ -11,6 +11,7 @@ import server/row_ids { Id }
 import server/verbs { Verbs }
 import ./access { Reviewer, SignOffs }
 import ./companies { Company }
+import ./disclosure { Reason }
 import ./disclosure_report { Entry, Report }
 import ./merges
 import ./names
@@ -118,7 +119,7 @@ fn save(reviewer: Reviewer, edit tx: Tx, approved: Approved) -> Created<SignOff>
 
 // The entries stay as they were written, so that their fractions needn't be read.
 data Disclosed is Row { company_id: Int, entries: json.AsText<List<RawJson>>? }
-data SavedEntry is Json { person: Party }
+data SavedEntry is Json { person: Party, reasons: List<Reason> }
 
 data Changes is Json { added: List<Entry>, removed: List<RawJson>, complete: Bool }
 
@@ -136,30 +137,56 @@ fn show_changes(caller: SignedIn<Text>, request: http.Request, id: Int) -> http.
     (today, merged)
   })
 
-  body = request.compute(() => json.encode(changes(entries.value, merged_into, enquiry.report())))
+  body = request.compute(() => {
+    saved = entries.value.map(entry => Signed(entry, merged_into))
+    json.encode(changes(saved, enquiry.report()))
+  })
+
   http.json(200, body)
 }
 
-fn changes(saved: [RawJson], merged_into: Map<Int, Int>, today: Report) -> Changes {
-  claim result.added == today.disclose.filter(now => {
-    not saved.any(then => person_id(then, merged_into) == now.person.id)
-  })
+// A saved entry, with the id that its person has today.
+data Signed { person_id: Int, reasons: List<Reason>, entry: RawJson }
 
-  claim result.removed == saved.filter(then => {
-    not today.disclose.any(now => person_id(then, merged_into) == now.person.id)
-  })
-
-  saved_ids = Set.of(saved.map(entry => person_id(entry, merged_into)))
-  todays_ids = today.disclosed_ids()
-  Changes {
-    added: today.disclose.filter(entry => not saved_ids.has(entry.person.id)),
-    removed: saved.filter(entry => not todays_ids.has(person_id(entry, merged_into))),
-    complete: today.complete,
+fn Signed.new(take entry: RawJson, merged_into: Map<Int, Int>) -> Signed {
+  SavedEntry { person, reasons } = entry.decode<SavedEntry>() catch _ {
+    panic("every entry has a person and reasons")
   }
+
+  Signed { person_id: merged_into.get(person.id) else person.id, reasons, entry }
 }
 
-// The id that a saved entry's person has today.
-fn person_id(saved: RawJson, merged_into: Map<Int, Int>) -> Int {
-  entry = saved.decode<SavedEntry>() catch _ { panic("every entry has a person") }
-  merged_into.get(entry.person.id) else entry.person.id
+spec fn gave(saved: [Signed], person_id: Int, reason: Reason) -> Bool {
+  any then in saved { then.person_id == person_id and then.reasons.has(reason) }
+}
+
+spec fn Changes.shows(self, person_id: Int, saved: [Signed]) -> Bool {
+  (any now in @added { now.person.id == person_id })
+    or any then in saved { then.person_id == person_id and @removed.has(then.entry) }
+}
+
+fn changes(saved: [Signed], today: Report) -> Changes {
+  claim result.added
+    == today.disclose.filter(now => { not saved.any(then => then.person_id == now.person.id) })
+
+  claim result.removed
+    == saved
+      .filter(then => not today.disclose.any(now => then.person_id == now.person.id))
+      .map(then => then.entry)
+
+  // Nobody gains or loses a reason unseen.
+  claim every id: Int {
+    every reason: Reason {
+      has_it = any now in today.disclose { now.person.id == id and now.reasons.has(reason) }
+      if has_it != gave(saved, id, reason) { result.shows(id, saved) }
+    }
+  }
+
+  saved_ids = Set.of(saved.map(then => then.person_id))
+  todays_ids = today.disclosed_ids()
+  Changes {
+    added: today.disclose.filter(now => not saved_ids.has(now.person.id)),
+    removed: saved.filter(then => not todays_ids.has(then.person_id)).map(then => then.entry),
+    complete: today.complete,
+  }
 }

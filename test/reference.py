@@ -266,14 +266,43 @@ def stakes_in(report):
     return {("person", owner["person"]["id"]): exact(owner["stake"]) for owner in report["owners"]}
 
 
-def compare_merge(ann, rex, companies, kept, duplicate):
+def sign_off_each(rex, companies):
+    """Returns each company's sign-off."""
+    paths = [f"/companies/{company}" for _, company in companies]
+    named = {path: disclosed_ids(rex.must("GET", f"{path}/disclosure")) for path in paths}
+    return [rex.must("POST", f"{path}/sign-offs", {"people": named[path], "note": "Seen"}) for path in paths]
+
+
+def compare_changes(ann, sign_offs, kept, duplicate):
+    """Compares each sign-off's changes with what its report and today's say of each person."""
+    def person_in(entry):
+        return kept[1] if entry["person"]["id"] == duplicate[1] else entry["person"]["id"]
+
+    for signed in sign_offs:
+        saved = signed["report"]["disclose"]
+        today = ann.must("GET", f"/companies/{signed['report']['company']['id']}/disclosure")
+        expected = {"added": [], "changed": [], "complete": today["complete"]}
+        expected["removed"] = [e for e in saved if person_in(e) not in disclosed_ids(today)]
+        for now in today["disclose"]:
+            then = [entry for entry in saved if person_in(entry) == now["person"]["id"]]
+            reasons = {reason for entry in then for reason in entry["reasons"]}
+            if not then:
+                expected["added"].append(now)
+            elif reasons != set(now["reasons"]):
+                expected["changed"].append({"then": then, "now": now})
+                seen["a reason gained"] += bool(set(now["reasons"]) - reasons)
+                seen["a reason lost"] += bool(reasons - set(now["reasons"]))
+                seen["two entries changed"] += len(then) > 1
+        changes = ann.must("GET", f"/sign-offs/{signed['id']}/changes")
+        assert changes == expected, (changes, expected)
+
+
+def compare_merge(ann, sign_offs, kept, duplicate):
     """Merges two entries, and compares what's reported of each company with what was before."""
     before = {}
-    for _, company in companies:
-        path = f"/companies/{company}"
-        named = disclosed_ids(ann.must("GET", f"{path}/disclosure"))
-        sign_off = rex.add(f"{path}/sign-offs", people=named, note="Seen")
-        before[path] = ann.must("GET", f"{path}/owners"), named, sign_off
+    for signed in sign_offs:
+        path = f"/companies/{signed['report']['company']['id']}"
+        before[path] = ann.must("GET", f"{path}/owners"), disclosed_ids(signed["report"]), signed["id"]
 
     ann.must("POST", f"/people/{kept[1]}/merge", {"duplicate": duplicate[1]})
     for path, (old, named, sign_off) in before.items():
@@ -290,15 +319,16 @@ def compare_merge(ann, rex, companies, kept, duplicate):
         seen["only the duplicate was named"] += duplicate[1] in named and kept[1] not in named
 
 
-def merge_two(ann, rex, people, parts, members, rng):
-    """Merges two of the people, in the service and in what `enter_group` returned."""
+def merge_two(ann, sign_offs, people, parts, members, rng):
+    """Merges two of the people, in the service and in what `enter_group` returned. Returns both."""
     kept, duplicate = rng.sample(people, 2)
-    compare_merge(ann, rex, members, kept, duplicate)
+    compare_merge(ann, sign_offs, kept, duplicate)
     people.remove(duplicate)
     for company, holders in members.items():
         members[company] = {kept if holder == duplicate else holder for holder in holders}
         for table in parts.values():
             table[company] = as_one(table[company], kept, duplicate)
+    return kept, duplicate
 
 
 seen = Counter()
@@ -312,9 +342,12 @@ with running():
         settings = review(reviewer, list(members), rng)
         compare_disclosure(analyst, group, parts["votes"], sizes["votes"], members, *settings)
 
-        merge_two(analyst, reviewer, group, parts, members, rng)
+        sign_offs = sign_off_each(reviewer, members)
+        merged = merge_two(analyst, sign_offs, group, parts, members, rng)
+        compare_changes(analyst, sign_offs, *merged)
         compare_disclosure(analyst, group, parts["votes"], sizes["votes"], members, *settings)
         reviewer.must("PUT", "/threshold", {"percent": 25})
+        compare_changes(analyst, sign_offs, *merged)
         compare_owners(analyst, group, parts["capital"], sizes["capital"])
         compare_control(analyst, group, parts["votes"], sizes["votes"], sizes["treasury"])
 
@@ -326,3 +359,4 @@ for reason in ["stake", "votes", "control"]:
     assert seen[f"disclose for {reason}"] and seen[f"possible for {reason}"], seen
 assert seen["complete despite gaps"], seen
 assert seen["two stakes merged"] and seen["only the duplicate was named"], seen
+assert seen["a reason gained"] and seen["a reason lost"] and seen["two entries changed"], seen

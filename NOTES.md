@@ -1,7 +1,7 @@
 # Notes
 
 ## Open questions
-- A sign-off names two entries, they're merged, and that person later stops being disclosed. Should its changes show them once or twice? For now `removed` has both saved entries, as they were signed, since either alone would understate the stake, and a combined one was never signed.
+None.
 
 ## Rules that must always hold
 1. The holdings in a share class never exceed the shares issued.
@@ -19,6 +19,7 @@
 13. After a merge, the person's stake in every company is exactly the sum of the two entries' stakes. Nobody else's stake changes, and nor does any unexplained portion.
 14. A merge happens whole or not at all. No report shows half of one, and a change to a holding that succeeds at the same time is never lost.
 15. A merge is never presented as one person leaving and another arriving.
+16. Whenever someone's reasons for disclosure differ from those that a sign-off gave them, its changes show that person.
 
 ## Other rules
 - `must_disclose` is about the stake alone. The disclosure report goes by votes and control too.

@@ -93,10 +93,11 @@ Send a token as a bearer. Any account may use the GET routes, apart from /accoun
 - `people` has the ids in `disclose`, in any order. Any other people get 409, and a repeated id gets 400.
 - An incomplete report gets 409 without a note. A note has up to 2,000 characters, and gets 400 if it would be blank as a name.
 - Its changes compare the people in its `disclose` with today's. They have today's entries for those `added`, the saved ones for those `removed`, and today's `complete`.
-- A saved entry that has since been merged stands for the person who was kept. So a merge removes nobody, and only adds someone who wasn't named under any of their entries.
+- `changed` has those who are in both and whose `reasons` differ, in today's order. An item has `then`, a list of their saved entries in the saved order, and `now`, today's entry. No other difference counts.
+- A saved entry that has since been merged stands for the person who was kept. So a merge removes nobody, and only adds someone who wasn't named under any of their entries. Today's reasons are compared with those that their saved entries had between them, and if they're no longer disclosed, `removed` has each of those entries.
 
 ## Size
-A report gets 30 seconds and 256 MiB, and past those it fails with 504 or 507. It's never approximated. The cost is in the fractions' length, so these times are for the worst share counts, which have 15 digits and differ in every company. The control report took under 0.1 s on each.
+A report gets 30 seconds and 256 MiB, and past those it fails with 504 or 507. A sign-off's changes get 1 GiB, since they hold two reports. It's never approximated. The cost is in the fractions' length, so these times are for the worst share counts, which have 15 digits and differ in every company. The control report took under 0.1 s on each.
 
 | Above the customer | The owners report |
 |-|-|
@@ -143,7 +144,7 @@ Stakes come from a solver that isn't proved, so its answer is checked on every c
 
 **Proved of the routes**
 - The check on a sign-off passes exactly when the people are those in `disclose`, and the report is complete or there's a note.
-- In a sign-off's changes, `added` has exactly those who are disclosed today and weren't then, and `removed` the reverse, each in its report's order. Working out who a saved entry is today, after any merges, is only tested.
+- In a sign-off's changes, `added` has exactly those who are disclosed today and weren't then, and `removed` the reverse, each in its report's order. `changed` has exactly those in both whose reasons differ, in today's order and each with all of their saved entries. Whoever has gained or lost a reason is in one of the three. Reading the saved entries, and working out who each is today after any merges, is only tested.
 - Every route but /healthz needs a caller who has signed in. Only an analyst passes the check for an analyst, and only a reviewer the one for a reviewer. Which check each route uses is only tested.
 
 **Checked at run time**

@@ -73,4 +73,4 @@ with running():
         signed = timed("signing off", "POST", f"{path}/sign-offs", body)
         assert timed("reading it", "GET", f"/sign-offs/{signed['id']}")["report"] == report
         changes = timed("its changes", "GET", f"/sign-offs/{signed['id']}/changes")
-        assert changes["added"] == changes["removed"] == []
+        assert changes["added"] == changes["removed"] == changes["changed"] == []

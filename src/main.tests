@@ -1092,7 +1092,8 @@ test "an incomplete report is only signed off with a note" {
     expect list.text_at("items.0.note") == "Papers requested"
     expect list.json_at("items.1.note") == "null" and not list.body.contains("report")
     expect ann.get("/sign-offs/1").json_at("report") == first.body
-    expect ann.get("/sign-offs/1/changes").body == `{"added":[],"removed":[],"complete":true}`
+    expect ann.get("/sign-offs/1/changes").body
+      == `{"added":[],"removed":[],"changed":[],"complete":true}`
     expect ann.delete(acme).status() == 409
   })
 }
@@ -1425,7 +1426,7 @@ test "a merge needs an analyst and two people, and its repeat gets the first rep
   })
 }
 
-const no_changes: Str = `{"added":[],"removed":[],"complete":true}`
+const no_changes: Str = `{"added":[],"removed":[],"changed":[],"complete":true}`
 
 test "a sign-off reads the same after merges, and they show nobody leaving or arriving" {
   with_server(() => {

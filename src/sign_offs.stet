@@ -20,7 +20,11 @@ import ./register { Party }
 pub fn add_routes(edit router: http.Router<Text>) {
   router.query("GET /companies/:id/sign-offs", list_sign_offs)
   router.query("GET /sign-offs/:id", show_sign_off)
-  router.read("GET /sign-offs/:id/changes", show_changes)
+
+  // This holds two reports, and a reply that can have every entry of both.
+  router.with(http.Options { memory: 1 << 30 }, group => {
+    group.read("GET /sign-offs/:id/changes", show_changes)
+  })
 
   // The body has room for more people than a report can hold.
   router.with(http.Options { max_body: 8 << 20 }, group => {
@@ -121,7 +125,15 @@ fn save(reviewer: Reviewer, edit tx: Tx, approved: Approved) -> Created<SignOff>
 data Disclosed is Row { company_id: Int, entries: json.AsText<List<RawJson>>? }
 data SavedEntry is Json { person: Party, reasons: List<Reason> }
 
-data Changes is Json { added: List<Entry>, removed: List<RawJson>, complete: Bool }
+// After a merge, a person can have several saved entries.
+data Changed { then: List<RawJson>, now: Entry }
+
+data Changes is Json {
+  added: List<Entry>,
+  removed: List<RawJson>,
+  changed: List<Changed>,
+  complete: Bool,
+}
 
 fn show_changes(caller: SignedIn<Text>, request: http.Request, id: Int) -> http.Response {
   signed = error.found(db.one<Disclosed>("""
@@ -162,17 +174,13 @@ spec fn gave(saved: [Signed], person_id: Int, reason: Reason) -> Bool {
 
 spec fn Changes.shows(self, person_id: Int, saved: [Signed]) -> Bool {
   (any now in @added { now.person.id == person_id })
+    or (any item in @changed { item.now.person.id == person_id })
     or any then in saved { then.person_id == person_id and @removed.has(then.entry) }
 }
 
 fn changes(saved: [Signed], today: Report) -> Changes {
-  claim result.added
-    == today.disclose.filter(now => { not saved.any(then => then.person_id == now.person.id) })
-
-  claim result.removed
-    == saved
-      .filter(then => not today.disclose.any(now => then.person_id == now.person.id))
-      .map(then => then.entry)
+  claim result.added == added(saved, today) and result.changed == changed(saved, today)
+  claim result.removed == removed(saved, today).map(then => then.entry)
 
   // Nobody gains or loses a reason unseen.
   claim every id: Int {
@@ -182,11 +190,64 @@ fn changes(saved: [Signed], today: Report) -> Changes {
     }
   }
 
-  saved_ids = Set.of(saved.map(then => then.person_id))
-  todays_ids = today.disclosed_ids()
   Changes {
-    added: today.disclose.filter(now => not saved_ids.has(now.person.id)),
-    removed: saved.filter(then => not todays_ids.has(then.person_id)).map(then => then.entry),
+    added: added(saved, today),
+    removed: removed(saved, today).map(then => then.entry),
+    changed: changed(saved, today),
     complete: today.complete,
   }
+}
+
+fn added(saved: [Signed], today: Report) -> List<Entry> {
+  claim result
+    == today.disclose.filter(now => not saved.any(then => then.person_id == now.person.id))
+
+  saved_ids = Set.of(saved.map(then => then.person_id))
+  today.disclose.filter(now => not saved_ids.has(now.person.id))
+}
+
+fn removed(saved: [Signed], today: Report) -> List<Signed> {
+  claim result
+    == saved.filter(then => not today.disclose.any(now => then.person_id == now.person.id))
+
+  todays_ids = today.disclosed_ids()
+  saved.filter(then => not todays_ids.has(then.person_id))
+}
+
+fn changed(saved: [Signed], today: Report) -> List<Changed> {
+  claim result.map(item => item.now) == today.disclose.filter(now => has_changed(now, saved))
+  claim every item in result {
+    item.then == saved.filter(then => then.person_id == item.now.person.id).map(then => then.entry)
+  }
+
+  saved_of = saved.group_by(then => then.person_id)
+  var found = List<Changed>()
+  for at, now in today.disclose {
+    invariant found.map(item => item.now)
+      == today.disclose[..at].filter(each => has_changed(each, saved))
+    invariant every item in found {
+      item.then
+        == saved.filter(then => then.person_id == item.now.person.id).map(then => then.entry)
+    }
+
+    theirs = saved_of.get(now.person.id) else continue
+    if has_same_reasons(theirs, now) { continue }
+    found.push(Changed { then: theirs.map(then => then.entry), now })
+  }
+
+  found
+}
+
+spec fn has_changed(now: Entry, saved: [Signed]) -> Bool {
+  (any then in saved { then.person_id == now.person.id }) and any reason: Reason {
+    now.reasons.has(reason) != gave(saved, now.person.id, reason)
+  }
+}
+
+fn has_same_reasons(theirs: [Signed], now: Entry) -> Bool {
+  claim result == every reason: Reason {
+    now.reasons.has(reason) == any then in theirs { then.reasons.has(reason) }
+  }
+
+  Reason.all.all(reason => now.reasons.has(reason) == theirs.any(then => then.reasons.has(reason)))
 }

@@ -65,7 +65,7 @@ with running():
         signed = f"/sign-offs/{reviewer.add(path, people=people, note='Seen')}"
         assert analyst.must("GET", signed)["report"] == disclosure, name
         changes = analyst.must("GET", f"{signed}/changes")
-        assert changes["added"] == changes["removed"] == [], name
+        assert changes["added"] == changes["removed"] == changes["changed"] == [], name
 
     ring = enter(analyst, 20, lambda at, size: [(at + 1) % size, None, None, None], 9_999_999)
     for customer in ring:

@@ -153,7 +153,7 @@ def merge_in_a_ring(ann, rex):
             at -= 1
         expected[people[at]] = expected.get(people[at], 0) + 25
     assert shares_in(ann, holdings) == expected, statuses
-    assert ann.must("GET", changes) == {"added": [], "removed": [], "complete": True}
+    assert ann.must("GET", changes) == {"added": [], "removed": [], "changed": [], "complete": True}
 
 
 def read_while_merging(ann, rex):
@@ -174,7 +174,7 @@ def read_while_merging(ann, rex):
         while not merges.done():
             owners = ann.must("GET", f"{company}/owners")["owners"]
             assert [exact(owner["stake"]) for owner in owners] == [1], owners
-            assert ann.must("GET", changes) == {"added": [], "removed": [], "complete": True}
+            assert ann.must("GET", changes) == {"added": [], "removed": [], "changed": [], "complete": True}
         merges.result()
 
 

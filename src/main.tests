@@ -55,6 +55,20 @@ test "a name of only invisible characters and spaces is blank" {
   })
 }
 
+test "a name or a note of only a filler or a direction mark is blank" {
+  with_server(() => {
+    (ann, rex) = (new_account("analyst"), new_account("reviewer"))
+    acme = "/companies/{add_company(ann, "Acme")}"
+    for blank in ["\u{3164}", "\u{202e}"] {
+      expect ann.post("/people", named(blank)).status() == 400
+      expect sign_off(rex, acme, [], blank).status() == 400
+    }
+
+    added = ann.post("/people", named("\u{202a}Pia\u{202c}"))
+    expect added.status() == 201 and added.text_at("name") == "\u{202a}Pia\u{202c}"
+  })
+}
+
 // All of Unicode's white space, and the ticket's invisible characters.
 fn unseen_characters() -> List<Text> {
   spaces = List
@@ -252,6 +266,25 @@ test "a class can't be entered again under another spelling" {
   })
 }
 
+test "a class can't be entered again with what pasted text carries" {
+  with_server(() => {
+    ann = new_account("analyst")
+    acme = enter_group(ann, ["Acme"], [("Pia", "Acme", 60), ("Quinn", "Acme", 40)])
+    pasted = [
+      "\u{202a}Ordinary\u{202c}",
+      "\u{2066}Ordinary\u{2069}",
+      "Ordinary\u{fe0f}",
+      "Ordinary\u{3164}",
+      "Ordinary\u{7f}",
+    ]
+    for name in pasted { expect is_refused_as_repeat(try_class(ann, 1, name)) }
+    expect ann.get("{acme}/control").text_at("controller.name") == "Pia"
+
+    other = "/share-classes/{add_class(ann, 1, 100, name: "Preference")}"
+    for name in pasted { expect is_refused_as_repeat(ann.patch(other, named(name))) }
+  })
+}
+
 test "no spelling of a class's name is free for another class, and every other name is" {
   with_server(() => {
     ann = new_account("analyst")
@@ -350,6 +383,53 @@ test "one of a stored pair can keep its name, but no class can take it" {
     expect is_refused_as_repeat(ann.patch(path, named(name)))
     expect is_refused_as_repeat(try_class(ann, 1, name))
     expect ann.patch("/share-classes/{3 - id}", named("ORDINARY")).status() == 200
+  })
+}
+
+// The migrations from when only a few characters counted as invisible.
+const steps_with_few_invisibles = 20
+
+// In SQL's quotes.
+const stored_report: Sql = `'{"company":{"id":1,"name":"Acme"},"threshold_percent":25.0000,"total_votes":"200","disclose":[{"person":{"id":1,"name":"Pia"},"stake":{"fraction":"4/5","percent":80.0000},"votes":"160","reasons":["stake","votes","control"]}],"excused":{"fraction":"0/1","percent":0.0000},"open":{"fraction":"0/1","percent":0.0000},"excused_gaps":[],"open_gaps":[],"vote_gaps":[],"possible":[],"unknown_person":[],"complete":true}'`
+
+const stored_invisibles: Sql = """
+  insert into company (name) values ('Acme'), ('Birch');
+  insert into person (name) values ('Pia'), ('Quinn'), (chr(12644)), (chr(127));
+  insert into share_class (company_id, name, issued, votes_per_share, capital_per_share) values
+    (1, 'Ordinary', 100, 1, 1),
+    (1, 'Ordinary' || chr(65039), 100, 1, 1),
+    (2, chr(8234) || 'Ordinary' || chr(8236), 100, 1, 1);
+  insert into holding (share_class_id, holder_person_id, shares)
+    values (1, 1, 60), (1, 2, 40), (2, 1, 100);
+  insert into sign_off (company_id, signed_by, signed_at, note, report)
+    values (1, 1, '2027-01-06T09:00:00Z', chr(12644), {stored_report})
+  """
+
+test "classes, names and notes that were stored with invisible characters outlast the upgrade" {
+  steps = database.Migrations.steps[..steps_with_few_invisibles]
+  test_db.run(main, steps, inserts: [stored_invisibles], () => {
+    ann = new_account("analyst")
+    summary = `"id":1,"signed_by":1,"signed_at":"2027-01-06T09:00:00.000Z","note":"` + "\u{3164}\""
+    report = test_db.rows("select {stored_report}")[0][0] else panic("it isn't null")
+    expect ann.get("/sign-offs/1").body == "\{{summary},\"report\":{report}}"
+    expect ann.get("/companies/1/sign-offs").text_at("items.0.note") == "\u{3164}"
+    expect ann.get("/sign-offs/1/changes").body == no_changes
+
+    expect owners_of(ann, "/companies/1") == ["Pia 4/5", "Quinn 1/5"]
+    for class in [1, 2] {
+      expect ann.patch("/share-classes/{class}", `{"issued":200}`).status() == 200
+    }
+
+    expect owners_of(ann, "/companies/1") == ["Pia 2/5", "Quinn 1/10"]
+    expect ann.patch("/share-classes/2", named("Ordinary\u{fe0f}")).status() == 200
+    expect is_refused_as_repeat(ann.patch("/share-classes/2", named("Ordinary\u{fe0e}")))
+    expect is_refused_as_repeat(try_class(ann, 2, "Ordinary"))
+
+    for (person, blank) in [(3, "\u{3164}"), (4, "\u{7f}")] {
+      expect rows_at(ann.get("/people?name={blank.percent_encode()}"), "items", ["id", "name"])
+        == ["{person} {blank}"]
+      expect ann.patch("/people/{person}", named(blank)).status() == 400
+    }
   })
 }
 

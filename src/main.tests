@@ -13,6 +13,7 @@ import ./clients {
   add_class, add_company, add_person, admin, admin_token, enter_group, give, hold, named,
   new_account,
 }
+import ./names
 
 with scenarios
 
@@ -69,13 +70,48 @@ test "a name or a note of only a filler or a direction mark is blank" {
   })
 }
 
-// All of Unicode's white space, and the ticket's invisible characters.
+// The control characters and Unicode's default ignorables, as README.md lists them.
+const invisible_ranges: List<(Int, Int)> = [
+  (0x00, 0x1f),
+  (0x7f, 0x9f),
+  (0xad, 0xad),
+  (0x34f, 0x34f),
+  (0x61c, 0x61c),
+  (0x115f, 0x1160),
+  (0x17b4, 0x17b5),
+  (0x180b, 0x180f),
+  (0x200b, 0x200f),
+  (0x202a, 0x202e),
+  (0x2060, 0x206f),
+  (0x3164, 0x3164),
+  (0xfe00, 0xfe0f),
+  (0xfeff, 0xfeff),
+  (0xffa0, 0xffa0),
+  (0xfff0, 0xfff8),
+  (0x1bca0, 0x1bca3),
+  (0x1d173, 0x1d17a),
+  (0xe0000, 0xe0fff),
+]
+
+fn is_unseen(char: Char) -> Bool {
+  char.is_space() or invisible_ranges.any(((first, last)) => first <= Int(char) <= last)
+}
+
+fn characters(first: Int, last: Int) -> List<Char> {
+  List.filled_by(last - first + 1, at => Char.of(u32(first + at))).filter_map(each => each)
+}
+
+fn text_of(chars: [Char]) -> Text { chars.map(char => "{char}").join("") }
+
+// All white space and invisible characters but NUL, which Postgres can't store. Each is by itself,
+// apart from the thousands past U+FFFF.
 fn unseen_characters() -> List<Text> {
-  spaces = List
-    .filled_by(0x3001, code => Char.of(u32(code)))
-    .filter_map(each => if each is some(char) and char.is_space() { "{char}" } else { none })
-  invisible = "\u{ad}\u{200b}\u{200c}\u{200d}\u{200e}\u{200f}\u{2060}\u{feff}"
-  spaces + invisible.char_list().map(char => "{char}")
+  characters(1, 0xffff).filter(is_unseen).map(char => "{char}")
+    + characters(0x1_0000, 0xe_0fff).filter(is_unseen).chunks(40).map(text_of)
+}
+
+test "a character is blank exactly when it's white space or invisible" {
+  for char in characters(0, 0x10_ffff) { expect names.is_blank("{char}") == is_unseen(char) }
 }
 
 test "wherever a name is entered, it has to have something to see" {
@@ -83,7 +119,7 @@ test "wherever a name is entered, it has to have something to see" {
     ann = new_account("analyst")
     (acme, pia) = (add_company(ann, "Acme"), add_person(ann, "Pia"))
     class = add_class(ann, acme, 100)
-    for blank in unseen_characters() + [unseen_characters().join("")] {
+    for blank in unseen_characters() + [text_of(characters(1, 0xffff).filter(is_unseen))] {
       for list in ["/companies", "/people"] { expect ann.post(list, named(blank)).status() == 400 }
       expect try_class(ann, acme, blank).status() == 400
       account = json.object().put("name", blank).put("role", "analyst").finish()
@@ -305,6 +341,33 @@ test "no spelling of a class's name is free for another class, and every other n
 
     for name in ["Serie fi 1", "Sèrie fi 1", "Série-fi 1", "Série fi 1.", "Série fi 11"] {
       expect try_class(ann, acme, name).status() == 201
+    }
+  })
+}
+
+test "an invisible character is ignored wherever it stands, and its neighbors in Unicode aren't" {
+  with_server(() => {
+    ann = new_account("analyst")
+    acme = add_company(ann, "Acme")
+
+    // Each letter has two accents, which can be typed in either order.
+    expect try_class(ann, acme, "ῴệ").status() == 201
+    for typed in ["ω\u{301}\u{345}e\u{323}\u{302}", "ω\u{345}\u{301}e\u{302}\u{323}"] {
+      chars = typed.char_list()
+      for at in 0..=chars.size {
+        for gap in [" ", "\u{34f}", "\u{200b}"] {
+          name = text_of(chars[..at]) + gap + text_of(chars[at..])
+          expect is_refused_as_repeat(try_class(ann, acme, name))
+        }
+      }
+    }
+
+    for (first, last) in invisible_ranges {
+      for char in characters(max(first - 1, 0), first) + characters(last, last + 1) {
+        if is_unseen(char) { continue }
+        company = add_company(ann, "Birch")
+        expect ["A", "A{char}"].map(name => try_class(ann, company, name).status()) == [201, 201]
+      }
     }
   })
 }

@@ -158,5 +158,30 @@ pub Migrations is db.Schema {
         create index former_id_by_person on former_id (person_id)
         """,
     ),
+
+    // The key ignores every character that's invisible in names.stet. Taking one out can bring two
+    // accents together, so it then normalizes again to put them in order.
+    db.step(
+      "widen_class_name_key",
+      """
+        create or replace function set_class_name_key() returns trigger language plpgsql as $$
+        declare
+          spaces text := ' \\u00a0\\u1680\\u2000-\\u200a\\u2028\\u2029\\u202f\\u205f\\u3000';
+          controls text := '\\u0001-\\u001f\\u007f-\\u009f';
+          ignorables text := '\\u00ad\\u034f\\u061c\\u115f\\u1160\\u17b4\\u17b5\\u180b-\\u180f\\u200b-\\u200f'
+            || '\\u202a-\\u202e\\u2060-\\u206f\\u3164\\ufe00-\\ufe0f\\ufeff\\uffa0\\ufff0-\\ufff8'
+            || '\\U0001bca0-\\U0001bca3\\U0001d173-\\U0001d17a\\U000e0000-\\U000e0fff';
+          unseen text := '[' || spaces || controls || ignorables || ']';
+          seen text := normalize(regexp_replace(normalize(new.name, nfkd), unseen, '', 'g'), nfkd);
+          folded text := normalize(replace(lower(normalize(upper(seen), nfkc)), 'ß', 'ss'), nfkc);
+        begin
+          new.name_key := sha256(convert_to(folded, 'UTF8'));
+          return new;
+        end $$
+        """,
+    ),
+
+    // A name of printable ASCII keeps its key.
+    db.step("refill_class_name_key", "update share_class set name = name where name ~ '[^ -~]'"),
   ]
 }

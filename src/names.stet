@@ -13,8 +13,9 @@ pub fn is_blank(text: Str) -> Bool {
   text.chars.all(char => char.is_space() or is_invisible(char))
 }
 
+// A class's `name_key`, in database.stet, has to ignore the same characters.
 fn is_invisible(char: Char) -> Bool {
-  char is '\u{ad}' | '\u{200b}'..='\u{200f}' | '\u{2060}' | '\u{feff}'
+  char is '\u{0}'..='\u{1f}' | '\u{7f}'..='\u{9f}' or unicode.is_default_ignorable(char)
 }
 
 // The body that adds or renames a company or a person.

@@ -1015,6 +1015,8 @@ fn gaps_at(report: Reply, part: Str) -> List<Text> {
 
 fn vote_gaps(report: Reply) -> List<Text> { rows_at(report, "vote_gaps", ["name"]) }
 
+fn excused_vote_gaps(report: Reply) -> List<Text> { rows_at(report, "excused_vote_gaps", ["name"]) }
+
 // Returns who's possible, and last any unknown person. A report is complete if there's nobody.
 fn doubts(report: Reply) -> List<Text> {
   var found = entries_at(report, "possible")
@@ -1104,6 +1106,22 @@ test "an exemption excuses only what's missing at its own company" {
 
     expect rex.delete("/companies/2/exemption").status() == 204
     expect ann.get("{acme}/disclosure").body == first.body
+  })
+}
+
+test "an exempt company is shown for its votes too, until none are missing" {
+  with_server(() => {
+    (ann, rex) = (new_account("analyst"), new_account("reviewer"))
+    holdings = [("Birch", "Acme", 80), ("Pia", "Acme", 20), ("Quinn", "Birch", 10)]
+    acme = enter_group(ann, ["Acme", "Birch"], holdings)
+    expect rex.put("/companies/2/exemption", as_listed).status() == 200
+    first = ann.get("{acme}/disclosure")
+    expect gaps_at(first, "excused") == ["18/25", "Birch unrecorded_holders 18/25"]
+    expect excused_vote_gaps(first) == ["Birch"]
+
+    expect ann.patch("/holdings/3", `{"shares":100}`).status() == 200
+    report = ann.get("{acme}/disclosure")
+    expect gaps_at(report, "excused") == ["0/1"] and excused_vote_gaps(report) == []
   })
 }
 
@@ -1238,6 +1256,31 @@ test "an incomplete report is only signed off with a note" {
     expect ann.get("/sign-offs/1/changes").body
       == `{"added":[],"removed":[],"changed":[],"complete":true}`
     expect ann.delete(acme).status() == 409
+  })
+}
+
+test "a sign-off shows an exemption that only excused votes, even after it has ended" {
+  with_server(() => {
+    (ann, rex) = (new_account("analyst"), new_account("reviewer"))
+    (acme, birch) = (add_company(ann, "Acme"), add_company(ann, "Birch"))
+    silent = add_class(ann, acme, 100, votes: 0)
+    for name in ["Mia", "Zed", "Abe", "Kit", "Bo"] {
+      give(ann, silent, "person", add_person(ann, name), 20)
+    }
+
+    give(ann, add_class(ann, acme, 1, name: "Golden", capital: 0), "company", birch, 1)
+    first = ann.get("/companies/{acme}/disclosure")
+    expect vote_gaps(first) == ["Birch"] and excused_vote_gaps(first) == []
+    expect doubts(first) != []
+
+    expect rex.put("/companies/{birch}/exemption", as_listed).status() == 200
+    report = ann.get("/companies/{acme}/disclosure")
+    expect vote_gaps(report) == [] and gaps_at(report, "excused") == ["0/1"]
+    expect excused_vote_gaps(report) == ["Birch"] and doubts(report) == []
+    expect sign_off(rex, "/companies/{acme}", []).status() == 201
+
+    expect rex.delete("/companies/{birch}/exemption").status() == 204
+    expect ann.get("/sign-offs/1").json_at("report.excused_vote_gaps") == first.json_at("vote_gaps")
   })
 }
 

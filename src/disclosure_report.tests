@@ -82,3 +82,22 @@ test "exemptions change nobody's disclosure, and only move gaps from open to exc
     if plain.complete { expect found.complete }
   }
 }
+
+fn Report.shows_as_exempt(self, company: Party) -> Bool {
+  @excused_gaps.any(gap => gap.company == company)
+}
+
+test "ending an exemption changes a report exactly when the report shows it" (seed: u64) {
+  var rng = random.new(seed)
+  for _ in 0..30 {
+    case = Case.draw(edit rng)
+    found = case.report()
+    for at, company in samples.group(case.capital).companies {
+      if not case.votes.is_exempt[at] { continue }
+      var is_exempt = copy case.votes.is_exempt
+      is_exempt[at] = false
+      ended = Case { ..case, votes: Votes { ..case.votes, is_exempt } }.report()
+      expect (ended != found) == found.shows_as_exempt(company)
+    }
+  }
+}

@@ -20,6 +20,7 @@ None.
 14. A merge happens whole or not at all. No report shows half of one, and a change to a holding that succeeds at the same time is never lost.
 15. A merge is never presented as one person leaving and another arriving.
 16. Whenever someone's reasons for disclosure differ from those that a sign-off gave them, its changes show that person.
+17. Ending an exemption that a disclosure report doesn't show never changes that report.
 
 ## Other rules
 - `must_disclose` is about the stake alone. The disclosure report goes by votes and control too.

@@ -86,11 +86,11 @@ Send a token as a bearer. Any account may use the GET routes, apart from /accoun
 **The disclosure report** says who must be disclosed, and whether anyone else still might be. People are listed by largest stake, and then in the order of entry.
 - `disclose` has everyone who has `reasons`: their `stake` reaches the threshold, their bloc of `votes` is above zero and reaches that percentage of `total_votes`, or they have `control`.
 - `excused` is the unexplained portion at exempt companies, and `open` is the rest. `excused_gaps` and `open_gaps` say where. An exempt company's recorded holders are still followed.
-- A company has *missing votes* if it isn't exempt, and some have no recorded holder or its `total_votes` is 0. `vote_gaps` lists those, among the customer and the companies with a chain of voting shares to it.
+- A company has *missing votes* if it isn't exempt, and some have no recorded holder or its `total_votes` is 0. `vote_gaps` lists those, among the customer and the companies with a chain of voting shares to it. `excused_vote_gaps` lists the exempt companies that would otherwise be there. Both are in the order of entry.
 - In a person's *best case*, their stake grows by `open`. Where votes are missing, they hold the unrecorded ones, or control the company if it has none, and control spreads as usual.
 - `possible` has every other holder of a share in the group who has a reason in their best case. An entry has today's `stake` and `votes`, and the best case's `reasons`. `unknown_person` has those of someone who holds nothing. The report is `complete` if both are empty.
 
-**A sign-off** saves the whole disclosure `report`, with an `id`, `signed_by`, `signed_at` and the `note` or null. Nothing changes or removes it, and its customer can no longer be deleted. A customer's list has the oldest first, without their reports.
+**A sign-off** saves the whole disclosure `report`, with an `id`, `signed_by`, `signed_at` and the `note` or null. Nothing changes or removes it, and its customer can no longer be deleted. A report keeps the fields that it had when it was saved, so an older one has no `excused_vote_gaps`. A customer's list has the oldest first, without their reports.
 - `people` has the ids in `disclose`, in any order. Any other people get 409, and a repeated id gets 400.
 - An incomplete report gets 409 without a note. A note has up to 2,000 characters, and gets 400 if it would be blank as a name.
 - Its changes compare the people in its `disclose` with today's. They have today's entries for those `added`, the saved ones for those `removed`, and today's `complete`.
@@ -161,7 +161,8 @@ Stakes come from a solver that isn't proved, so its answer is checked on every c
 - Where each gap is, its size and reason, and the order of the gaps.
 - That no step of control is repeated, that a later step pools the votes of each but the last, and that no company is named twice in one.
 - That nobody's stake grows by more than `open` when more holders are recorded, and so that they never add anyone to a complete report. That's tried on random groups, but not with a first class for a company that had none.
-- Which companies are in `vote_gaps`, and their order.
+- Which companies are in `vote_gaps` and `excused_vote_gaps`, and their order.
+- That ending an exemption changes a report only if the report shows it, in `excused_gaps` or `excused_vote_gaps`. That's tried on random groups.
 - That a sign-off is saved only if its check passes, with the report that was checked, and that this is of one moment and reads back the same.
 - Merges. On random groups, the two stakes add up, no other stake or gap changes, and every report is as if there had been one entry. They're also raced with each other, with changes to holdings and with reports, and cut short by crashes.
 - That the owners and control reports read about as much as the customer's group holds, whatever else is in the register.

@@ -10,17 +10,25 @@ import ./structure { Amount, CapTable, Holder, customer }
 pub data Votes { tables: List<CapTable>, is_exempt: List<Bool> }
   where customer < tables.size and is_exempt.size == tables.size
 
+fn Votes.have_a_gap_at(self, company: Size) -> Bool {
+  @tables[company].unrecorded() > 0 or total_votes(@tables[company], company) == 0
+}
+
 fn Votes.are_missing_at(self, company: Size) -> Bool {
-  table = @tables[company]
-  not @is_exempt[company] and (table.unrecorded() > 0 or total_votes(table, company) == 0)
+  not @is_exempt[company] and @have_a_gap_at(company)
 }
 
 // Returns the companies with missing votes, of the customer and those whose votes lead to it.
-pub fn Votes.gaps(self) -> List<Size> {
+pub fn Votes.gaps(self) -> List<Size> { @all_gaps().filter(company => not @is_exempt[company]) }
+
+// Returns the companies that would be among those if they weren't exempt.
+pub fn Votes.excused_gaps(self) -> List<Size> { @all_gaps().filter(company => @is_exempt[company]) }
+
+fn Votes.all_gaps(self) -> List<Size> {
   has_a_say = look_through.holder_graph(@tables).reached([customer])
   List<Size>
     .filled_by(@tables.size, company => company)
-    .filter(company => has_a_say[company] and @are_missing_at(company))
+    .filter(company => has_a_say[company] and @have_a_gap_at(company))
 }
 
 // The votes that some holders have between them in a company, with any that are missing there.

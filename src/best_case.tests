@@ -38,4 +38,5 @@ test "a company that holds all of its own votes has missing votes, unless it's e
   expect open.gaps() == [1] and find(open, 1).unknown.has_control
   excused = Votes { tables, is_exempt: [false, true] }
   expect excused.gaps() == [] and not find(excused, 1).unknown.has_control
+  expect open.excused_gaps() == [] and excused.excused_gaps() == [1]
 }

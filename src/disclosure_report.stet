@@ -50,6 +50,7 @@ pub data Report is Json {
   excused_gaps: List<Gap>,
   open_gaps: List<Gap>,
   vote_gaps: List<Party>,
+  excused_vote_gaps: List<Party>,
   // These have today's stake and votes, and the reasons of their best case.
   possible: List<Entry>,
   unknown_person: List<Reason>,
@@ -109,11 +110,17 @@ fn report(group: Structure, votes: Votes, threshold: Threshold) -> Report {
     open: portion(Fraction(gaps.open, found.whole)),
     excused_gaps: list_gaps(group, found, gaps.excused_at),
     open_gaps: list_gaps(group, found, gaps.open_at),
-    vote_gaps: votes.gaps().map(at => group.companies[at]).sorted_by(company => company.id),
+    vote_gaps: list_companies(group, votes.gaps()),
+    excused_vote_gaps: list_companies(group, votes.excused_gaps()),
     complete: possible.is_empty() and unknown_person.is_empty(),
     possible,
     unknown_person,
   }
+}
+
+// They come in the order of entry.
+fn list_companies(group: Structure, positions: [Size]) -> List<Party> {
+  positions.map(at => group.companies[at]).sorted_by(company => company.id)
 }
 
 // The companies with each kind of gap, largest first, and their sums as numerators over `whole`.

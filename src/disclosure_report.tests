@@ -84,7 +84,7 @@ test "exemptions change nobody's disclosure, and only move gaps from open to exc
 }
 
 fn Report.shows_as_exempt(self, company: Party) -> Bool {
-  @excused_gaps.any(gap => gap.company == company)
+  @excused_gaps.any(gap => gap.company == company) or @excused_vote_gaps.has(company)
 }
 
 test "ending an exemption changes a report exactly when the report shows it" (seed: u64) {

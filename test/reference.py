@@ -217,6 +217,9 @@ def compare_disclosure(ann, people, votes, totals, members, exempt, percent):
 
         voters = holders_above(company, votes) | {company}
         assert [c["id"] for c in report["vote_gaps"]] == [c[1] for c in missing if c in voters], report
+        excused = [c[1] for c in votes if c in exempt and c in voters and sum(votes[c].values()) < 1]
+        assert [c["id"] for c in report["excused_vote_gaps"]] == excused, report
+        seen["two excused vote gaps"] += len(excused) > 1
 
         def at_best(person, stake):
             filled = with_missing_votes(person, votes, missing)
@@ -357,6 +360,6 @@ for case in ["unrecorded_holders", "no_capital", "closed_loop", "0 steps", "3 st
 assert seen["a parent's treasury"], seen
 for reason in ["stake", "votes", "control"]:
     assert seen[f"disclose for {reason}"] and seen[f"possible for {reason}"], seen
-assert seen["complete despite gaps"], seen
+assert seen["complete despite gaps"] and seen["two excused vote gaps"], seen
 assert seen["two stakes merged"] and seen["only the duplicate was named"], seen
 assert seen["a reason gained"] and seen["a reason lost"] and seen["two entries changed"], seen

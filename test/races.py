@@ -153,7 +153,12 @@ def merge_in_a_ring(ann, rex):
             at -= 1
         expected[people[at]] = expected.get(people[at], 0) + 25
     assert shares_in(ann, holdings) == expected, statuses
-    assert ann.must("GET", changes) == {"added": [], "removed": [], "changed": [], "complete": True}
+
+    # Only three or four entries together have control, which none of them had.
+    found = ann.must("GET", changes)
+    changed = [(item["now"]["person"]["id"], 25 * len(item["then"])) for item in found.pop("changed")]
+    assert changed == [(person, shares) for person, shares in expected.items() if shares > 50], statuses
+    assert found == {"added": [], "removed": [], "complete": True}
 
 
 def read_while_merging(ann, rex):

@@ -4,13 +4,10 @@
 It also checks that a merge's grows only as the two entries' holdings do.
 It counts the pages that Postgres touches, since a time would depend on the machine.
 """
-import os
 import shutil
-import subprocess
-import sys
 import time
 
-from service import ADMIN_TOKEN, Client, exact, new_analyst, running
+from service import ADMIN_TOKEN, Client, exact, new_analyst, running, skip, sql
 
 TABLES = ["company", "person", "share_class", "holding"]
 TOWER = 200
@@ -20,17 +17,6 @@ MOST_PAGES_PER_COMPANY = 40
 
 # A merge also writes to each of a holding's four indexes, and has its class checked.
 MOST_PAGES_PER_HOLDING = 60
-
-
-def sql(statements):
-    command = ["psql", "-XAtq", "-v", "ON_ERROR_STOP=1", os.environ["DATABASE_URL"]]
-    return subprocess.check_output(command, input=statements, text=True)
-
-
-def skip(reason):
-    with open(os.environ["SKIP_FILE"], "w") as file:
-        file.write(reason)
-    sys.exit(0)
 
 
 def start_again():

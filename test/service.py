@@ -20,11 +20,15 @@ class Client:
         self.token = token
         self.connection = http.client.HTTPConnection("127.0.0.1", port, timeout=120)
 
-    def call(self, method, path, body=None):
+    def send(self, method, path, body=None):
         headers = {"authorization": f"Bearer {self.token}", "content-type": "application/json"}
         self.connection.request(method, path, None if body is None else json.dumps(body), headers)
         reply = self.connection.getresponse()
-        return reply.status, json.loads(reply.read() or "null")
+        return reply.status, reply.read()
+
+    def call(self, method, path, body=None):
+        status, reply = self.send(method, path, body)
+        return status, json.loads(reply or "null")
 
     def must(self, method, path, body=None):
         status, reply = self.call(method, path, body)
@@ -66,6 +70,17 @@ def new_account(role):
 
 def new_analyst():
     return new_account("analyst")
+
+
+def sql(statements):
+    command = ["psql", "-XAtq", "-v", "ON_ERROR_STOP=1", os.environ["DATABASE_URL"]]
+    return subprocess.check_output(command, input=statements, text=True)
+
+
+def skip(reason):
+    with open(os.environ["SKIP_FILE"], "w") as file:
+        file.write(reason)
+    sys.exit(0)
 
 
 def exact(portion):

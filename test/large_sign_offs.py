@@ -1,5 +1,6 @@
 #!/usr/bin/env python3
-"""Checks that the largest sign-offs read back."""
+"""Checks that a sign-off of any size reads back, and that the largest show their changes."""
+import json
 import shutil
 from concurrent.futures import ThreadPoolExecutor
 
@@ -34,6 +35,27 @@ def sign_off_a_crowd(rex):
     assert status == 201, (status, signed)
     check_reads(rex, 1, signed, 20)
 
+    # Everyone loses a reason, which makes the changes twice as large as the sign-off.
+    sql("update share_class set votes_per_share = 0 where id = 1")
+    changed = rex.must("GET", "/sign-offs/1/changes")["changed"]
+    assert [item["then"] for item in changed] == [[e] for e in json.loads(signed)["report"]["disclose"]]
+
+
+def read_every_size(rex):
+    """They go past what can be signed off, since a saved one has to read whatever the limit is."""
+    for size in [2**power + more for power in (4, 16, 20, 22, 23, 24) for more in (-1, 0, 1)] + [10**8]:
+        # Its characters have one to four bytes, so that a cut anywhere can split one.
+        count, rest = divmod(size - 2, 11)
+        report = '"' + "é€𝄞ab" * count + "." * rest + '"'
+        sign_off = int(sql(f"""
+            insert into sign_off (company_id, signed_by, signed_at, report)
+            values (1, 1, '2027-01-06T09:00Z', '"' || repeat(U&'\\00e9\\20ac\\+01d11eab', {count}) || '{"." * rest}"')
+            returning id
+            """))
+        summary = f'"id":{sign_off},"signed_by":1,"signed_at":"2027-01-06T09:00:00.000Z","note":null'
+        check_reads(rex, sign_off, f'{{{summary},"report":{report}}}'.encode(), 4)
+        assert rex.must("GET", "/companies/1/sign-offs")["items"][-1]["id"] == sign_off
+
 
 if not shutil.which("psql"):
     skip("It needs psql.")
@@ -42,3 +64,4 @@ with running():
     reviewer = new_account("reviewer")
     reviewer.must("PUT", "/threshold", {"percent": 0.0001})  # so that everyone is disclosed
     sign_off_a_crowd(reviewer)
+    read_every_size(reviewer)

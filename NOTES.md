@@ -21,6 +21,7 @@ None.
 15. A merge is never presented as one person leaving and another arriving.
 16. Whenever someone's reasons for disclosure differ from those that a sign-off gave them, its changes show that person.
 17. Ending an exemption that a disclosure report doesn't show never changes that report.
+18. A sign-off that got 201 can always be read back, unchanged.
 
 ## Other rules
 - `must_disclose` is about the stake alone. The disclosure report goes by votes and control too.
@@ -43,7 +44,7 @@ None.
 - A change to a holding that arrives during a merge takes effect wholly before it or wholly after. If after, it replaces the sum in the kept entry's holding, and gets 404 for a holding that the merge deleted.
 - Setting an exemption again replaces its reason, `set_by` and `set_at`. Ending one that isn't there gets 404, and deleting a company ends its exemption.
 - A sign-off's report is of the register as it was when the request began to be worked on. `signed_at` is when it was saved, which for a large group is some seconds later.
-- A sign-off that names the wrong people and also lacks a note that it needs is told about the people. An id that's nobody's is a wrong person.
+- A sign-off that names the wrong people and also lacks a note that it needs is told about the people. An id that's nobody's is a wrong person. Either refusal comes before the 507 for a report that's too large.
 - A sign-off that's sent again with its `idempotency-key` gets the first reply, or 409 `already_done` if that was over 1 MiB. Either way it's saved once. If the first lost its connection to the database, a retry can get 503 for up to a minute.
 - The register keeps no history, so a report is about the present, unless a sign-off saved it. Each threshold is kept with who set it and when, and the routes show the last. Of a merged duplicate, only its id is kept, so that a sign-off's changes can recognize the person.
 - An account's role can't be changed. A new token ends its last one, and ADMIN_TOKEN ends only when that setting changes.

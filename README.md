@@ -98,7 +98,7 @@ Send a token as a bearer. Any account may use the GET routes, apart from /accoun
 - A saved entry that has since been merged stands for the person who was kept. So a merge removes nobody, and only adds someone who wasn't named under any of their entries. Today's reasons are compared with those that their saved entries had between them, and if they're no longer disclosed, `removed` has each of those entries.
 
 ## Size
-A report gets 30 seconds and 256 MiB, and past those it fails with 504 or 507. A sign-off's changes get 1 GiB, since they hold two reports. It's never approximated. The cost is in the fractions' length, so these times are for the worst share counts, which have 15 digits and differ in every company. The control report took under 0.1 s on each.
+A report gets 30 seconds and 256 MiB, and past those it fails with 504 or 507. It's never approximated. The cost is in the fractions' length, so these times are for the worst share counts, which have 15 digits and differ in every company. The control report took under 0.1 s on each.
 
 | Above the customer | The owners report |
 |-|-|
@@ -111,7 +111,9 @@ A report gets 30 seconds and 256 MiB, and past those it fails with 504 or 507. A
 
 Ordinary counts can reach the limit too. With counts of 7 digits that differ in every company, 5,000 companies as direct holders work, but 10,000 fail, as does the tree of 8,191. A group with many long chains can fail with `?chains=100`, so ask for fewer. When many heavy reports run at once, others have to wait, and may get 429.
 
-The disclosure report and a sign-off's changes take about as long as the owners report at each of these sizes, and signing off takes up to 3 s more. slow/full_size.py runs them all. The largest of those reports is 23 MB, and one of over about 60 MB is too large to sign off.
+The disclosure report and a sign-off's changes take about as long as the owners report at each of these sizes, and signing off takes up to 3 s more. slow/full_size.py runs them all. The largest of those reports is 23 MB.
+
+A report of over 64 MiB (67,108,864 bytes of JSON) is too large to sign off, so that gets 507 and nothing is saved. That's about 480,000 people with short names. Signing off and a sign-off's changes get 1 GiB, since they hold several copies of a report. A saved sign-off is sent in pieces, so it reads back whatever its size, in 1.5 s at that limit. If the database fails partway, the reply stops short of its `content-length`.
 
 A merge takes 0.6 s for a duplicate with 10,000 holdings, and 7 s for 100,000. One that passes 30 seconds fails.
 
@@ -163,7 +165,7 @@ Stakes come from a solver that isn't proved, so its answer is checked on every c
 - That nobody's stake grows by more than `open` when more holders are recorded, and so that they never add anyone to a complete report. That's tried on random groups, but not with a first class for a company that had none.
 - Which companies are in `vote_gaps` and `excused_vote_gaps`, and their order.
 - That ending an exemption changes a report only if the report shows it, in `excused_gaps` or `excused_vote_gaps`. That's tried on random groups.
-- That a sign-off is saved only if its check passes, with the report that was checked, and that this is of one moment and reads back the same.
+- That a sign-off is saved only if its check passes, with the report that was checked, and that this is of one moment and reads back the same. Reading back is tried at sizes up to 100 MB.
 - Merges. On random groups, the two stakes add up, no other stake or gap changes, and every report is as if there had been one entry. They're also raced with each other, with changes to holdings and with reports, and cut short by crashes.
 - That the owners and control reports read about as much as the customer's group holds, whatever else is in the register.
 - Searching by name, which names are blank, and which names of classes are the same.

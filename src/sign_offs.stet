@@ -3,6 +3,7 @@
 import error
 import json { Json, RawJson }
 import sql { Row }
+import tasks
 import server/db { Page, Tx }
 import server/http { Created, SignedIn }
 import server/owned
@@ -19,18 +20,21 @@ import ./register { Party }
 
 pub fn add_routes(edit router: http.Router<Text>) {
   router.query("GET /companies/:id/sign-offs", list_sign_offs)
-  router.query("GET /sign-offs/:id", show_sign_off)
+  router.stream("GET /sign-offs/:id", show_sign_off)
 
-  // This holds two reports, and a reply that can have every entry of both.
-  router.with(http.Options { memory: 1 << 30 }, group => {
-    group.read("GET /sign-offs/:id/changes", show_changes)
-  })
+  // These hold a whole saved report, a few times over.
+  router.with(http.Options { cpu: 5s, memory: 1 << 30 }, large => {
+    large.read("GET /sign-offs/:id/changes", show_changes)
 
-  // The body has room for more people than a report can hold.
-  router.with(http.Options { max_body: 8 << 20 }, group => {
-    group.change_after("POST /companies/:id/sign-offs", approve, save)
+    // The body has room for more people than a report can hold.
+    large.with(http.Options { max_body: 8 << 20 }, group => {
+      group.change_after("POST /companies/:id/sign-offs", approve, save)
+    })
   })
 }
+
+// A report of this size can be saved, and compared with today's, within those limits.
+const max_report_bytes = 64 << 20
 
 // `signed_by` is the reviewer's account.
 data Summary is Row { id: Id<SignOffs>, signed_by: Int, signed_at: Moment, note: Text? }
@@ -53,11 +57,32 @@ fn list_sign_offs(
   tx.page<Summary>(access.sign_offs(caller).where("company_id = {id}"), "id", paging.page())
 }
 
-data Saved is Row { summary: Summary, report: json.AsText<RawJson> }
+data Saved is Row { summary: Summary, report_bytes: Size }
 
-fn show_sign_off(caller: SignedIn<Text>, edit tx: Tx, id: Int) -> SignOff {
-  saved = error.found(tx.find<Saved>(access.sign_offs(caller), id))
-  saved.summary.with_report(saved.report.value)
+// Postgres unpacks the whole report for each piece, so smaller ones would be slow.
+const piece_bytes = 8 << 20
+
+// It sends the report a piece at a time, so that none is too large for a request's limits. The
+// pieces needn't share a snapshot, since a sign-off never changes.
+fn show_sign_off(caller: SignedIn<Text>, edit out: http.Stream, id: Int) {
+  rows = access.sign_offs(caller)
+  saved = error.found(tasks.limit_waits(30s, () => db.one<Saved>("""
+    select id, signed_by, signed_at, note, octet_length(report) as report_bytes
+    from {rows} where id = {id}
+    """)))
+  start = json.encode(saved.summary).trim_suffix("}") + `,"report":`
+  out.send_with(http.json(200, ""), to => {
+    to.set_length(start.size + saved.report_bytes + 1)
+    to.add(start)
+    for at in 0..saved.report_bytes by piece_bytes {
+      to.add(row.required(tasks.limit_waits(30s, () => db.one<List<u8>>("""
+        select substr(convert_to(report, 'UTF8'), {at + 1}::int, {piece_bytes}::int)
+        from {rows} where id = {id}
+        """))))
+    }
+
+    to.add("}")
+  })
 }
 
 // ## Signing
@@ -105,9 +130,21 @@ fn approve(
         fail error.conflict("Those aren't exactly the people who must be disclosed.")
       some(:needs_note) =>
         fail error.conflict("The report is incomplete, so a sign-off needs a note.")
-      none => Approved { company_id: id, note: new.note, report: json.encode_raw(report) }
+      none => Approved { company_id: id, note: new.note, report: to_save(report) }
     }
   })
+}
+
+fn to_save(report: Report) -> RawJson {
+  encoded = json.encode_raw(report)
+  if encoded.text().size > max_report_bytes {
+    fail error.with_client_message(
+      error.new(507, "a report is over max_report_bytes"),
+      "The report is over 64 MiB, which is too large to sign off.",
+    )
+  }
+
+  encoded
 }
 
 fn save(reviewer: Reviewer, edit tx: Tx, approved: Approved) -> Created<SignOff> {

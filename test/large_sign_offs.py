@@ -57,6 +57,24 @@ def read_every_size(rex):
         assert rex.must("GET", "/companies/1/sign-offs")["items"][-1]["id"] == sign_off
 
 
+def sign_off_at_the_limit(rex):
+    """Long names make the report almost large enough, and the company's own makes up the rest."""
+    path, body = "/companies/2", {"people": enter_crowd(2, 72_000)}
+    sql(f"update person set name = repeat(chr(119070), 200) where id >= {body['people'][0]}")
+    room = 64 * 2**20 - len(rex.send("GET", f"{path}/disclosure")[1])
+    sql(f"update company set name = name || repeat('.', {room + 1}) where id = 2")
+    status, refusal = rex.call("POST", f"{path}/sign-offs", body)
+    assert status == 507 and "64 MiB" in refusal["error"], (status, refusal)
+    assert rex.must("GET", f"{path}/sign-offs")["items"] == []
+
+    sql("update company set name = left(name, -1) where id = 2")
+    status, signed = rex.send("POST", f"{path}/sign-offs", body)
+    assert status == 201, (status, signed)
+    sign_off = rex.must("GET", f"{path}/sign-offs")["items"][0]["id"]
+    check_reads(rex, sign_off, signed, 4)
+    assert rex.must("GET", f"/sign-offs/{sign_off}/changes")["changed"] == []
+
+
 if not shutil.which("psql"):
     skip("It needs psql.")
 
@@ -65,3 +83,4 @@ with running():
     reviewer.must("PUT", "/threshold", {"percent": 0.0001})  # so that everyone is disclosed
     sign_off_a_crowd(reviewer)
     read_every_size(reviewer)
+    sign_off_at_the_limit(reviewer)

@@ -195,6 +195,21 @@ test "a search finds a name that was entered in capitals, or with its accents ap
   })
 }
 
+fn found_by(ann: TestClient, list: Str, search: Str) -> List<Text> {
+  rows_at(ann.get("{list}?name={search.percent_encode()}"), "items", ["name"])
+}
+
+test "a search finds a Greek name however its iota subscript was typed" {
+  with_server(() => {
+    ann = new_account("analyst")
+    (herod, thrace) = ("\u{1f29}ρ\u{1ff4}δης", "Θρα\u{301}\u{345}κη")
+    _ = (add_person(ann, herod), add_company(ann, thrace))
+    expect found_by(ann, "/people", "Η\u{314}ρω\u{301}\u{345}δης") == [herod]
+    expect found_by(ann, "/companies", "Θρ\u{1fb4}κη") == [thrace]
+    for other in ["Ηρωδης", "Ἡρώδης", "Ἡρῳδης"] { expect found_by(ann, "/people", other) == [] }
+  })
+}
+
 // Between them, these have every letter of the usual Latin, Greek and Cyrillic alphabets.
 fn names_with_every_letter() -> List<Text> {
   var letters = List<Char>()

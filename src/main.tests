@@ -240,6 +240,26 @@ test "every spelling of a name finds all of its spellings, and no other name" {
   })
 }
 
+// It takes them from Postgres's version of Unicode, so no alphabet is left out. The Korean
+// syllables are all made in one way, so a few stand for the rest.
+test "every character that can be typed in parts is found by each way of typing it" {
+  with_server(() => {
+    ann = new_account("analyst")
+    composed = test_db.rows("""
+      select chr(code) from generate_series(128, 196607) code
+      where code not between 44096 and 57343 and chr(code) is not nfd normalized
+      """)
+      .filter_map(row => row[0])
+    expect composed.size > 2000
+    for chunk in composed.chunks(40) {
+      name = chunk.join("")
+      spellings = [name, unicode.nfd(name), unicode.nfc(name)]
+      for spelling in spellings { _ = add_person(ann, spelling) }
+      for spelling in spellings { expect found_by(ann, "/people", spelling) == spellings }
+    }
+  })
+}
+
 // ## Share classes
 
 test "a share carries one vote and one unit of capital unless its class says otherwise" {

@@ -35,6 +35,7 @@ None.
 - A closed loop's gap is shown at the company where the stake enters the loop, so only that company's exemption excuses it.
 - Owners, gaps and blocs are listed largest first. Owners and blocs that tie are in the order that the people were entered.
 - Two people or two companies may have the same name.
+- In searches and the names of classes, a Greek iota subscript counts as an ι after its letter, which is how capitals write it. So Ἡρῴδης is found by ἩΡΏΙΔΗΣ and Ἡρώιδης, and not by Ἡρώδης.
 - A company may have two classes that were stored before their names counted as the same, and both count. Either can be deleted, renamed apart, or changed in any way that leaves its name exactly as it is. Another spelling of the name that they share gets 409.
 - An entry that was stored with an invisible name can still be read, searched for, reported on and changed. Sending that name again gets 400. A sign-off that was saved with an invisible note keeps it.
 - A holder appears once in a class. To move shares, lower one holding and then raise or add the other. In between, those shares have no recorded holder.

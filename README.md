@@ -59,7 +59,7 @@ Send a token as a bearer. Any account may use the GET routes, apart from /accoun
 
 - A count of shares is 1 to 10^15. `votes_per_share` and `capital_per_share` are 0 to 1,000,000, and 1 if left out. They weigh a share against those of the company's other classes, for control and for stakes respectively.
 - A change that would put more shares in a class than were issued gets 409.
-- `?name=` finds the names that contain the text, in either case and however their accents were typed. The accents themselves count, so Muller doesn't find Müller.
+- `?name=` finds the names that contain the text, in either case and however their accents were typed. The accents themselves count, so Muller doesn't find Müller. It only knows the letters in Postgres's version of Unicode.
 - A name has 1 to 200 characters, and gets 400 if they're all white space or invisible.
 - The invisible characters are the control characters (U+0000–001F and 007F–009F) and Unicode's default ignorables: U+00AD, 034F, 061C, 115F–1160, 17B4–17B5, 180B–180F, 200B–200F, 202A–202E, 2060–206F, 3164, FE00–FE0F, FEFF, FFA0, FFF0–FFF8, 1BCA0–1BCA3, 1D173–1D17A and E0000–E0FFF. No other character counts as invisible, even one that looks blank, such as U+2800.
 - Adding or renaming a class gets 409 if another class of that company has the same name. Names are the same if they differ only in what a search ignores, in white space anywhere, or in invisible characters. They're kept as typed.

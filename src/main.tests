@@ -206,6 +206,7 @@ test "a search finds a Greek name however its iota subscript was typed" {
     _ = (add_person(ann, herod), add_company(ann, thrace))
     expect found_by(ann, "/people", "Η\u{314}ρω\u{301}\u{345}δης") == [herod]
     expect found_by(ann, "/companies", "Θρ\u{1fb4}κη") == [thrace]
+    for same in ["ἩΡΏΙΔΗΣ", "Ἡρώιδης"] { expect found_by(ann, "/people", same) == [herod] }
     for other in ["Ηρωδης", "Ἡρώδης", "Ἡρῳδης"] { expect found_by(ann, "/people", other) == [] }
   })
 }

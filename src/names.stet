@@ -40,12 +40,14 @@ type Spelling {}
 type SearchKey {}
 
 // All spellings of a name have one key. It goes through capitals, since small letters such as σ and
-// ς can share one. A change of case can leave an accent apart, so it normalizes after each. That's
-// far slower than `lower`, so ASCII skips it. A class's `name_key`, in database.stet, has to ignore
-// all that this does.
+// ς can share one. The accents come apart first, since an iota subscript only has a capital on its
+// own. A change of case can leave an accent apart, so it normalizes after each. That's far slower
+// than `lower`, so ASCII skips it. A class's `name_key`, in database.stet, has to ignore all that
+// this does.
 fn search_key(text: sql.Fragment<Spelling>) -> sql.Fragment<SearchKey> {
   """
     case when octet_length({text}) = char_length({text}) then lower({text})
-    else normalize(replace(lower(normalize(upper({text}), nfkc)), 'ß', 'ss'), nfkc) end
+    else normalize(
+      replace(lower(normalize(upper(normalize({text}, nfkd)), nfkc)), 'ß', 'ss'), nfkc) end
     """
 }

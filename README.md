@@ -1,6 +1,6 @@
 # Who Owns This Company
 
-An HTTP service on Postgres that finds the people behind a business customer. Analysts enter companies, people, share classes and holdings. The service multiplies the holdings through every chain, including companies that hold each other, to give each person's exact stake. Separately, it works out who controls the company by votes. From both, it says who must be disclosed and who still might be, and a reviewer signs that off. NOTES.md has the rules and the open questions.
+An HTTP service on Postgres that finds the people behind a business customer. Analysts enter companies, people, share classes and holdings. The service multiplies the holdings through every chain, including companies that hold each other, to give each person's exact stake. Separately, it works out who controls the company by votes. From both, it says who must be disclosed and who still might be, and a reviewer signs that off. NOTES.md has the rules.
 
 ## Running it
 Postgres 14 or later has to be installed. The database needs a UTF-8 encoding and locale, or searches and the names of classes only ignore case in ASCII.

@@ -1,27 +1,27 @@
 // These tests run the real server beside an empty database, on a simulated network and clock.
 import json
-import keys { FakeKeys }
 import random
 import sql
 import tasks
 import unicode
 import server/access_test { Customer }
-import server/db { Schema }
+import server/db
 import server/scenarios { Reply, TestClient, anonymous }
 import server/test_db
-import ./clients {
-  add_class, add_company, add_person, admin, admin_token, enter_group, give, hold, named,
-  new_account,
-}
 import ./names
+import ./scenes/helpers/clients {
+  add_class, add_company, add_person, admin, as_listed, as_state_owned, give, hold, merge, named,
+  new_account, sign_off, try_class,
+}
+import ./scenes/helpers/groups {
+  enter_dual_class_group, enter_group, enter_hidden_owner, enter_three_holders,
+}
+import ./scenes/helpers/replies {
+  chains_shown, doubts, entries_at, excused_vote_gaps, gaps_at, is_refused_for_people, no_changes,
+  owners_of, reasons_at, rows_at, texts_at, vote_gaps,
+}
 
-with scenarios
-
-// The test database accepts any client, so its password is empty.
-with Keys, KeyChecks =
-  FakeKeys.with_keys([("DATABASE_URL", "".bytes), ("ADMIN_TOKEN", admin_token.bytes)])
-
-fn with_server(scene: fn()) { test_db.run(main, database.Migrations.steps, scene) }
+with main
 
 // ## Companies and people
 
@@ -146,7 +146,7 @@ const stored_blanks: Sql = """
   """
 
 test "an entry that already has a blank name can be found, reported on and corrected" {
-  test_db.run(main, database.Migrations.steps[..older_steps], inserts: [stored_blanks], () => {
+  with_upgraded_server(older_steps, [stored_blanks], () => {
     (ann, blank) = (new_account("analyst"), "\u{200b}")
     expect admin().get("/accounts").text_at("items.1.name") == blank
     expect ann.get("/companies/1/share-classes").text_at("items.0.name") == blank
@@ -303,11 +303,6 @@ test "a share class needs a company, a name of its own and numbers in range" {
   })
 }
 
-fn try_class(analyst: TestClient, company: Int, name: Str) -> Reply {
-  body = json.object().put("name", name).put("issued", 100)
-  analyst.post("/companies/{company}/share-classes", body.finish())
-}
-
 fn is_refused_as_repeat(reply: Reply) -> Bool {
   reply.status() == 409 and reply.contains("The company already has that class.")
 }
@@ -444,9 +439,7 @@ test "of analysts who give classes the same name at once, just one has their way
 
 // Starts the server on a database from before the rules about names, in which Acme has "Ordinary"
 // (class 1: Pia 60, Quinn 40) and "ordinary" (class 2: no holdings).
-fn with_stored_pair(scene: fn()) {
-  test_db.run(main, database.Migrations.steps[..older_steps], inserts: [stored_pair], scene)
-}
+fn with_stored_pair(scene: fn()) { with_upgraded_server(older_steps, [stored_pair], scene) }
 
 const stored_pair: Sql = """
   insert into company (name) values ('Acme');
@@ -505,8 +498,7 @@ const stored_invisibles: Sql = """
   """
 
 test "classes, names and notes that were stored with invisible characters outlast the upgrade" {
-  steps = database.Migrations.steps[..steps_with_few_invisibles]
-  test_db.run(main, steps, inserts: [stored_invisibles], () => {
+  with_upgraded_server(steps_with_few_invisibles, [stored_invisibles], () => {
     ann = new_account("analyst")
     summary = `"id":1,"signed_by":1,"signed_at":"2027-01-06T09:00:00.000Z","note":"` + "\u{3164}\""
     report = test_db.rows("select {stored_report}")[0][0] else panic("it isn't null")
@@ -693,9 +685,6 @@ test "a threshold is above 0 and at most 100, and is never rounded" {
 
 // ## Exemptions
 
-const as_listed: Str = `{"reason":"listed"}`
-const as_state_owned: Str = `{"reason":"state_owned"}`
-
 test "only a reviewer sets, replaces or ends an exemption" {
   with_server(() => {
     (ann, rex, roy) = (new_account("analyst"), new_account("reviewer"), new_account("reviewer"))
@@ -751,26 +740,6 @@ test "reviewers who exempt a company at once leave one's exemption, whole" {
 
 // ## Reports
 
-// Pia has few of Acme's shares, but they carry ten votes each, and she has 51% of Parent. Quinn has
-// most of the capital, in shares that carry no votes. Returns Acme's id.
-fn enter_dual_class_group(ann: TestClient) -> Int {
-  (parent, acme) = (add_company(ann, "Parent"), add_company(ann, "Acme"))
-  (quinn, pia) = (add_person(ann, "Quinn"), add_person(ann, "Pia"))
-  give(ann, add_class(ann, acme, 10, name: "Founder", votes: 10), "person", pia, 6)
-  give(ann, add_class(ann, acme, 100), "company", parent, 50)
-  give(
-    ann,
-    add_class(ann, acme, 145, name: "Preferred", votes: 0, capital: 2),
-    "person",
-    quinn,
-    145,
-  )
-  parent_class = add_class(ann, parent, 100)
-  give(ann, parent_class, "person", pia, 51)
-  give(ann, parent_class, "person", quinn, 49)
-  acme
-}
-
 test "the control report names the controller, and the votes that were pooled" {
   with_server(() => {
     ann = new_account("analyst")
@@ -795,10 +764,6 @@ test "control ends as soon as a majority further up does" {
     expect report.text_at("blocs.0.votes") == "60" and report.text_at("unattributed_votes") == "140"
     expect ann.get("/companies/99/control").status() == 404
   })
-}
-
-fn texts_at(reply: Reply, prefix: Str, fields: [Str]) -> List<Text> {
-  fields.map(field => reply.text_at("{prefix}{field}"))
 }
 
 fn vote_counts(report: Reply) -> List<Text> {
@@ -967,26 +932,6 @@ test "an owner's chains run down to the customer, and the rest of the stake is s
   })
 }
 
-// Each owner's stake, then each chain's with its companies, and then `other_chains`.
-fn chains_shown(report: Reply) -> List<Text> {
-  List.filled_by(report.int_at("owners.size"), owner => {
-    listed = List.filled_by(report.int_at("owners.{owner}.chains.size"), at => {
-      chain = "owners.{owner}.chains.{at}"
-      companies = List.filled_by(
-        report.int_at("{chain}.links.size"),
-        link => report.text_at("{chain}.links.{link}.company.name"),
-      )
-      "{report.text_at("{chain}.stake.fraction")} ({companies.join(", ")})"
-    })
-
-    (stake, rest) = (
-      report.text_at("owners.{owner}.stake.fraction"),
-      report.text_at("owners.{owner}.other_chains.fraction"),
-    )
-    "{stake} = {listed.join(" + ")} + {rest}"
-  })
-}
-
 test "trips round a loop don't crowd out a real chain" {
   with_server(() => {
     ann = new_account("analyst")
@@ -1024,43 +969,6 @@ test "a chain may go part of the way round a loop, from either side" {
 }
 
 // ## Disclosure
-
-// Some fields of each item in a list.
-fn rows_at(reply: Reply, list: Str, fields: [Str]) -> List<Text> {
-  List.filled_by(
-    reply.int_at("{list}.size"),
-    at => texts_at(reply, "{list}.{at}.", fields).join(" "),
-  )
-}
-
-fn reasons_at(reply: Reply, list: Str) -> Text {
-  List.filled_by(reply.int_at("{list}.size"), at => reply.text_at("{list}.{at}")).join(" ")
-}
-
-// Each person's name, stake, votes and reasons.
-fn entries_at(reply: Reply, list: Str) -> List<Text> {
-  people = rows_at(reply, list, ["person.name", "stake.fraction", "votes"])
-  List.filled_by(people.size, at => "{people[at]}: {reasons_at(reply, "{list}.{at}.reasons")}")
-}
-
-// `part` is "open" or "excused". Its gaps follow it.
-fn gaps_at(report: Reply, part: Str) -> List<Text> {
-  texts_at(report, part, [".fraction"])
-    + rows_at(report, "{part}_gaps", ["company.name", "reason", "stake.fraction"])
-}
-
-fn vote_gaps(report: Reply) -> List<Text> { rows_at(report, "vote_gaps", ["name"]) }
-
-fn excused_vote_gaps(report: Reply) -> List<Text> { rows_at(report, "excused_vote_gaps", ["name"]) }
-
-// Returns who's possible, and last any unknown person. A report is complete if there's nobody.
-fn doubts(report: Reply) -> List<Text> {
-  var found = entries_at(report, "possible")
-  unknown = reasons_at(report, "unknown_person")
-  if not unknown.is_empty() { found.push("unknown: {unknown}") }
-  expect report.json_at("complete") == "{found.is_empty()}"
-  found
-}
 
 test "someone who controls the customer through layers of 51% is disclosed" {
   with_server(() => {
@@ -1248,21 +1156,6 @@ test "a closed loop is open, though none of its votes are missing" {
 }
 
 // ## Sign-offs
-
-fn sign_off(reviewer: TestClient, customer: Str, people: [Int], note: Str? = none) -> Reply {
-  var body = json.object().put("people", people)
-  if note is some(text) { body = body.put("note", text) }
-  reviewer.post("{customer}/sign-offs", body.finish())
-}
-
-fn is_refused_for_people(reply: Reply) -> Bool {
-  reply.status() == 409 and reply.contains("aren't exactly the people")
-}
-
-// Pia is person 1, Quinn 2 and Rae 3, and their holdings have the same ids.
-fn enter_three_holders(ann: TestClient) -> Text {
-  enter_group(ann, ["Acme"], [("Pia", "Acme", 60), ("Quinn", "Acme", 30), ("Rae", "Acme", 10)])
-}
 
 test "an incomplete report is only signed off with a note" {
   with_server(() => {
@@ -1488,33 +1381,13 @@ test "a sign-off that races changes holds a report that was once true, of the pe
 
 // ## Merges
 
-fn merge(analyst: TestClient, kept: Int, duplicate: Int) -> Reply {
-  analyst.post("/people/{kept}/merge", json.object().put("duplicate", duplicate).finish())
-}
-
 // Each holding's id, person and shares, in a class that only people hold.
 fn holdings_in(ann: TestClient, class: Int) -> List<Text> {
   rows_at(ann.get("/share-classes/{class}/holdings"), "items", ["id", "holder.person", "shares"])
 }
 
-fn owners_of(ann: TestClient, customer: Str) -> List<Text> {
-  rows_at(ann.get("{customer}/owners"), "owners", ["person.name", "stake.fraction"])
-}
-
 fn controller_of(ann: TestClient, customer: Str) -> Text {
   ann.get("{customer}/control").json_at("controller")
-}
-
-// Quinn is person 1, Pia Stone 2, Rae 3 and P. Stone 4.
-fn enter_hidden_owner(ann: TestClient) -> Text {
-  holdings = [
-    ("Quinn", "Acme", 55),
-    ("Birch", "Acme", 30),
-    ("Pia Stone", "Acme", 15),
-    ("Rae", "Birch", 55),
-    ("P. Stone", "Birch", 45),
-  ]
-  enter_group(ann, ["Acme", "Birch"], holdings)
 }
 
 test "someone who was entered twice is disclosed once the entries are merged" {
@@ -1647,8 +1520,6 @@ test "a merge needs an analyst and two people, and its repeat gets the first rep
     expect again.status() == 200 and again.body == first.body
   })
 }
-
-const no_changes: Str = `{"added":[],"removed":[],"changed":[],"complete":true}`
 
 test "a sign-off reads the same after merges, and they show nobody leaving or arriving" {
   with_server(() => {

@@ -1,8 +1,7 @@
 // Helpers that call the server's routes from a test.
 import json
 import server/scenarios { Reply, TestClient, as_user }
-
-pub const admin_token: Str = "the admin's token for tests"
+import /src/main { admin_token }
 
 fn with_token(name: Str, token: Str) -> TestClient {
   as_user(name).with_header("authorization", "Bearer {token}")
@@ -53,27 +52,21 @@ pub fn give(analyst: TestClient, class: Int, kind: Str, holder: Int, shares: Int
   expect hold(analyst, class, kind, holder, shares).status() == 201
 }
 
-// Enters companies that each have one class, of `issued` shares or else 100. A holding is a
-// holder's name, a company's and the shares, and a holder that isn't among `companies` is a person.
-// Returns the first company's path.
-pub fn enter_group(
-  analyst: TestClient,
-  companies: [Str],
-  holdings: [(Str, Str, Int)],
-  issued: [Int] = [],
-) -> Text {
-  ids = companies.map(name => add_company(analyst, name))
-  classes = List.filled_by(ids.size, at => add_class(analyst, ids[at], issued.get(at) else 100))
-  var people = Map<Text, Int>()
-  for (holder, company, shares) in holdings {
-    class = classes[companies.find(company) else panic("it's one of the companies")]
-    if companies.find(holder) is some(at) {
-      give(analyst, class, "company", ids[at], shares)
-    } else {
-      person = people.get_or_insert_by(holder, () => add_person(analyst, holder))
-      give(analyst, class, "person", person, shares)
-    }
-  }
+pub fn try_class(analyst: TestClient, company: Int, name: Str) -> Reply {
+  body = json.object().put("name", name).put("issued", 100)
+  analyst.post("/companies/{company}/share-classes", body.finish())
+}
 
-  "/companies/{ids[0]}"
+pub fn merge(analyst: TestClient, kept: Int, duplicate: Int) -> Reply {
+  analyst.post("/people/{kept}/merge", json.object().put("duplicate", duplicate).finish())
+}
+
+pub const as_listed: Str = `{"reason":"listed"}`
+
+pub const as_state_owned: Str = `{"reason":"state_owned"}`
+
+pub fn sign_off(reviewer: TestClient, customer: Str, people: [Int], note: Str? = none) -> Reply {
+  var body = json.object().put("people", people)
+  if note is some(text) { body = body.put("note", text) }
+  reviewer.post("{customer}/sign-offs", body.finish())
 }

@@ -17,8 +17,8 @@ import ./scenes/helpers/groups {
   enter_dual_class_group, enter_group, enter_hidden_owner, enter_three_holders,
 }
 import ./scenes/helpers/replies {
-  chains_shown, doubts, entries_at, excused_vote_gaps, gaps_at, is_refused_for_people, no_changes,
-  owners_of, reasons_at, rows_at, texts_at, vote_gaps,
+  chains_shown, doubts, entries_at, entry_at, excused_vote_gaps, gaps_at, is_refused_for_people,
+  no_changes, owners_of, rows_at, texts_at, vote_gaps,
 }
 
 with main
@@ -233,8 +233,7 @@ test "every spelling of a name finds all of its spellings, and no other name" {
         ids = spellings.map(spelling => ann.post(list, named("A {spelling} Z")).int_at("id"))
         for spelling in spellings {
           page = ann.get("{list}?name={spelling.percent_encode()}")
-          found = List.filled_by(page.int_at("items.size"), at => page.int_at("items.{at}.id"))
-          expect found == ids
+          expect rows_at(page, "items", ["id"]) == ids.map(id => "{id}")
         }
       }
     }
@@ -859,11 +858,7 @@ test "owners and blocs that tie are in the order that the people were entered" {
     expect ann.patch("/people/{people[0]}", named("Mina")).status() == 200
     for (route, list) in [("owners", "owners"), ("control", "blocs")] {
       report = ann.get("/companies/1/{route}")
-      listed = List.filled_by(
-        report.int_at("{list}.size"),
-        at => report.text_at("{list}.{at}.person.name"),
-      )
-      expect listed == ["Kit", "Mina", "Zed", "Abe"]
+      expect rows_at(report, list, ["person.name"]) == ["Kit", "Mina", "Zed", "Abe"]
     }
   })
 }
@@ -881,13 +876,8 @@ test "each gap says where it is and why, and votes alone make nobody an owner" {
 
     report = ann.get("/companies/{acme}/owners")
     expect report.json_at("owners") == "[]" and report.text_at("unexplained.fraction") == "1/1"
-    gaps = List.filled_by(report.int_at("gaps.size"), at => {
-      ["company.name", "reason", "stake.fraction"]
-        .map(field => report.text_at("gaps.{at}.{field}"))
-        .join(" ")
-    })
-
-    expect gaps == ["Ring closed_loop 1/2", "Shell no_capital 3/10", "Acme unrecorded_holders 1/5"]
+    expect rows_at(report, "gaps", ["company.name", "reason", "stake.fraction"])
+      == ["Ring closed_loop 1/2", "Shell no_capital 3/10", "Acme unrecorded_holders 1/5"]
   })
 }
 
@@ -1253,8 +1243,7 @@ test "a sign-off names exactly the people, and reads the same whatever happens a
 fn changed_in(changes: Reply) -> List<Text> {
   List.filled_by(changes.int_at("changed.size"), at => {
     then = entries_at(changes, "changed.{at}.then").join(", ")
-    now = texts_at(changes, "changed.{at}.now.", ["person.name", "stake.fraction", "votes"])
-    "{then} -> {now.join(" ")}: {reasons_at(changes, "changed.{at}.now.reasons")}"
+    "{then} -> {entry_at(changes, "changed.{at}.now")}"
   })
 }
 

@@ -21,6 +21,23 @@ pub fn add_company(analyst: TestClient, name: Str) -> Int {
   analyst.post("/companies", named(name)).int_at("id")
 }
 
+pub fn try_class(
+  analyst: TestClient,
+  company: Int,
+  name: Str,
+  issued: Int = 100,
+  votes: Int = 1,
+  capital: Int = 1,
+) -> Reply {
+  body = json.object()
+    .put("name", name)
+    .put("issued", issued)
+    .put("votes_per_share", votes)
+    .put("capital_per_share", capital)
+  analyst.post("/companies/{company}/share-classes", body.finish())
+}
+
+// Enters a class that has to be accepted, and returns its id.
 pub fn add_class(
   analyst: TestClient,
   company: Int,
@@ -29,12 +46,7 @@ pub fn add_class(
   votes: Int = 1,
   capital: Int = 1,
 ) -> Int {
-  body = json.object()
-    .put("name", name)
-    .put("issued", issued)
-    .put("votes_per_share", votes)
-    .put("capital_per_share", capital)
-  analyst.post("/companies/{company}/share-classes", body.finish()).int_at("id")
+  try_class(analyst, company, name, issued, votes, capital).int_at("id")
 }
 
 pub fn add_person(analyst: TestClient, name: Str) -> Int {
@@ -50,11 +62,6 @@ pub fn hold(analyst: TestClient, class: Int, kind: Str, holder: Int, shares: Int
 // Enters a holding that has to be accepted.
 pub fn give(analyst: TestClient, class: Int, kind: Str, holder: Int, shares: Int) {
   expect hold(analyst, class, kind, holder, shares).status() == 201
-}
-
-pub fn try_class(analyst: TestClient, company: Int, name: Str) -> Reply {
-  body = json.object().put("name", name).put("issued", 100)
-  analyst.post("/companies/{company}/share-classes", body.finish())
 }
 
 pub fn merge(analyst: TestClient, kept: Int, duplicate: Int) -> Reply {

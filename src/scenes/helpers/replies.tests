@@ -24,10 +24,7 @@ pub fn chains_shown(report: Reply) -> List<Text> {
   List.filled_by(report.int_at("owners.size"), owner => {
     listed = List.filled_by(report.int_at("owners.{owner}.chains.size"), at => {
       chain = "owners.{owner}.chains.{at}"
-      companies = List.filled_by(
-        report.int_at("{chain}.links.size"),
-        link => report.text_at("{chain}.links.{link}.company.name"),
-      )
+      companies = rows_at(report, "{chain}.links", ["company.name"])
       "{report.text_at("{chain}.stake.fraction")} ({companies.join(", ")})"
     })
 
@@ -41,14 +38,18 @@ pub fn chains_shown(report: Reply) -> List<Text> {
 
 // ## The disclosure report
 
-pub fn reasons_at(reply: Reply, list: Str) -> Text {
+fn reasons_at(reply: Reply, list: Str) -> Text {
   List.filled_by(reply.int_at("{list}.size"), at => reply.text_at("{list}.{at}")).join(" ")
 }
 
-// Each person's name, stake, votes and reasons.
+// A person's name, stake, votes and reasons.
+pub fn entry_at(reply: Reply, entry: Str) -> Text {
+  person = texts_at(reply, "{entry}.", ["person.name", "stake.fraction", "votes"])
+  "{person.join(" ")}: {reasons_at(reply, "{entry}.reasons")}"
+}
+
 pub fn entries_at(reply: Reply, list: Str) -> List<Text> {
-  people = rows_at(reply, list, ["person.name", "stake.fraction", "votes"])
-  List.filled_by(people.size, at => "{people[at]}: {reasons_at(reply, "{list}.{at}.reasons")}")
+  List.filled_by(reply.int_at("{list}.size"), at => entry_at(reply, "{list}.{at}"))
 }
 
 // `part` is "open" or "excused". Its gaps follow it.

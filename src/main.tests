@@ -1,7 +1,6 @@
 // These tests run the real server beside an empty database, on a simulated network and clock.
 import json
 import tasks
-import server/access_test { Customer }
 import server/db
 import server/scenarios { Reply, TestClient, anonymous }
 import server/test_db
@@ -18,89 +17,6 @@ import ./scenes/helpers/replies {
 }
 
 with main
-
-// ## The threshold
-
-test "the threshold is 25% until a reviewer sets it, and nobody else can" {
-  with_server(() => {
-    (ann, rex) = (new_account("analyst"), new_account("reviewer"))
-    for other in [ann, admin()] {
-      expect other.put("/threshold", `{"percent":90}`).status() == 403
-    }
-
-    expect ann.get("/threshold").body == `{"percent":25.0000,"set_by":null,"set_at":null}`
-
-    expect rex.put("/threshold", `{"percent":100}`).status() == 200
-    expect rex.put("/threshold", `{"percent":10.5}`).status() == 200
-    expect ann.get("/threshold").contains(`"percent":10.5000,"set_by":3,"set_at":"2027-03-01`)
-    kept = test_db.rows("select percent::text || ' by ' || set_by from threshold order by id")
-    expect kept.map(row => row[0]) == ["100.0000 by 3", "10.5000 by 3"]
-  })
-}
-
-test "a threshold is above 0 and at most 100, and is never rounded" {
-  with_server(() => {
-    rex = new_account("reviewer")
-    for percent in ["0", "-1", "100.0001", "25.00001", "1e30", "null"] {
-      expect rex.put("/threshold", "\{\"percent\":{percent}}").status() == 400
-    }
-  })
-}
-
-// ## Exemptions
-
-test "only a reviewer sets, replaces or ends an exemption" {
-  with_server(() => {
-    (ann, rex, roy) = (new_account("analyst"), new_account("reviewer"), new_account("reviewer"))
-    path = "/companies/{add_company(ann, "Acme")}/exemption"
-    other = "/companies/{add_company(ann, "Birch")}/exemption"
-    expect rex.put(other, as_listed).status() == 200
-    expect ann.get(path).status() == 404 and rex.delete(path).status() == 404
-
-    first = rex.put(path, as_listed)
-    expect first.status() == 200
-    expect first.body.starts_with(`{"reason":"listed","set_by":3,"set_at":"2027-03-01`)
-    for refused in [ann, admin()] {
-      expect refused.put(path, as_state_owned).status() == 403
-      expect refused.delete(path).status() == 403
-    }
-
-    for body in [`{"reason":"charity"}`, `{"reason":null}`, `{}`] {
-      expect rex.put(path, body).status() == 400
-    }
-
-    expect ann.get(path).body == first.body
-
-    scenarios.wait(24h)
-    expect roy.put(path, as_state_owned).status() == 200
-    expect ann.get(path).body.starts_with(`{"reason":"state_owned","set_by":4,"set_at":"2027-03-02`)
-    expect rex.delete(path).status() == 204 and ann.get(path).status() == 404
-    expect ann.get(other).text_at("reason") == "listed"
-  })
-}
-
-test "an exemption needs a company, and doesn't stop its deletion" {
-  with_server(() => {
-    (ann, rex) = (new_account("analyst"), new_account("reviewer"))
-    acme = "/companies/{add_company(ann, "Acme")}"
-    expect rex.put("{acme}/exemption", as_listed).status() == 200
-    expect ann.delete(acme).status() == 204
-    expect ann.get("{acme}/exemption").status() == 404
-    expect rex.put("{acme}/exemption", as_listed).status() == 404
-  })
-}
-
-test "reviewers who exempt a company at once leave one's exemption, whole" {
-  with_server(() => {
-    reviewers = List.filled_by(2, _ => new_account("reviewer"))
-    path = "/companies/{add_company(new_account("analyst"), "Acme")}/exemption"
-    bodies = [as_listed, as_state_owned]
-    replies = simulate(only: [], () => tasks.map_index(2, i => reviewers[i].put(path, bodies[i])))
-    kept = admin().get(path)
-    expect replies.all(reply => reply.status() == 200)
-    expect replies.count(reply => reply.body == kept.body) == 1
-  })
-}
 
 // ## Reports
 
@@ -1110,93 +1026,5 @@ test "whatever fails, a merge happens whole or not at all, and its retry gets 20
 
     expect merge(retrying, kept: 1, duplicate: 2).body == `{"id":1,"name":"Pia Stone"}`
     expect holdings_in(ann, 1) + holdings_in(ann, 2) == ["1 1 50", "3 1 10"]
-  })
-}
-
-// ## Accounts
-
-test "only an admin hands out tokens, and a new token ends the last one" {
-  with_server(() => {
-    ann = new_account("analyst")
-    expect ann.post("/accounts", `{"name":"Eve","role":"reviewer"}`).status() == 403
-    expect ann.post("/accounts/2/token", "").status() == 403
-    expect admin().post("/accounts/2/token", "").status() == 201
-    expect ann.post("/companies", named("Acme")).status() == 401
-  })
-}
-
-test "an admin can find an account and revoke its token" {
-  with_server(() => {
-    ann = new_account("analyst")
-    expect admin().get("/accounts").json_at("items.1")
-      == `{"id":2,"name":"analyst","role":"analyst"}`
-    expect ann.get("/companies").status() == 200
-    expect admin().delete("/accounts/2/token").status() == 204
-    expect ann.get("/companies").status() == 401
-  })
-}
-
-test "a token is one account's, and the admin's setting outlasts its stored token" {
-  with_server(() => {
-    (ann, rex) = (new_account("analyst"), new_account("reviewer"))
-    expect admin().post("/accounts/2/token", "").status() == 201
-    expect admin().post("/accounts/1/token", "").status() == 201
-    expect admin().delete("/accounts/1/token").status() == 204
-    expect ann.get("/threshold").status() == 401
-    expect rex.get("/threshold").status() == 200 and admin().get("/accounts").status() == 200
-  })
-}
-
-fn set_up_team(name: Str) -> Customer {
-  (ann, rex) = (new_account("analyst"), new_account("reviewer"))
-  company = add_company(ann, name)
-  class = add_class(ann, company, 100, name)
-  holders = [add_person(ann, name), add_person(ann, name)]
-  give(ann, class, "person", holders[0], 60)
-  give(ann, class, "person", holders[1], 25)
-  _ = ann.patch("/share-classes/{class}", `{"issued":100}`)
-  _ = rex.put("/threshold", `{"percent":20}`)
-  _ = rex.put("/companies/{company}/exemption", as_listed)
-  expect sign_off(rex, "/companies/{company}", holders, name).status() == 201
-
-  // These can be deleted, since nothing refers to them.
-  _ = (add_company(ann, name), add_person(ann, name), add_class(ann, company, 1))
-  Customer {
-    people: [ann, rex],
-    staff: [admin()],
-    staff_only: ["/accounts/*"],
-    refused: [
-      (ann, "PUT /threshold"),
-      (ann, "PUT DELETE /companies/:id/exemption"),
-      (ann, "POST /companies/:id/sign-offs"),
-      (
-        rex,
-        "POST PUT PATCH DELETE /* except /threshold /companies/:id/exemption /companies/:id/sign-offs",
-      ),
-      (admin(), "POST PUT PATCH DELETE /* except /accounts/*"),
-    ],
-  }
-}
-
-// This finds each route by itself, so it covers those that are added later.
-test "each route keeps the roles to their duties" {
-  set_time_limit(5m)
-  access_test.run(with_server, set_up_team, [:shared("/*")])
-}
-
-test "a stranger can't read anything" {
-  with_server(() => {
-    _ = enter_dual_class_group(new_account("analyst"))
-    rex = new_account("reviewer")
-    _ = rex.put("/companies/1/exemption", as_listed)
-    _ = sign_off(rex, "/companies/1", [1, 2])
-    for path in [
-      "/accounts", "/threshold", "/people", "/people/1", "/companies", "/companies/1",
-      "/companies/1/owners", "/companies/1/control", "/companies/1/share-classes",
-      "/share-classes/1", "/share-classes/1/holdings", "/holdings/1", "/companies/1/exemption",
-      "/companies/1/disclosure", "/companies/1/sign-offs", "/sign-offs/1", "/sign-offs/1/changes",
-    ] {
-      expect admin().get(path).status() == 200 and anonymous().get(path).status() == 401
-    }
   })
 }

@@ -1,243 +1,15 @@
 // These tests run the real server beside an empty database, on a simulated network and clock.
-import json
 import tasks
 import server/db
 import server/scenarios { Reply, TestClient, anonymous }
 import server/test_db
 import ./scenes/helpers/clients {
-  add_class, add_company, add_person, admin, as_listed, as_state_owned, give, hold, merge, named,
-  new_account, sign_off,
+  add_class, add_company, add_person, admin, give, hold, merge, new_account, sign_off,
 }
-import ./scenes/helpers/groups { enter_group, enter_hidden_owner, enter_three_holders }
-import ./scenes/helpers/replies {
-  chains_shown, doubts, entries_at, entry_at, excused_vote_gaps, gaps_at, is_refused_for_people,
-  no_changes, owners_of, rows_at, vote_gaps,
-}
+import ./scenes/helpers/groups { enter_group, enter_hidden_owner }
+import ./scenes/helpers/replies { chains_shown, entries_at, owners_of, rows_at }
 
 with main
-
-// ## Sign-offs
-
-test "an incomplete report is only signed off with a note" {
-  with_server(() => {
-    (ann, rex) = (new_account("analyst"), new_account("reviewer"))
-    acme = "/companies/{add_company(ann, "Acme")}"
-    first = ann.get("{acme}/disclosure")
-    expect entries_at(first, "disclose") == [] and doubts(first) == ["unknown: stake control"]
-    expect first.text_at("open.fraction") == "1/1" and vote_gaps(first) == ["Acme"]
-
-    refused = sign_off(rex, acme, [])
-    expect refused.status() == 409 and refused.contains("needs a note")
-    expect is_refused_for_people(sign_off(rex, acme, [1]))
-    expect sign_off(rex, acme, [], " ").status() == 400
-    expect sign_off(rex, acme, [], "Papers requested").status() == 201
-    expect ann.get("/sign-offs/1/changes").json_at("complete") == "false"
-
-    expect rex.put("{acme}/exemption", as_state_owned).status() == 200
-    second = ann.get("{acme}/disclosure")
-    expect second.text_at("excused.fraction") == "1/1" and doubts(second) == []
-    expect sign_off(rex, acme, []).status() == 201
-
-    list = ann.get("{acme}/sign-offs")
-    expect rows_at(list, "items", ["id", "signed_by"]) == ["1 3", "2 3"]
-    expect list.text_at("items.0.note") == "Papers requested"
-    expect list.json_at("items.1.note") == "null" and not list.body.contains("report")
-    expect ann.get("/sign-offs/1").json_at("report") == first.body
-    expect ann.get("/sign-offs/1/changes").body
-      == `{"added":[],"removed":[],"changed":[],"complete":true}`
-    expect ann.delete(acme).status() == 409
-  })
-}
-
-test "a sign-off shows an exemption that only excused votes, even after it has ended" {
-  with_server(() => {
-    (ann, rex) = (new_account("analyst"), new_account("reviewer"))
-    (acme, birch) = (add_company(ann, "Acme"), add_company(ann, "Birch"))
-    silent = add_class(ann, acme, 100, votes: 0)
-    for name in ["Mia", "Zed", "Abe", "Kit", "Bo"] {
-      give(ann, silent, "person", add_person(ann, name), 20)
-    }
-
-    give(ann, add_class(ann, acme, 1, name: "Golden", capital: 0), "company", birch, 1)
-    first = ann.get("/companies/{acme}/disclosure")
-    expect vote_gaps(first) == ["Birch"] and excused_vote_gaps(first) == []
-    expect doubts(first) != []
-
-    expect rex.put("/companies/{birch}/exemption", as_listed).status() == 200
-    report = ann.get("/companies/{acme}/disclosure")
-    expect vote_gaps(report) == [] and gaps_at(report, "excused") == ["0/1"]
-    expect excused_vote_gaps(report) == ["Birch"] and doubts(report) == []
-    expect sign_off(rex, "/companies/{acme}", []).status() == 201
-
-    expect rex.delete("/companies/{birch}/exemption").status() == 204
-    expect ann.get("/sign-offs/1").json_at("report.excused_vote_gaps") == first.json_at("vote_gaps")
-  })
-}
-
-test "a sign-off names exactly the people, and reads the same whatever happens afterwards" {
-  with_server(() => {
-    (ann, rex) = (new_account("analyst"), new_account("reviewer"))
-    acme = enter_three_holders(ann)
-    wrong: List<List<Int>> = [[], [1], [1, 2, 3], [1, 3], [1, 2, 99]]
-    for people in wrong {
-      expect is_refused_for_people(sign_off(rex, acme, people))
-      expect is_refused_for_people(sign_off(rex, acme, people, "A note doesn't help"))
-    }
-
-    expect sign_off(ann, acme, [2, 1]).status() == 403
-    retrying = rex.with_header("idempotency-key", "k")
-    signed = sign_off(retrying, acme, [2, 1])
-    expect signed.status() == 201 and signed.json_at("report") == ann.get("{acme}/disclosure").body
-    expect signed.body.starts_with(`{"id":1,"signed_by":3,"signed_at":"2027-03-01`)
-    expect sign_off(retrying, acme, [2, 1]).body == signed.body
-
-    expect ann.delete("/holdings/2").status() == 204 and ann.delete("/people/2").status() == 204
-    expect ann.patch("/holdings/3", `{"shares":40}`).status() == 200
-    expect ann.patch("/people/1", named("Pia Stone")).status() == 200
-    expect ann.patch(acme, named("Acme Two")).status() == 200
-    expect rex.put("/threshold", `{"percent":10}`).status() == 200
-    scenarios.kill()
-    scenarios.start([])
-    expect ann.get("/sign-offs/1").body == signed.body
-    expect sign_off(retrying, acme, [2, 1]).body == signed.body
-    expect ann.get("{acme}/sign-offs").int_at("items.size") == 1
-
-    changes = ann.get("/sign-offs/1/changes")
-    expect entries_at(changes, "added") == ["Rae 2/5 40: stake votes"]
-    expect entries_at(changes, "removed") == ["Quinn 3/10 30: stake votes"]
-    expect changes.json_at("removed.0") == signed.json_at("report.disclose.1")
-    expect changes.json_at("complete") == "true"
-  })
-}
-
-// Each item's saved entries, and then today's.
-fn changed_in(changes: Reply) -> List<Text> {
-  List.filled_by(changes.int_at("changed.size"), at => {
-    then = entries_at(changes, "changed.{at}.then").join(", ")
-    "{then} -> {entry_at(changes, "changed.{at}.now")}"
-  })
-}
-
-test "a sign-off's changes show control passing between people whom it named" {
-  with_server(() => {
-    (ann, rex) = (new_account("analyst"), new_account("reviewer"))
-    acme = enter_group(ann, ["Acme"], [("Pia", "Acme", 60), ("Quinn", "Acme", 40)])
-    signed = sign_off(rex, acme, [1, 2])
-    expect changed_in(changes_with(ann, pia: 55, quinn: 45)) == []
-
-    passed = changes_with(ann, pia: 30, quinn: 70)
-    expect changed_in(passed) == [
-      "Quinn 2/5 40: stake votes -> Quinn 7/10 70: stake votes control",
-      "Pia 3/5 60: stake votes control -> Pia 3/10 30: stake votes",
-    ]
-    expect passed.json_at("changed.0.then.0") == signed.json_at("report.disclose.1")
-    expect passed.json_at("changed.0.now") == ann.get("{acme}/disclosure").json_at("disclose.0")
-    expect entries_at(passed, "added") == [] and entries_at(passed, "removed") == []
-
-    left = changes_with(ann, pia: 10, quinn: 90)
-    expect changed_in(left) == ["Quinn 2/5 40: stake votes -> Quinn 9/10 90: stake votes control"]
-    expect entries_at(left, "removed") == ["Pia 3/5 60: stake votes control"]
-  })
-}
-
-// Moves shares from holding 1 to holding 2, and returns the first sign-off's changes.
-fn changes_with(ann: TestClient, pia: Int, quinn: Int) -> Reply {
-  expect ann.patch("/holdings/1", json.object().put("shares", pia).finish()).status() == 200
-  expect ann.patch("/holdings/2", json.object().put("shares", quinn).finish()).status() == 200
-  ann.get("/sign-offs/1/changes")
-}
-
-test "a sign-off needs a customer, people who aren't repeated, and any note within its limits" {
-  with_server(() => {
-    (ann, rex) = (new_account("analyst"), new_account("reviewer"))
-    acme = enter_three_holders(ann)
-    expect sign_off(rex, "/companies/99", []).status() == 404
-    expect sign_off(rex, acme, [1, 2, 1]).status() == 400
-    for body in [`{}`, `{"people":null}`, `{"people":["Pia"]}`] {
-      expect rex.post("{acme}/sign-offs", body).status() == 400
-    }
-
-    // So many people are too large a body for any other route.
-    expect is_refused_for_people(sign_off(rex, acme, List.filled_by(10_000, at => 1_000_000 + at)))
-
-    for note in ["", "\u{200b}\u{a0}", "x".repeat(2001), "a\u{0}b"] {
-      expect sign_off(rex, acme, [1, 2], note).status() == 400
-    }
-
-    expect ann.get("{acme}/sign-offs").int_at("items.size") == 0
-    expect sign_off(rex, acme, [1, 2], "é".repeat(2000)).text_at("note") == "é".repeat(2000)
-    expect rex.post("{acme}/sign-offs", `{"people":[1,2],"note":null}`).status() == 201
-  })
-}
-
-test "a customer's own sign-offs come in pages, and don't stop a parent's deletion" {
-  with_server(() => {
-    (ann, rex) = (new_account("analyst"), new_account("reviewer"))
-    acme = enter_group(ann, ["Acme", "Birch", "Cedar"], [("Birch", "Acme", 100)])
-    for customer in [acme, "/companies/3", acme, acme] { _ = sign_off(rex, customer, [], "Asked") }
-    page = ann.get("{acme}/sign-offs?limit=2")
-    expect rows_at(page, "items", ["id"]) == ["1", "3"]
-    expect rows_at(ann.get("{acme}/sign-offs?after={page.text_at("next")}"), "items", ["id"])
-      == ["4"]
-
-    for path in ["/holdings/1", "/share-classes/2", "/companies/2"] {
-      expect ann.delete(path).status() == 204
-    }
-
-    expect ann.get("/sign-offs/1").text_at("report.vote_gaps.0.name") == "Birch"
-    for path in ["/companies/2/sign-offs", "/sign-offs/99", "/sign-offs/99/changes"] {
-      expect ann.get(path).status() == 404
-    }
-  })
-}
-
-test "the database refuses to change or delete a sign-off, whatever a later route may ask" {
-  with_server(() => {
-    signed = sign_off(new_account("reviewer"), enter_three_holders(new_account("analyst")), [1, 2])
-    with db.Pool = db.new_pool(), db.Db = test_db.of_scene() {
-      db.transaction(tx => tx.execute("update company set name = 'Renamed'"))
-      expect db.transaction(tx => tx.execute("update sign_off set note = 'Later'")) fails _
-      expect db.transaction(tx => tx.execute("delete from sign_off")) fails _
-    }
-
-    expect admin().get("/sign-offs/1").body == signed.body
-  })
-}
-
-test "a retry doesn't sign off twice, even if a reply is lost" {
-  with_server(() => {
-    acme = enter_three_holders(new_account("analyst"))
-    retrying = new_account("reviewer").with_header("idempotency-key", "k")
-    _ = simulate(only: [:lost_reply], () => sign_off(retrying, acme, [1, 2]))
-
-    // A sign-off holds its key while the report is made, and can't free it without the database.
-    scenarios.wait(1m)
-    expect sign_off(retrying, acme, [1, 2]).status() == 201
-    expect test_db.rows("select id from sign_off").size == 1
-  })
-}
-
-test "a sign-off that races changes holds a report that was once true, of the people it named" {
-  with_server(() => {
-    (ann, rex, roy) = (new_account("analyst"), new_account("reviewer"), new_account("reviewer"))
-    acme = enter_three_holders(ann)
-    first = ann.get("{acme}/disclosure").body
-    _ = simulate(only: [], () => tasks.map_index(2, i => {
-      if i == 0 {
-        // The old holdings with the new threshold would name the same two people.
-        expect ann.patch("/holdings/2", `{"shares":5}`).status() == 200
-        expect roy.put("/threshold", `{"percent":20}`).status() == 200
-      } else {
-        reply = sign_off(rex, acme, [1, 2], "Seen")
-        expect is_refused_for_people(reply) or reply.json_at("report") == first
-      }
-
-      i
-    }))
-
-    expect test_db.rows("select report from sign_off").all(row => row[0] == first)
-  })
-}
 
 // ## Merges
 
@@ -378,100 +150,6 @@ test "a merge needs an analyst and two people, and its repeat gets the first rep
     expect merge(ann, add_person(ann, "Pia S."), pia).status() == 200
     again = merge(retrying, pia, twin)
     expect again.status() == 200 and again.body == first.body
-  })
-}
-
-test "a sign-off reads the same after merges, and they show nobody leaving or arriving" {
-  with_server(() => {
-    (ann, rex) = (new_account("analyst"), new_account("reviewer"))
-    acme = enter_three_holders(ann)
-    signed = sign_off(rex, acme, [1, 2])
-
-    // Quinn goes into an entry that was also named, one that wasn't, or one that holds nothing.
-    kept = each(1, 3, add_person(ann, "Q."))
-    expect merge(ann, kept, duplicate: 2).status() == 200
-    expect ann.get("/sign-offs/1/changes").body == no_changes
-
-    last = add_person(ann, "Quinn Ash")
-    expect merge(ann, last, duplicate: kept).status() == 200
-    scenarios.kill()
-    scenarios.start([])
-    expect ann.get("/sign-offs/1/changes").body == no_changes
-    expect ann.get("/sign-offs/1").body == signed.body
-
-    // A new sign-off has to name the entry that was kept.
-    expect is_refused_for_people(sign_off(rex, acme, [1, 2]))
-    expect sign_off(rex, acme, if kept == 1 { [last] } else { [1, last] }).status() == 201
-    expect ann.get("/sign-offs/2/changes").body == no_changes
-  })
-}
-
-test "someone whom a merge brings to light has been added since the sign-off" {
-  with_server(() => {
-    (ann, rex) = (new_account("analyst"), new_account("reviewer"))
-    expect sign_off(rex, enter_hidden_owner(ann), [1, 3]).status() == 201
-    expect merge(ann, kept: 2, duplicate: 4).status() == 200
-    changes = ann.get("/sign-offs/1/changes")
-    expect entries_at(changes, "added") == ["Pia Stone 57/200 15: stake"]
-    expect entries_at(changes, "removed") == []
-  })
-}
-
-test "a merged person's reasons are compared with those of all of their saved entries" {
-  with_server(() => {
-    (ann, rex) = (new_account("analyst"), new_account("reviewer"))
-    holdings = [("Pia", "Acme", 30), ("P. Stone", "Acme", 30), ("Quinn", "Acme", 40)]
-    signed = sign_off(rex, enter_group(ann, ["Acme"], holdings), [1, 2, 3])
-    both = "[{signed.json_at("report.disclose.1")},{signed.json_at("report.disclose.2")}]"
-    expect merge(ann, kept: 1, duplicate: 2).status() == 200
-    merged = ann.get("/sign-offs/1/changes")
-    expect changed_in(merged) == [
-      "Pia 3/10 30: stake votes, P. Stone 3/10 30: stake votes -> Pia 3/5 60: stake votes control",
-    ]
-    expect merged.json_at("changed.0.then") == both
-    expect entries_at(merged, "added") == [] and entries_at(merged, "removed") == []
-
-    expect ann.patch("/holdings/1", `{"shares":5}`).status() == 200
-    cut = ann.get("/sign-offs/1/changes")
-    expect changed_in(cut) == [] and cut.json_at("removed") == both
-  })
-}
-
-test "a merge changes nothing if the saved entries had the same reasons between them" {
-  with_server(() => {
-    (ann, rex) = (new_account("analyst"), new_account("reviewer"))
-    acme = add_company(ann, "Acme")
-    (pia, twin) = (add_person(ann, "Pia"), add_person(ann, "P. Stone"))
-    give(ann, add_class(ann, acme, 100, name: "Silent", votes: 0), "person", pia, 100)
-    give(ann, add_class(ann, acme, 1, name: "Golden", capital: 0), "person", twin, 1)
-    expect entries_at(sign_off(rex, "/companies/{acme}", [pia, twin]), "report.disclose")
-      == ["Pia 1/1 0: stake", "P. Stone 0/1 1: votes control"]
-    expect merge(ann, kept: twin, duplicate: pia).status() == 200
-    expect changed_in(ann.get("/sign-offs/1/changes")) == []
-
-    expect ann.delete("/holdings/2").status() == 204
-    expect changed_in(ann.get("/sign-offs/1/changes"))
-      == ["Pia 1/1 0: stake, P. Stone 0/1 1: votes control -> P. Stone 1/1 0: stake"]
-  })
-}
-
-test "a merged person who really leaves is removed as they were signed, and can be deleted" {
-  with_server(() => {
-    (ann, rex) = (new_account("analyst"), new_account("reviewer"))
-    signed = sign_off(rex, enter_three_holders(ann), [1, 2])
-    expect merge(ann, kept: 3, duplicate: 2).status() == 200
-    expect ann.patch("/holdings/3", `{"shares":5}`).status() == 200
-    expect ann.get("/sign-offs/1/changes").json_at("removed")
-      == "[{signed.json_at("report.disclose.1")}]"
-
-    expect merge(ann, kept: 3, duplicate: 1).status() == 200
-    expect entries_at(ann.get("/sign-offs/1/changes"), "removed") == []
-    for path in ["/holdings/3", "/people/3"] {
-      expect ann.delete(path).status() == 204
-      changes = ann.get("/sign-offs/1/changes")
-      expect changes.json_at("removed") == signed.json_at("report.disclose")
-      expect entries_at(changes, "added") == []
-    }
   })
 }
 

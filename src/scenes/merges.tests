@@ -1,17 +1,16 @@
-// These tests run the real server beside an empty database, on a simulated network and clock.
+// Merging two entries for one person. What that does to a sign-off is in sign_off_changes.tests.
 import tasks
 import server/db
 import server/scenarios { Reply, TestClient, anonymous }
 import server/test_db
-import ./scenes/helpers/clients {
+import /src/main { with_server }
+import ./helpers/clients {
   add_class, add_company, add_person, admin, give, hold, merge, new_account, sign_off,
 }
-import ./scenes/helpers/groups { enter_group, enter_hidden_owner }
-import ./scenes/helpers/replies { chains_shown, entries_at, owners_of, rows_at }
+import ./helpers/groups { enter_group, enter_hidden_owner }
+import ./helpers/replies { chains_shown, entries_at, owners_of, rows_at }
 
 with main
-
-// ## Merges
 
 // Each holding's id, person and shares, in a class that only people hold.
 fn holdings_in(ann: TestClient, class: Int) -> List<Text> {
@@ -20,6 +19,24 @@ fn holdings_in(ann: TestClient, class: Int) -> List<Text> {
 
 fn controller_of(ann: TestClient, customer: Str) -> Text {
   ann.get("{customer}/control").json_at("controller")
+}
+
+// Pia Stone is person 1 and P. Stone 2, who have holdings 1 and 2 in class 1. P. Stone also has
+// holding 3, in class 2.
+fn enter_twins(ann: TestClient) -> Text {
+  holdings = [("Pia Stone", "Acme", 30), ("P. Stone", "Acme", 20), ("P. Stone", "Birch", 10)]
+  enter_group(ann, ["Acme", "Birch"], holdings)
+}
+
+// Merges person 2 into person 1 while another analyst acts. Returns the status that they get.
+fn race_merge(ann: TestClient, act: fn(TestClient) -> Reply) -> Int {
+  bo = new_account("analyst")
+  statuses = simulate(only: [], () => tasks.map_index(2, i => {
+    if i == 0 { merge(ann, kept: 1, duplicate: 2).status() } else { act(bo).status() }
+  }))
+
+  expect statuses[0] == 200
+  statuses[1]
 }
 
 test "someone who was entered twice is disclosed once the entries are merged" {
@@ -153,6 +170,8 @@ test "a merge needs an analyst and two people, and its repeat gets the first rep
   })
 }
 
+// ## Races and faults
+
 test "of two analysts who merge in opposite directions at once, one has their way" {
   with_server(() => {
     analysts = List.filled_by(2, _ => new_account("analyst"))
@@ -165,24 +184,6 @@ test "of two analysts who merge in opposite directions at once, one has their wa
     expect rows_at(admin().get("/people"), "items", ["id"]) == ["{kept}"]
     expect holdings_in(admin(), 1) == ["{kept} {kept} 100"]
   })
-}
-
-// Pia Stone is person 1 and P. Stone 2, who have holdings 1 and 2 in class 1. P. Stone also has
-// holding 3, in class 2.
-fn enter_twins(ann: TestClient) -> Text {
-  holdings = [("Pia Stone", "Acme", 30), ("P. Stone", "Acme", 20), ("P. Stone", "Birch", 10)]
-  enter_group(ann, ["Acme", "Birch"], holdings)
-}
-
-// Merges person 2 into person 1 while another analyst acts. Returns the status that they get.
-fn race_merge(ann: TestClient, act: fn(TestClient) -> Reply) -> Int {
-  bo = new_account("analyst")
-  statuses = simulate(only: [], () => tasks.map_index(2, i => {
-    if i == 0 { merge(ann, kept: 1, duplicate: 2).status() } else { act(bo).status() }
-  }))
-
-  expect statuses[0] == 200
-  statuses[1]
 }
 
 test "a holding that's corrected during a merge has the correction" {

@@ -3,7 +3,7 @@ import server/scenarios { Reply }
 import /src/main { with_server }
 import ./helpers/clients { new_account }
 import ./helpers/groups { enter_dual_class_group, enter_group }
-import ./helpers/replies { chains_shown, texts_at }
+import ./helpers/replies { chains_shown, rows_at, texts_at }
 
 with main
 
@@ -84,5 +84,25 @@ test "a parent's own shares don't vote either" {
     fields = ["company.name", "pooled_votes", "total_votes", "treasury_votes"]
     expect texts_at(report, "steps.0.", fields) == ["Birch", "26", "50", "50"]
     expect texts_at(report, "steps.1.", fields) == ["Acme", "60", "100", "0"]
+  })
+}
+
+test "a bloc has every controlled company's votes, and the steps only those that made a majority" {
+  with_server(() => {
+    ann = new_account("analyst")
+    holdings = [
+      ("Birch", "Acme", 30),
+      ("Cedar", "Acme", 30),
+      ("Pia", "Acme", 25),
+      ("Pia", "Birch", 100),
+      ("Birch", "Cedar", 100),
+    ]
+    report = ann.get("{enter_group(ann, ["Acme", "Birch", "Cedar"], holdings)}/control")
+    expect report.text_at("controller.name") == "Pia"
+    expect rows_at(report, "blocs", ["person.name", "votes"]) == ["Pia 85"]
+    expect report.text_at("unattributed_votes") == "15"
+    expect rows_at(report, "steps", ["company.name", "own_votes", "pooled_votes"])
+      == ["Birch 100 100", "Acme 25 55"]
+    expect rows_at(report, "steps.1.through", ["company.name", "votes"]) == ["Birch 30"]
   })
 }

@@ -190,3 +190,29 @@ test "a closed loop is open, though none of its votes are missing" {
     expect doubts(ann.get("{acme}/disclosure")) == ["Rae 1/10 8: stake"]
   })
 }
+
+test "a closed loop is only excused by the exemption of the company where the stake enters it" {
+  with_server(() => {
+    (ann, rex) = (new_account("analyst"), new_account("reviewer"))
+    holdings = [
+      ("Birch", "Acme", 90),
+      ("Pia", "Acme", 10),
+      ("Cedar", "Birch", 100),
+      ("Birch", "Cedar", 100),
+    ]
+    acme = enter_group(ann, ["Acme", "Birch", "Cedar"], holdings)
+    first = ann.get("{acme}/disclosure")
+    expect entries_at(first, "disclose") == []
+    expect gaps_at(first, "open") == ["9/10", "Birch closed_loop 9/10"]
+    expect doubts(first) == ["Pia 1/10 10: stake", "unknown: stake"]
+
+    expect rex.put("/companies/3/exemption", as_listed).status() == 200
+    expect ann.get("{acme}/disclosure").body == first.body
+
+    expect rex.delete("/companies/3/exemption").status() == 204
+    expect rex.put("/companies/2/exemption", as_listed).status() == 200
+    report = ann.get("{acme}/disclosure")
+    expect gaps_at(report, "excused") == ["9/10", "Birch closed_loop 9/10"]
+    expect gaps_at(report, "open") == ["0/1"] and doubts(report) == []
+  })
+}

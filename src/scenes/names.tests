@@ -150,6 +150,21 @@ test "a search finds a name that was entered in capitals, or with its accents ap
   })
 }
 
+test "a search counts white space, invisible characters and the kind of apostrophe" {
+  with_server(() => {
+    ann = new_account("analyst")
+    for name in ["Di\u{a0}Stone", "Strauß", "Cy  Stone", "Ada St\u{ad}one", "O\u{2019}Brien"] {
+      _ = add_person(ann, name)
+    }
+
+    expect found_by(ann, "/people", "Di Stone") == ["Di\u{a0}Stone"]
+    expect found_by(ann, "/people", "STRAUSS") == ["Strauß"]
+    for search in ["Cy Stone", "Ada Stone", "O'Brien"] {
+      expect found_by(ann, "/people", search) == []
+    }
+  })
+}
+
 test "a search finds a Greek name however its iota subscript was typed" {
   with_server(() => {
     ann = new_account("analyst")

@@ -45,6 +45,22 @@ test "a sign-off's changes show control passing between people whom it named" {
   })
 }
 
+test "a new class can add someone to a complete report, and the changes show it" {
+  with_server(() => {
+    (ann, rex) = (new_account("analyst"), new_account("reviewer"))
+    signed = sign_off(rex, enter_group(ann, ["Acme"], [("Pia", "Acme", 100)]), [1])
+    expect signed.json_at("report.complete") == "true"
+
+    give(ann, add_class(ann, 1, 100, name: "Preferred"), "person", add_person(ann, "Quinn"), 100)
+    changes = ann.get("/sign-offs/1/changes")
+    expect entries_at(changes, "added") == ["Quinn 1/2 100: stake votes"]
+    expect changed_in(changes) == ["Pia 1/1 100: stake votes control -> Pia 1/2 100: stake votes"]
+    expect entries_at(changes, "removed") == [] and changes.json_at("complete") == "true"
+  })
+}
+
+// ## After merges
+
 test "a sign-off reads the same after merges, and they show nobody leaving or arriving" {
   with_server(() => {
     (ann, rex) = (new_account("analyst"), new_account("reviewer"))

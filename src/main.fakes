@@ -10,10 +10,13 @@ import server/test_db
 pub const admin_token: Str = "the admin's token for tests"
 
 with scenarios
+with Keys, KeyChecks = secrets(admin_token)
 
 // The test database accepts any client, so its password is empty.
-with Keys, KeyChecks =
-  FakeKeys.with_keys([("DATABASE_URL", "".bytes), ("ADMIN_TOKEN", admin_token.bytes)])
+pub fn secrets(token: Str?) -> FakeKeys {
+  text = token else return FakeKeys.with_keys([("DATABASE_URL", "".bytes)])
+  FakeKeys.with_keys([("DATABASE_URL", "".bytes), ("ADMIN_TOKEN", text.bytes)])
+}
 
 // Runs a scene on an empty database.
 pub fn with_server(scene: fn()) { test_db.run(main, database.Migrations.steps, scene) }

@@ -4,6 +4,7 @@ import server/scenarios { anonymous }
 import /src/main { with_server }
 import ./helpers/clients {
   add_class, add_company, add_person, admin, as_listed, give, named, new_account, sign_off,
+  with_token,
 }
 import ./helpers/groups { enter_dual_class_group }
 
@@ -47,6 +48,27 @@ test "only an admin hands out tokens, and a new token ends the last one" {
     expect ann.post("/accounts/2/token", "").status() == 403
     expect admin().post("/accounts/2/token", "").status() == 201
     expect ann.post("/companies", named("Acme")).status() == 401
+  })
+}
+
+test "a token that's asked for twice with one key is replaced the second time" {
+  with_server(() => {
+    _ = new_account("analyst")
+    retrying = admin().with_header("idempotency-key", "k")
+    replies = List.filled_by(2, _ => retrying.post("/accounts/2/token", ""))
+    expect replies.map(reply => reply.status()) == [201, 201]
+    holders = replies.map(reply => with_token("ann", reply.text_at("token")))
+    expect holders.map(holder => holder.get("/companies").status()) == [401, 200]
+  })
+}
+
+test "a second admin has only an admin's duties, and there are no other roles" {
+  with_server(() => {
+    second = new_account("admin")
+    expect second.post("/accounts", `{"name":"Ann","role":"analyst"}`).status() == 201
+    expect second.post("/companies", named("Acme")).status() == 403
+    expect second.put("/threshold", `{"percent":10}`).status() == 403
+    expect second.post("/accounts", `{"name":"Eve","role":"owner"}`).status() == 400
   })
 }
 

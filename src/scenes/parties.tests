@@ -36,3 +36,16 @@ test "companies and people can be found, renamed and deleted" {
     }
   })
 }
+
+test "an idempotency key stands for one request of one account" {
+  with_server(() => {
+    ann = new_account("analyst").with_header("idempotency-key", "k")
+    bo = new_account("analyst").with_header("idempotency-key", "k")
+    replies = [ann, ann, bo].map(analyst => analyst.post("/companies", named("Acme")))
+    expect replies.map(reply => (reply.status(), reply.int_at("id")))
+      == [(201, 1), (201, 1), (201, 2)]
+
+    reused = ann.post("/companies", named("Birch"))
+    expect reused.status() == 409 and reused.text_at("code") == "key_reused"
+  })
+}

@@ -177,6 +177,33 @@ test "a retry doesn't sign off twice, even if a reply is lost" {
   })
 }
 
+test "a sign-off whose reply is too large to keep for a retry is still saved once" {
+  with_server(() => {
+    (ann, rex) = (new_account("analyst"), new_account("reviewer"))
+    _ = add_class(ann, add_company(ann, "Acme"), 1200)
+    with db.Pool = db.new_pool(), db.Db = test_db.of_scene() {
+      db.transaction(tx => {
+        tx.execute(
+          "insert into person select n, repeat(chr(119070), 200) from generate_series(1, 1200) n"
+        )
+        tx.execute(
+          "insert into holding (share_class_id, holder_person_id, shares) select 1, id, 1 from person"
+        )
+      })
+    }
+
+    expect rex.put("/threshold", `{"percent":0.0001}`).status() == 200
+    retrying = rex.with_header("idempotency-key", "k")
+    everyone = List.filled_by(1200, at => at + 1)
+    signed = sign_off(retrying, "/companies/1", everyone)
+    expect signed.status() == 201 and signed.json_at("report").size > 1 << 20
+
+    again = sign_off(retrying, "/companies/1", everyone)
+    expect again.status() == 409 and again.text_at("code") == "already_done"
+    expect ann.get("/companies/1/sign-offs").int_at("items.size") == 1
+  })
+}
+
 test "a sign-off that races changes holds a report that was once true, of the people it named" {
   with_server(() => {
     (ann, rex, roy) = (new_account("analyst"), new_account("reviewer"), new_account("reviewer"))

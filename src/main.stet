@@ -22,6 +22,7 @@ import ./control_report
 import ./owners_report
 import ./disclosure_report
 import ./sign_offs
+import ./sign_off_changes
 
 fn add_routes(edit router: http.Router<Text>) {
   // A stranger can only ask whether the service is up.
@@ -41,6 +42,7 @@ fn add_routes(edit router: http.Router<Text>) {
   owners_report.add_routes(edit router)
   disclosure_report.add_routes(edit router)
   sign_offs.add_routes(edit router)
+  sign_off_changes.add_routes(edit router)
   router.health("/healthz", () => true)
 }
 

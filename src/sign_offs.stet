@@ -12,26 +12,23 @@ import server/row_ids { Id }
 import server/verbs { Verbs }
 import ./access { Reviewer, SignOffs }
 import ./companies { Company }
-import ./disclosure { Reason }
-import ./disclosure_report { Entry, Report }
-import ./merges
+import ./disclosure_report { Report }
 import ./names
-import ./register { Party }
 
 pub fn add_routes(edit router: http.Router<Text>) {
   router.query("GET /companies/:id/sign-offs", list_sign_offs)
   router.stream("GET /sign-offs/:id", show_sign_off)
 
-  // These hold a whole saved report, a few times over.
-  router.with(http.Options { cpu: 5s, memory: 1 << 30 }, large => {
-    large.read("GET /sign-offs/:id/changes", show_changes)
-
+  router.with(whole_report_limits, large => {
     // The body has room for more people than a report can hold.
     large.with(http.Options { max_body: 8 << 20 }, group => {
       group.change_after("POST /companies/:id/sign-offs", approve, save)
     })
   })
 }
+
+// For the routes that hold a whole saved report, a few times over.
+pub const whole_report_limits = http.Options { cpu: 5s, memory: 1 << 30 }
 
 // A report of this size can be saved, and compared with today's, within those limits.
 const max_report_bytes = 64 << 20
@@ -154,137 +151,4 @@ fn save(reviewer: Reviewer, edit tx: Tx, approved: Approved) -> Created<SignOff>
     returning id, signed_by, signed_at, note
     """))
   Created(summary.with_report(approved.report))
-}
-
-// ## Changes since
-
-// The entries stay as they were written, so that their fractions needn't be read.
-data Disclosed is Row { company_id: Int, entries: json.AsText<List<RawJson>>? }
-data SavedEntry is Json { person: Party, reasons: List<Reason> }
-
-// After a merge, a person can have several saved entries.
-data Changed { then: List<RawJson>, now: Entry }
-
-data Changes is Json {
-  added: List<Entry>,
-  removed: List<RawJson>,
-  changed: List<Changed>,
-  complete: Bool,
-}
-
-fn show_changes(caller: SignedIn<Text>, request: http.Request, id: Int) -> http.Response {
-  signed = error.found(db.one<Disclosed>("""
-    select company_id, report::json -> 'disclose' as entries
-    from {access.sign_offs(caller)} where id = {id}
-    """))
-  entries = signed.entries else panic("every report has `disclose`")
-
-  // The merges are of the same moment as the report, or one in between would look like a change.
-  (enquiry, merged_into) = db.snapshot(tx => {
-    today = disclosure_report.read_enquiry(caller, edit tx, signed.company_id)
-    merged = merges.into(caller, edit tx, today.extract.person_ids())
-    (today, merged)
-  })
-
-  body = request.compute(() => {
-    saved = entries.value.map(entry => Signed(entry, merged_into))
-    json.encode(changes(saved, enquiry.report()))
-  })
-
-  http.json(200, body)
-}
-
-// A saved entry, with the id that its person has today.
-data Signed { person_id: Int, reasons: List<Reason>, entry: RawJson }
-
-fn Signed.new(take entry: RawJson, merged_into: Map<Int, Int>) -> Signed {
-  SavedEntry { person, reasons } = entry.decode<SavedEntry>() catch _ {
-    panic("every entry has a person and reasons")
-  }
-
-  Signed { person_id: merged_into.get(person.id) else person.id, reasons, entry }
-}
-
-spec fn gave(saved: [Signed], person_id: Int, reason: Reason) -> Bool {
-  any then in saved { then.person_id == person_id and then.reasons.has(reason) }
-}
-
-spec fn Changes.shows(self, person_id: Int, saved: [Signed]) -> Bool {
-  (any now in @added { now.person.id == person_id })
-    or (any item in @changed { item.now.person.id == person_id })
-    or any then in saved { then.person_id == person_id and @removed.has(then.entry) }
-}
-
-fn changes(saved: [Signed], today: Report) -> Changes {
-  claim result.added == added(saved, today) and result.changed == changed(saved, today)
-  claim result.removed == removed(saved, today).map(then => then.entry)
-
-  // Nobody gains or loses a reason unseen.
-  claim every id: Int {
-    every reason: Reason {
-      has_it = any now in today.disclose { now.person.id == id and now.reasons.has(reason) }
-      if has_it != gave(saved, id, reason) { result.shows(id, saved) }
-    }
-  }
-
-  Changes {
-    added: added(saved, today),
-    removed: removed(saved, today).map(then => then.entry),
-    changed: changed(saved, today),
-    complete: today.complete,
-  }
-}
-
-fn added(saved: [Signed], today: Report) -> List<Entry> {
-  claim result
-    == today.disclose.filter(now => not saved.any(then => then.person_id == now.person.id))
-
-  saved_ids = Set.of(saved.map(then => then.person_id))
-  today.disclose.filter(now => not saved_ids.has(now.person.id))
-}
-
-fn removed(saved: [Signed], today: Report) -> List<Signed> {
-  claim result
-    == saved.filter(then => not today.disclose.any(now => then.person_id == now.person.id))
-
-  todays_ids = today.disclosed_ids()
-  saved.filter(then => not todays_ids.has(then.person_id))
-}
-
-fn changed(saved: [Signed], today: Report) -> List<Changed> {
-  claim result.map(item => item.now) == today.disclose.filter(now => has_changed(now, saved))
-  claim every item in result {
-    item.then == saved.filter(then => then.person_id == item.now.person.id).map(then => then.entry)
-  }
-
-  saved_of = saved.group_by(then => then.person_id)
-  var found = List<Changed>()
-  for at, now in today.disclose {
-    invariant found.map(item => item.now)
-      == today.disclose[..at].filter(each => has_changed(each, saved))
-    invariant every item in found {
-      item.then
-        == saved.filter(then => then.person_id == item.now.person.id).map(then => then.entry)
-    }
-
-    theirs = saved_of.get(now.person.id) else continue
-    if has_same_reasons(theirs, now) { continue }
-    found.push(Changed { then: theirs.map(then => then.entry), now })
-  }
-
-  found
-}
-
-spec fn has_changed(now: Entry, saved: [Signed]) -> Bool {
-  (any then in saved { then.person_id == now.person.id }) and any reason: Reason {
-    now.reasons.has(reason) != gave(saved, now.person.id, reason)
-  }
-}
-
-fn has_same_reasons(theirs: [Signed], now: Entry) -> Bool {
-  claim result == every reason: Reason {
-    now.reasons.has(reason) == any then in theirs { then.reasons.has(reason) }
-  }
-
-  Reason.all.all(reason => now.reasons.has(reason) == theirs.any(then => then.reasons.has(reason)))
 }

@@ -21,6 +21,7 @@ import ./exemptions
 import ./control_report
 import ./owners_report
 import ./disclosure_report
+import ./signing
 import ./sign_offs
 import ./sign_off_changes
 
@@ -41,6 +42,7 @@ fn add_routes(edit router: http.Router<Text>) {
   control_report.add_routes(edit router)
   owners_report.add_routes(edit router)
   disclosure_report.add_routes(edit router)
+  signing.add_routes(edit router)
   sign_offs.add_routes(edit router)
   sign_off_changes.add_routes(edit router)
   router.health("/healthz", () => true)

@@ -2,6 +2,7 @@
 // sent, so that it reads the same whatever becomes of the parties that it names. The database
 // refuses to change or delete one.
 import error
+import format { Flat }
 import json { Json, RawJson }
 import sql { Row }
 import tasks
@@ -29,18 +30,18 @@ pub const max_report_bytes = 64 << 20
 pub data Signature is Row { id: Id<SignOffs>, signed_by: Int, signed_at: Moment, note: Text? }
 Signature is Json { writes_null = true }
 
-pub data SignOff {
-  id: Id<SignOffs>,
-  signed_by: Int,
-  signed_at: Moment,
-  note: Text?,
-  report: RawJson,
+// The reply to signing off, and to reading a sign-off back. The report has to come last.
+pub data SignOff is Json { signature: Flat<Signature>, report: RawJson }
+
+pub fn Signature.with_report(take self, take report: RawJson) -> SignOff {
+  SignOff { signature: Flat(self), report }
 }
 
-SignOff is Json { writes_null = true }
-
-pub fn Signature.with_report(self, take report: RawJson) -> SignOff {
-  SignOff { id: @id, signed_by: @signed_by, signed_at: @signed_at, note: @note, report }
+// Returns a SignOff's JSON up to its report, after which there's only the closing brace. It's cut
+// from one that has a stand-in for the report, so that a sign-off reads back as it was first sent.
+fn Signature.json_before_report(self) -> Text {
+  whole = json.encode(@with_report(json.encode_raw("report")))
+  whole.strip_suffix(`"report"}`) else panic("the report comes last")
 }
 
 fn list_sign_offs(
@@ -66,7 +67,7 @@ fn show_sign_off(caller: SignedIn<Text>, edit out: http.Stream, id: Int) {
     select id, signed_by, signed_at, note, octet_length(report) as report_bytes
     from {rows} where id = {id}
     """)))
-  start = json.encode(saved.signature).trim_suffix("}") + `,"report":`
+  start = saved.signature.json_before_report()
   out.send_with(http.json(200, ""), to => {
     to.set_length(start.size + saved.report_bytes + 1)
     to.add(start)

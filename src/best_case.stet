@@ -3,8 +3,7 @@ part proofs/best_case, proofs/more_holders
 
 import ./control { Control, castable, has_majority, pooled, total_votes }
 import ./disclosure { VotingPower }
-import ./look_through
-import ./structure { Amount, CapTable, Holder, customer }
+import ./structure { Amount, CapTable, Holder, customer, holder_graph }
 
 // Each company's table of votes, and whether it's exempt.
 pub data Votes { tables: List<CapTable>, is_exempt: List<Bool> }
@@ -25,7 +24,7 @@ pub fn Votes.gaps(self) -> List<Size> { @all_gaps().filter(company => not @is_ex
 pub fn Votes.excused_gaps(self) -> List<Size> { @all_gaps().filter(company => @is_exempt[company]) }
 
 fn Votes.all_gaps(self) -> List<Size> {
-  has_a_say = look_through.holder_graph(@tables).reached([customer])
+  has_a_say = holder_graph(@tables).reached([customer])
   List<Size>
     .filled_by(@tables.size, company => company)
     .filter(company => has_a_say[company] and @have_a_gap_at(company))

@@ -5,9 +5,10 @@ import server/db { Tx }
 import server/http { SignedIn }
 import server/verbs { Verbs }
 import ./best_case { Votes }
+import ./capital_gaps { Gap, list_gaps }
 import ./disclosure { Reason, Threshold, VotingPower, are_reasons }
-import ./fraction { Fraction }
-import ./owners_report { Gap, Portion, list_gaps, portion, total }
+import ./fraction { Fraction, total }
+import ./portions { Portion, portion }
 import ./register { Extract, Party, Structure }
 import ./stakes { Stakes, value_at }
 import ./structure { Amount, CapTable, customer }

@@ -24,6 +24,13 @@ pub spec fn Fraction.ratio(self) -> Ratio {
 
 pub spec fn Fraction.equals(self, other: Ratio) -> Bool { @ratio().equals(other) }
 
+pub spec fn total(parts: [Fraction]) -> Ratio {
+  claim result.bottom > 0
+
+  last = parts.last() else return Ratio { top: 0, bottom: 1 }
+  total(parts[..parts.size - 1]).plus(last.ratio())
+}
+
 pub fn Fraction.new(numerator: Nat, denominator: Nat) -> Fraction {
   require not denominator.is_zero()
   claim result.equals(Ratio { top: numerator.value(), bottom: denominator.value() })

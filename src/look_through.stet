@@ -7,9 +7,8 @@
 // The customer has 1 more on the right, for itself. Companies that hold each other have endlessly
 // many chains between them, and solving their equations together sums all of those exactly.
 import big { Nat }
-import graph { Graph }
 import ./fraction { Fraction }
-import ./structure { Amount, CapTable, customer }
+import ./structure { Amount, CapTable, customer, holder_graph }
 
 // Takes each company's table of capital. A company's worth is none if it's a dead end: it has no
 // capital, or it's one of a loop of companies that hold all of each other's.
@@ -36,15 +35,6 @@ pub fn unit_worths(tables: [CapTable]) -> List<Fraction?> {
   }
 
   worths
-}
-
-// Has an edge from each company to each company that holds it.
-pub fn holder_graph(tables: [CapTable]) -> Graph {
-  Graph.of(tables, (edges, table) => {
-    for holder, _ in table.held {
-      if holder is :company(parent) { edges.add(parent) }
-    }
-  })
 }
 
 fn is_wholly_held_by(table: CapTable, group: Set<Int>) -> Bool {

@@ -1,19 +1,20 @@
 // The report on who owns a company, and how much of it is unexplained.
 part proofs/owners_report
 
-import big { Nat }
 import json { Json }
 import server/db
 import server/http { SignedIn }
 import server/verbs { Verbs }
+import ./capital_gaps { Gap, list_gaps }
 import ./chain_sums { is_sum_over_chains }
 import ./chains
-import ./disclosure { Percent, Threshold }
-import ./fraction { Fraction }
+import ./disclosure { Threshold }
+import ./fraction { Fraction, total }
+import ./portions { Portion, portion }
 import ./ratio { Ratio }
 import ./register { Party, Structure }
 import ./stakes { Stakes }
-import ./structure { CapTable, customer }
+import ./structure { customer }
 import ./thresholds
 
 pub fn add_routes(edit router: http.Router<Text>) {
@@ -49,13 +50,6 @@ data Report is Json {
   gaps: List<Gap>,
 }
 
-// A part of the customer. The fraction is exact, and the percentage is rounded down.
-pub data Portion { fraction: Fraction, percent: Percent }
-
-pub fn portion(part: Fraction) -> Portion {
-  Portion { fraction: part, percent: disclosure.percent(part) }
-}
-
 data Owner {
   person: Party,
   stake: Portion,
@@ -67,18 +61,6 @@ data Owner {
 
 data Chain { stake: Portion, links: List<Link> }
 data Link { company: Party, share: Fraction }
-
-// Where some of the unexplained portion stops, which is where an analyst has to look next.
-pub data Gap { company: Party, reason: Reason, stake: Portion }
-
-pub type Reason = unrecorded_holders | no_capital | closed_loop
-
-pub spec fn total(parts: [Fraction]) -> Ratio {
-  claim result.bottom > 0
-
-  last = parts.last() else return Ratio { top: 0, bottom: 1 }
-  total(parts[..parts.size - 1]).plus(last.ratio())
-}
 
 // Whether this is the entry for a person, with their own stake and their own chains.
 spec fn Owner.is_for(self, person: Size, group: Structure) -> Bool {
@@ -196,36 +178,13 @@ fn list_owners(
 
   proof lists_everyone(group, found, order, owners)
   proof lists_in_order(group, found, order, owners)
-  proof total_over(
+  proof stakes.total_over(
     found.whole.value(),
     found.people,
     order,
     owners.map(owner => owner.stake.fraction),
   )
   owners
-}
-
-// Describes the gap at each company in `order`.
-pub fn list_gaps(group: Structure, found: Stakes, order: [Size]) -> List<Gap> {
-  claim total(result.map(gap => gap.stake.fraction))
-    .equals(found.over_whole(order.sum(at => stakes.value_at(found.gaps, at))))
-
-  var gaps = List<Gap>()
-  for at, company in order {
-    invariant gaps.size == at
-    invariant every done, gap in gaps {
-      gap.stake.fraction.equals(found.over_whole(stakes.value_at(found.gaps, order[done])))
-    }
-
-    gaps.push(Gap {
-      company: group.companies[company],
-      reason: reason_for_gap(group.tables[company]),
-      stake: portion(found.gap_at(company)),
-    })
-  }
-
-  proof total_over(found.whole.value(), found.gaps, order, gaps.map(gap => gap.stake.fraction))
-  gaps
 }
 
 fn describe_owner(
@@ -271,10 +230,4 @@ fn unlisted(stake: Fraction, listed: [chains.Chain]) -> Fraction {
   }
 
   rest
-}
-
-// A company whose capital is all recorded only has a gap if it's in a closed loop.
-fn reason_for_gap(table: CapTable) -> Reason {
-  if table.total == 0 { return :no_capital }
-  if table.unrecorded() > 0 { :unrecorded_holders } else { :closed_loop }
 }

@@ -11,7 +11,7 @@ fn Portion.exact(self) -> Fraction {
   )
 }
 
-fn total(portions: [Portion]) -> Fraction {
+fn sum_of(portions: [Portion]) -> Fraction {
   var sum = fraction.zero()
   for each in portions { sum = sum.add(each.exact()) }
   sum
@@ -19,12 +19,12 @@ fn total(portions: [Portion]) -> Fraction {
 
 test "the printed stakes and gaps total exactly one" (sketch: Sketch, threshold: Threshold) {
   found = report(sketch.structure(), threshold, 3)
-  expect total(found.owners.map(owner => owner.stake)).add(found.unexplained.exact())
+  expect sum_of(found.owners.map(owner => owner.stake)).add(found.unexplained.exact())
     == fraction.one()
-  expect total(found.gaps.map(gap => gap.stake)) == found.unexplained.exact()
+  expect sum_of(found.gaps.map(gap => gap.stake)) == found.unexplained.exact()
   for at, owner in found.owners {
     expect owner.must_disclose == (owner.stake.percent >= threshold)
-    expect total(owner.chains.map(chain => chain.stake) + [owner.other_chains])
+    expect sum_of(owner.chains.map(chain => chain.stake) + [owner.other_chains])
       == owner.stake.exact()
     expect not owner.stake.exact().is_zero()
     if at > 0 {

@@ -27,6 +27,21 @@ pub spec fn Stakes.over_whole(self, top: Int) -> Ratio { Ratio { top, bottom: @w
 
 pub spec fn Stakes.stake(self, person: Int) -> Ratio { @over_whole(value_at(@people, person)) }
 
+// Fractions that are numerators over `whole` add up as those do.
+pub proof fn total_over(whole: Int, numerators: [Nat], order: [Size], parts: [Fraction]) {
+  require whole > 0, parts.size == order.size
+  require every at, part in parts {
+    part.equals(Ratio { top: value_at(numerators, order[at]), bottom: whole })
+  }
+
+  claim fraction.total(parts)
+    .equals(Ratio { top: order.sum(at => value_at(numerators, at)), bottom: whole })
+
+  if parts.size == 0 { return }
+  last = parts.size - 1
+  total_over(whole, numerators, order[..last], parts[..last])
+}
+
 // `order` has the position of each part that isn't zero, once, with the largest first. Equal parts
 // keep their order.
 pub spec fn ranks(order: [Size], parts: [Nat]) -> Bool {

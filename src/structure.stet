@@ -1,5 +1,6 @@
 // Who holds which shares, as plain values.
 import big { Integer, Nat }
+import graph { Graph }
 import ./fraction { Fraction }
 
 // A count of shares. The limit keeps it exact for clients that read JSON numbers as floats.
@@ -55,6 +56,15 @@ pub fn CapTable.unrecorded(self) -> Amount { @total - @held.values().sum() }
 
 pub fn CapTable.share(self, holder: Holder) -> Fraction {
   Fraction(nat(@held.get(holder) else panic("it's a recorded holder")), nat(@total))
+}
+
+// Has an edge from each company to each company that holds it.
+pub fn holder_graph(tables: [CapTable]) -> Graph {
+  Graph.of(tables, (edges, table) => {
+    for holder, _ in table.held {
+      if holder is :company(parent) { edges.add(parent) }
+    }
+  })
 }
 
 spec fn shares_of(holder: Holder, holdings: [Holding]) -> Int {

@@ -41,21 +41,6 @@ proof fn lists_in_order(group: Structure, found: Stakes, order: [Size], owners: 
   }
 }
 
-// Fractions that are numerators over `whole` add up as those do.
-proof fn total_over(whole: Int, numerators: [Nat], order: [Size], parts: [Fraction]) {
-  require whole > 0, parts.size == order.size
-  require every at, part in parts {
-    part.equals(Ratio { top: stakes.value_at(numerators, order[at]), bottom: whole })
-  }
-
-  claim total(parts)
-    .equals(Ratio { top: order.sum(at => stakes.value_at(numerators, at)), bottom: whole })
-
-  if parts.size == 0 { return }
-  last = parts.size - 1
-  total_over(whole, numerators, order[..last], parts[..last])
-}
-
 proof fn totals_one(found: Stakes, owned: Ratio, gaps: Ratio, unexplained: Fraction) {
   require owned.equals(found.over_whole(stakes.sum(found.people)))
   require gaps.equals(found.over_whole(stakes.sum(found.gaps)))

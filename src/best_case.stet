@@ -18,12 +18,16 @@ fn Votes.are_missing_at(self, company: Size) -> Bool {
 }
 
 // Returns the companies with missing votes, of the customer and those whose votes lead to it.
-pub fn Votes.gaps(self) -> List<Size> { @all_gaps().filter(company => not @is_exempt[company]) }
+pub fn Votes.vote_gaps(self) -> List<Size> {
+  @all_vote_gaps().filter(company => not @is_exempt[company])
+}
 
 // Returns the companies that would be among those if they weren't exempt.
-pub fn Votes.excused_gaps(self) -> List<Size> { @all_gaps().filter(company => @is_exempt[company]) }
+pub fn Votes.excused_vote_gaps(self) -> List<Size> {
+  @all_vote_gaps().filter(company => @is_exempt[company])
+}
 
-fn Votes.all_gaps(self) -> List<Size> {
+fn Votes.all_vote_gaps(self) -> List<Size> {
   has_a_say = holder_graph(@tables).reached([customer])
   List<Size>
     .filled_by(@tables.size, company => company)

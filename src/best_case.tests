@@ -35,8 +35,8 @@ test "it agrees with recording the missing votes for one person at a time" (
 test "a company that holds all of its own votes has missing votes, unless it's exempt" {
   tables = [company(100, [(:company(1), 60), (:person(0), 40)]), company(5, [(:company(1), 5)])]
   open = Votes { tables, is_exempt: [false, false] }
-  expect open.gaps() == [1] and find(open, 1).unknown.has_control
+  expect open.vote_gaps() == [1] and find(open, 1).unknown.has_control
   excused = Votes { tables, is_exempt: [false, true] }
-  expect excused.gaps() == [] and not find(excused, 1).unknown.has_control
-  expect open.excused_gaps() == [] and excused.excused_gaps() == [1]
+  expect excused.vote_gaps() == [] and not find(excused, 1).unknown.has_control
+  expect open.excused_vote_gaps() == [] and excused.excused_vote_gaps() == [1]
 }

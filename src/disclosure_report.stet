@@ -111,8 +111,8 @@ fn report(group: Structure, votes: Votes, threshold: Threshold) -> Report {
     open: portion(Fraction(gaps.open, found.whole)),
     excused_gaps: list_gaps(group, found, gaps.excused_at),
     open_gaps: list_gaps(group, found, gaps.open_at),
-    vote_gaps: list_companies(group, votes.gaps()),
-    excused_vote_gaps: list_companies(group, votes.excused_gaps()),
+    vote_gaps: list_companies(group, votes.vote_gaps()),
+    excused_vote_gaps: list_companies(group, votes.excused_vote_gaps()),
     complete: possible.is_empty() and unknown_person.is_empty(),
     possible,
     unknown_person,

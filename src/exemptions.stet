@@ -15,12 +15,12 @@ pub fn add_routes(edit router: http.Router<Text>) {
   router.change("DELETE /companies/:id/exemption", end_exemption)
 }
 
-type Reason = listed | state_owned
-Reason is Json
-Reason is Row
+type ExemptionReason = listed | state_owned
+ExemptionReason is Json
+ExemptionReason is Row
 
 // `set_by` is the reviewer's account.
-data Exemption is Json, Row { reason: Reason, set_by: Int, set_at: Moment }
+data Exemption is Json, Row { reason: ExemptionReason, set_by: Int, set_at: Moment }
 
 fn show_exemption(caller: SignedIn<Text>, edit tx: Tx, id: Int) -> Exemption {
   error.found(
@@ -28,7 +28,7 @@ fn show_exemption(caller: SignedIn<Text>, edit tx: Tx, id: Int) -> Exemption {
   )
 }
 
-data NewExemption is Json { reason: Reason }
+data NewExemption is Json { reason: ExemptionReason }
 
 fn set_exemption(reviewer: Reviewer, edit tx: Tx, id: Int, new: NewExemption) -> Exemption {
   _ = error.found(tx.find<Company>(access.companies(reviewer.caller), id))

@@ -11,7 +11,7 @@ import server/verbs { Verbs }
 import ./access { Analyst }
 import ./companies { Company }
 import ./people { Person }
-import ./share_classes { ShareClass }
+import ./share_classes { ShareClassRow }
 import ./structure { Shares }
 
 pub fn add_routes(edit router: http.Router<Text>) {
@@ -24,7 +24,7 @@ pub fn add_routes(edit router: http.Router<Text>) {
 
 pub type HolderId = person(Int) | company(Int)
 
-data Holding is Json { id: Int, share_class_id: Int, holder: HolderId, shares: Shares }
+data HoldingReply is Json { id: Int, share_class_id: Int, holder: HolderId, shares: Shares }
 
 pub data HoldingRow is Row {
   id: Int,
@@ -42,8 +42,8 @@ pub fn HoldingRow.holder(self) -> HolderId {
   }
 }
 
-fn HoldingRow.reply(self) -> Holding {
-  Holding { id: @id, share_class_id: @share_class_id, holder: @holder(), shares: @shares }
+fn HoldingRow.reply(self) -> HoldingReply {
+  HoldingReply { id: @id, share_class_id: @share_class_id, holder: @holder(), shares: @shares }
 }
 
 fn list_holdings(
@@ -51,8 +51,8 @@ fn list_holdings(
   edit tx: Tx,
   id: Int,
   paging: owned.Wanted<100>,
-) -> Page<Holding> {
-  _ = error.found(tx.find<ShareClass>(access.share_classes(caller), id))
+) -> Page<HoldingReply> {
+  _ = error.found(tx.find<ShareClassRow>(access.share_classes(caller), id))
   rows = access.holdings(caller).where("share_class_id = {id}")
   page = tx.page<HoldingRow>(rows, "id", paging.page())
   Page { items: page.items.map(holding => holding.reply()), next: page.next }
@@ -60,8 +60,8 @@ fn list_holdings(
 
 data NewHolding is Json { holder: HolderId, shares: Shares }
 
-fn add_holding(analyst: Analyst, edit tx: Tx, id: Int, new: NewHolding) -> Created<Holding> {
-  _ = error.found(tx.find<ShareClass>(access.editable_share_classes(analyst), id))
+fn add_holding(analyst: Analyst, edit tx: Tx, id: Int, new: NewHolding) -> Created<HoldingReply> {
+  _ = error.found(tx.find<ShareClassRow>(access.editable_share_classes(analyst), id))
 
   var person_id: Int? = none, company_id: Int? = none
   match new.holder {
@@ -86,13 +86,13 @@ fn add_holding(analyst: Analyst, edit tx: Tx, id: Int, new: NewHolding) -> Creat
   Created(row.required(added).reply())
 }
 
-fn show_holding(caller: SignedIn<Text>, edit tx: Tx, id: Int) -> Holding {
+fn show_holding(caller: SignedIn<Text>, edit tx: Tx, id: Int) -> HoldingReply {
   error.found(tx.find<HoldingRow>(access.holdings(caller), id)).reply()
 }
 
 data Correction is Json { shares: Shares }
 
-fn change_holding(analyst: Analyst, edit tx: Tx, id: Int, new: Correction) -> Holding {
+fn change_holding(analyst: Analyst, edit tx: Tx, id: Int, new: Correction) -> HoldingReply {
   rows = access.editable_holdings(analyst)
   changed = tx.execute_one<HoldingRow>(
     "update {rows} set shares = {new.shares} where id = {id} returning *"

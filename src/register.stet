@@ -6,7 +6,7 @@ import server/db { Tx }
 import server/http { SignedIn }
 import ./access
 import ./holdings { HoldingRow }
-import ./share_classes
+import ./share_classes { ShareClassRow }
 import ./structure { CapTable, Holder, Holding, Right, ShareClass }
 
 // A company or a person, as a report names them.
@@ -17,7 +17,7 @@ pub type Extract {
   customer_id: Int,
   companies: List<Party>,
   people: List<Party>,
-  classes: List<share_classes.ShareClass>,
+  classes: List<ShareClassRow>,
   holdings: List<HoldingRow>,
 }
 
@@ -45,7 +45,7 @@ pub fn extract(caller: SignedIn<Text>, edit tx: Tx, customer_id: Int) -> Extract
   if companies.is_empty() { fail error.not_found() }
 
   company_ids = companies.map(company => company.id)
-  classes = tx.all<share_classes.ShareClass>(
+  classes = tx.all<ShareClassRow>(
     "select * from {access.share_classes(caller)} where company_id = any({company_ids}) order by id"
   )
 

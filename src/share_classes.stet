@@ -21,7 +21,7 @@ pub fn add_routes(edit router: http.Router<Text>) {
   router.change("DELETE /share-classes/:id", delete_class)
 }
 
-pub data ShareClass is Json, Row {
+pub data ShareClassRow is Json, Row {
   id: Id<ShareClasses>,
   company_id: Int,
   name: Text,
@@ -42,15 +42,15 @@ fn list_classes(
   edit tx: Tx,
   id: Int,
   paging: owned.Wanted<100>,
-) -> Page<ShareClass> {
+) -> Page<ShareClassRow> {
   _ = error.found(tx.find<Company>(access.companies(caller), id))
   rows = access.share_classes(caller).where("company_id = {id}")
-  tx.page<ShareClass>(rows, "id", paging.page())
+  tx.page<ShareClassRow>(rows, "id", paging.page())
 }
 
-fn add_class(analyst: Analyst, edit tx: Tx, id: Int, terms: NewClass) -> Created<ShareClass> {
+fn add_class(analyst: Analyst, edit tx: Tx, id: Int, terms: NewClass) -> Created<ShareClassRow> {
   _ = error.found(tx.find<Company>(access.editable_companies(analyst), id))
-  Created(row.required(tx.execute_one<ShareClass>("""
+  Created(row.required(tx.execute_one<ShareClassRow>("""
     insert into {access.editable_share_classes(analyst)}
       (company_id, name, issued, votes_per_share, capital_per_share)
     values ({id}, {terms.name}, {terms.issued}, {terms.votes_per_share}, {terms.capital_per_share})
@@ -58,19 +58,24 @@ fn add_class(analyst: Analyst, edit tx: Tx, id: Int, terms: NewClass) -> Created
     """)))
 }
 
-fn show_class(caller: SignedIn<Text>, edit tx: Tx, id: Int) -> ShareClass {
-  error.found(tx.find<ShareClass>(access.share_classes(caller), id))
+fn show_class(caller: SignedIn<Text>, edit tx: Tx, id: Int) -> ShareClassRow {
+  error.found(tx.find<ShareClassRow>(access.share_classes(caller), id))
 }
 
 // What's left out stays as it's stored, even a name that would now be refused.
 data Changes { name: Name?, issued: Shares?, votes_per_share: Weight?, capital_per_share: Weight? }
 Changes is Json { null_is_none = false }
 
-fn change_class(analyst: Analyst, edit tx: Tx, id: Int, body: http.Later<Changes>) -> ShareClass {
+fn change_class(
+  analyst: Analyst,
+  edit tx: Tx,
+  id: Int,
+  body: http.Later<Changes>,
+) -> ShareClassRow {
   rows = access.editable_share_classes(analyst)
-  current = error.found(tx.find_for_update<ShareClass>(rows, id))
+  current = error.found(tx.find_for_update<ShareClassRow>(rows, id))
   changes = body.read()
-  changed = ShareClass {
+  changed = ShareClassRow {
     ..copy current,
     name: changes.name else current.name,
     issued: changes.issued else current.issued,

@@ -6,7 +6,7 @@ import ./disclosure { VotingPower }
 import ./structure { Amount, CapTable, Holder, customer, holder_graph }
 
 // Each company's table of votes, and whether it's exempt.
-pub data Votes { tables: List<CapTable>, is_exempt: List<Bool> }
+pub data Votes { tables: [CapTable], is_exempt: [Bool] }
   where customer < tables.size and is_exempt.size == tables.size
 
 fn Votes.have_a_gap_at(self, company: Size) -> Bool {

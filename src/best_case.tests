@@ -25,7 +25,7 @@ test "it agrees with recording the missing votes for one person at a time" (
   is_exempt: [Bool; 5],
 ) {
   for group in sketch.structures(30) {
-    votes = Votes { tables: group.tables, is_exempt: copy is_exempt[..] }
+    votes = Votes { tables: group.tables, is_exempt }
     found = find(votes, samples.person_count)
     expect found.people == List.filled_by(samples.person_count, at => by_recording(at, votes))
     expect found.unknown == by_recording(samples.person_count, votes)

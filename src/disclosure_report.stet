@@ -38,7 +38,7 @@ pub fn read_enquiry(caller: SignedIn<Text>, edit tx: Tx, customer_id: Int) -> En
 pub fn Enquiry.report(self) -> Report {
   group = @extract.structure(:capital)
   is_exempt = group.companies.map(company => @exempt_ids.has(company.id))
-  report(group, Votes { tables: @extract.structure(:votes).tables, is_exempt }, @threshold)
+  report(group, @extract.structure(:votes).tables, is_exempt, @threshold)
 }
 
 pub data Report is Json {
@@ -62,16 +62,22 @@ pub data Entry { person: Party, stake: Portion, votes: Amount, reasons: List<Rea
 
 pub fn Report.disclosed_ids(self) -> Set<Int> { Set.of(@disclose.map(entry => entry.person.id)) }
 
-// `group` has the companies' tables of capital.
-fn report(group: Structure, votes: Votes, threshold: Threshold) -> Report {
-  require votes.tables.size == group.tables.size
+// `group` has the companies' tables of capital. An exemption excuses a gap in either kind of table.
+fn report(
+  group: Structure,
+  vote_tables: [CapTable],
+  is_exempt: [Bool],
+  threshold: Threshold,
+) -> Report {
+  require customer < group.tables.size
+  require vote_tables.size == group.tables.size, is_exempt.size == group.tables.size
   spec owned = stakes.find(group.tables, group.people.size)
-  spec voted = voting_powers(votes.tables, group.people.size)
+  spec voted = voting_powers(vote_tables, group.people.size)
   spec now = reasons_today(owned, voted, threshold)
-  spec cases = best_case.find(votes, group.people.size)
-  spec gain = split_gaps(owned, votes.is_exempt).open
+  spec cases = best_case.find(Votes { tables: vote_tables, is_exempt }, group.people.size)
+  spec gain = split_gaps(owned, is_exempt).open
   claim result.company == group.companies[customer] and result.threshold_percent == threshold
-  claim result.total_votes == control.castable(votes.tables[customer], customer)
+  claim result.total_votes == control.castable(vote_tables[customer], customer)
 
   // Nothing that settles `disclose` depends on an exemption.
   claim lists(result.disclose, group, owned, voted, now)
@@ -94,7 +100,8 @@ fn report(group: Structure, votes: Votes, threshold: Threshold) -> Report {
   claim result.excused.fraction.equals(total(result.excused_gaps.map(gap => gap.stake.fraction)))
 
   found = stakes.find(group.tables, group.people.size)
-  gaps = split_gaps(found, votes.is_exempt)
+  gaps = split_gaps(found, is_exempt)
+  votes = Votes { tables: vote_tables, is_exempt }
   powers = voting_powers(votes.tables, group.people.size)
   today = reasons_today(found, powers, threshold)
 

@@ -3,7 +3,13 @@ import ./samples { Sketch }
 import ./structure { Holder }
 
 // A sample group, whose votes may be held quite differently from its capital.
-type Case { capital: List<CapTable>, votes: Votes, person_count: Size, threshold: Threshold }
+type Case {
+  capital: List<CapTable>,
+  votes: List<CapTable>,
+  is_exempt: List<Bool>,
+  person_count: Size,
+  threshold: Threshold,
+}
 
 fn Case.draw(edit rng: random.Rng) -> Case {
   capital = Sketch { seed: u64(rng.below(1 << 40)) }.tables()
@@ -11,22 +17,23 @@ fn Case.draw(edit rng: random.Rng) -> Case {
   is_exempt = List.filled_by(capital.size, _ => rng.below(4) == 0)
   thresholds: List<Threshold> = [0.0001, 10, 25, 25, 33.3334, 50, 75, 100]
   Case {
-    votes: Votes { tables: if rng.below(2) == 0 { capital } else { apart }, is_exempt },
+    votes: if rng.below(2) == 0 { capital } else { apart },
     capital,
+    is_exempt,
     person_count: samples.person_count,
     threshold: thresholds[rng.below(thresholds.size)],
   }
 }
 
 fn Case.report(self) -> Report {
-  report(samples.group(@capital, @person_count), @votes, @threshold)
+  report(samples.group(@capital, @person_count), @votes, @is_exempt, @threshold)
 }
 
 // Enters another person and another company, and then gives some of the unrecorded shares of the
 // companies that aren't exempt to anyone at all, which includes the company itself.
 fn Case.with_more_holders(self, edit rng: random.Rng) -> Case {
-  is_exempt = @votes.is_exempt + [false]
-  var rights = [@capital, @votes.tables].map(tables => tables + [samples.company(4, [])])
+  is_exempt = @is_exempt + [false]
+  var rights = [@capital, @votes].map(tables => tables + [samples.company(4, [])])
   for edit tables in rights {
     for _ in 0..20 {
       at = rng.below(tables.size)
@@ -44,7 +51,8 @@ fn Case.with_more_holders(self, edit rng: random.Rng) -> Case {
 
   Case {
     capital: rights[0],
-    votes: Votes { tables: rights[1], is_exempt },
+    votes: rights[1],
+    is_exempt,
     person_count: @person_count + 1,
     threshold: @threshold,
   }
@@ -73,8 +81,8 @@ test "exemptions change nobody's disclosure, and only move gaps from open to exc
   var rng = random.new(seed)
   for _ in 0..10 {
     case = Case.draw(edit rng)
-    no_exemptions = Votes { ..case.votes, is_exempt: List.filled(case.capital.size, false) }
-    (found, plain) = (case.report(), Case { ..case, votes: no_exemptions }.report())
+    no_exemptions = List.filled(case.capital.size, false)
+    (found, plain) = (case.report(), Case { ..case, is_exempt: no_exemptions }.report())
     expect found.disclose == plain.disclose
     expect plain.open.fraction == stakes.find(case.capital, case.person_count).unexplained()
     expect found.open.fraction.add(found.excused.fraction) == plain.open.fraction
@@ -93,10 +101,10 @@ test "ending an exemption changes a report exactly when the report shows it" (se
     case = Case.draw(edit rng)
     found = case.report()
     for at, company in samples.group(case.capital).companies {
-      if not case.votes.is_exempt[at] { continue }
-      var is_exempt = copy case.votes.is_exempt
+      if not case.is_exempt[at] { continue }
+      var is_exempt = copy case.is_exempt
       is_exempt[at] = false
-      ended = Case { ..case, votes: Votes { ..case.votes, is_exempt } }.report()
+      ended = Case { ..case, is_exempt }.report()
       expect (ended != found) == found.shows_as_exempt(company)
     }
   }

@@ -214,20 +214,6 @@ fn reasons_at_best(
   })
 }
 
-// `order` has each person who has reasons, once, by largest stake and then in the order of entry.
-spec fn ranks(order: [Size], found: Stakes, reasons: [List<Reason>]) -> Bool {
-  (every person in order { person < reasons.size and reasons[person].size > 0 })
-    and (every person in 0..reasons.size {
-      if reasons[person].size > 0 { order.has(person) }
-    })
-    and every j in 0..order.size {
-      every i in 0..j {
-        (earlier, later) = (value_at(found.people, order[i]), value_at(found.people, order[j]))
-        earlier > later or (earlier == later and order[i] < order[j])
-      }
-    }
-}
-
 spec fn Entry.is_for(
   self,
   person: Size,
@@ -243,7 +229,8 @@ spec fn Entry.is_for(
     and @reasons == reasons[person]
 }
 
-// The entries are those of the people who have reasons, in that order.
+// The entries are those of the people who have reasons, by largest stake and then in the order of
+// entry.
 spec fn lists(
   entries: [Entry],
   group: Structure,
@@ -254,7 +241,7 @@ spec fn lists(
   opaque
 
   any order: List<Size> {
-    ranks(order, found, reasons)
+    stakes.ranks(order, found.people, person => person < reasons.size and reasons[person].size > 0)
       and order.size == entries.size
       and every at, entry in entries { entry.is_for(order[at], group, found, powers, reasons) }
   }
@@ -266,9 +253,10 @@ fn list_people(
   powers: [VotingPower],
   reasons: [List<Reason>],
 ) -> List<Entry> {
+  require reasons.size == found.people.size
   claim lists(result, group, found, powers, reasons)
 
-  order = people_with_reasons(found, reasons)
+  order = stakes.largest_first(found.people, person => not reasons[person].is_empty())
   var entries = List<Entry>()
   for at, person in order {
     invariant entries.size == at
@@ -285,14 +273,4 @@ fn list_people(
   }
 
   entries
-}
-
-fn people_with_reasons(found: Stakes, reasons: [List<Reason>]) -> List<Size> {
-  require reasons.size == found.people.size
-  claim ranks(result, found, reasons)
-
-  var order = List<Size>.filled_by(reasons.size, person => person)
-  order.retain(person => not reasons[person].is_empty())
-  order.sort_with((a, b) => found.people[a].compare(found.people[b]) > 0)
-  order
 }

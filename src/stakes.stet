@@ -42,41 +42,46 @@ pub proof fn total_over(whole: Int, numerators: [Nat], order: [Size], parts: [Fr
   total_over(whole, numerators, order[..last], parts[..last])
 }
 
-// `order` has the position of each part that isn't zero, once, with the largest first. Equal parts
-// keep their order.
-pub spec fn ranks(order: [Size], parts: [Nat]) -> Bool {
-  (every at in order { at < parts.size and value_at(parts, at) > 0 })
+// `order` has each position that `is_listed`, once, with the largest part first. Equal parts keep
+// their order, which for people is the order of entry.
+pub spec fn ranks(order: [Size], parts: [Nat], is_listed: fn(Size) -> Bool) -> Bool {
+  (every at in order { at < parts.size and is_listed(at) })
     and (every at in 0..parts.size {
-      if parts[at].value() > 0 { order.has(at) }
+      if is_listed(at) { order.has(at) }
     })
-    and (every j in 0..order.size {
+    and every j in 0..order.size {
       every i in 0..j {
         (earlier, later) = (value_at(parts, order[i]), value_at(parts, order[j]))
         earlier > later or (earlier == later and order[i] < order[j])
       }
-    })
+    }
+}
+
+pub fn largest_first(parts: [Nat], is_listed: fn(Size) -> Bool) -> List<Size> {
+  claim ranks(result, parts, is_listed)
+
+  var order = List<Size>.filled_by(parts.size, at => at)
+  order.retain(is_listed)
+  order.sort_with((a, b) => parts[a].compare(parts[b]) > 0)
+  order
+}
+
+// `order` ranks the parts that aren't zero, so it leaves nothing out of their sum.
+pub spec fn ranks_nonzero(order: [Size], parts: [Nat]) -> Bool {
+  ranks(order, parts, at => value_at(parts, at) > 0)
     and order.sum(at => value_at(parts, at)) == sum(parts)
 }
 
 pub fn Stakes.owners(self) -> List<Size> {
-  claim ranks(result, @people)
+  claim ranks_nonzero(result, @people)
 
-  largest_first(@people)
+  largest_first(@people, at => not @people[at].is_zero())
 }
 
 pub fn Stakes.companies_with_gaps(self) -> List<Size> {
-  claim ranks(result, @gaps)
+  claim ranks_nonzero(result, @gaps)
 
-  largest_first(@gaps)
-}
-
-fn largest_first(parts: [Nat]) -> List<Size> {
-  claim ranks(result, parts)
-
-  var order = List<Size>.filled_by(parts.size, at => at)
-  order.retain(at => not parts[at].is_zero())
-  order.sort_with((a, b) => parts[a].compare(parts[b]) > 0)
-  order
+  largest_first(@gaps, at => not @gaps[at].is_zero())
 }
 
 pub fn Stakes.of_person(self, person: Size) -> Fraction {

@@ -2,7 +2,7 @@
 part of owners_report
 
 proof fn lists_everyone(group: Structure, found: Stakes, order: [Size], owners: [Owner]) {
-  require stakes.ranks(order, found.people),
+  require stakes.ranks_nonzero(order, found.people),
     owners.size == order.size,
     found.people.size == group.people.size
   require every at, owner in owners {
@@ -23,7 +23,7 @@ proof fn lists_everyone(group: Structure, found: Stakes, order: [Size], owners: 
 }
 
 proof fn lists_in_order(group: Structure, found: Stakes, order: [Size], owners: [Owner]) {
-  require stakes.ranks(order, found.people),
+  require stakes.ranks_nonzero(order, found.people),
     owners.size == order.size,
     found.people.size == group.people.size
   require every at, person in order {

@@ -72,10 +72,7 @@ fn report(group: Structure) -> Report {
     proof control.keeps_majority(table, customer, controls, found, everyone)
   }
 
-  prove every later in 0..group.people.size {
-    every earlier in 0..later { group.people[earlier].id < group.people[later].id }
-  }
-
+  proof register.in_order_of_entry(group)
   Report {
     company: group.companies[customer],
     controller: controls[customer].map(found => group.people[found.person]),
@@ -120,9 +117,6 @@ fn list_blocs(group: Structure, controls: [Control?]) -> List<Bloc> {
   tallied.sort_by(entry => (-entry.value, entry.key))
   blocs = tallied.map(entry => Bloc { person: group.people[entry.key], votes: entry.value })
   prove every at, entry in tallied { blocs[at].is_for(entry.key, group, controls) }
-  prove every later in 0..group.people.size {
-    every earlier in 0..later { group.people[earlier].id < group.people[later].id }
-  }
-
+  proof register.in_order_of_entry(group)
   blocs
 }

@@ -78,9 +78,11 @@ pub data Structure { companies: List<Party>, people: List<Party>, tables: List<C
   where tables.size == companies.size
     and every at in 1..people.size { people[at - 1].id < people[at].id }
 
-pub proof fn in_order_of_entry(group: Structure, earlier: Int, later: Int) {
-  require 0 <= earlier < later < group.people.size
-  claim group.people[earlier].id < group.people[later].id
+// Structure only compares neighbors, and this extends that to any two people.
+pub proof fn in_order_of_entry(group: Structure) {
+  claim every later in 0..group.people.size {
+    every earlier in 0..later { group.people[earlier].id < group.people[later].id }
+  }
 }
 
 // Each company and person has the same position for either right.

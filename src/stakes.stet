@@ -108,14 +108,8 @@ pub fn Stakes.sum_of_gaps(self, companies: [Size]) -> Nat {
 pub fn Stakes.unexplained(self) -> Fraction {
   claim result.equals(@over_whole(@whole.value() - sum(@people)))
 
-  var total = Nat.zero()
-  for at, gap in @gaps {
-    invariant total.value() == sum(@gaps[..at])
-
-    total = total.add(gap)
-  }
-
-  Fraction(total, @whole)
+  every_company = List<Size>.filled_by(@gaps.size, company => company)
+  Fraction(@sum_of_gaps(every_company), @whole)
 }
 
 // Takes each company's table of capital.

@@ -33,12 +33,7 @@ proof fn lists_in_order(group: Structure, found: Stakes, order: [Size], owners: 
 
   claim are_in_order(owners)
 
-  prove every later in 0..owners.size {
-    every earlier in 0..later { owners[earlier].comes_before(owners[later]) }
-  } by {
-    (a, b) = (order[earlier], order[later])
-    register.in_order_of_entry(group, min(a, b), max(a, b))
-  }
+  register.in_order_of_entry(group)
 }
 
 proof fn totals_one(found: Stakes, owned: Ratio, gaps: Ratio, unexplained: Fraction) {

@@ -44,7 +44,7 @@ fn replace_token(admin: Staff<Text>, edit tx: Tx, id: Int) -> http.Response {
   http.json_with_token(201, "token", token)
 }
 
-// The account stays, since a threshold may name it.
+// The account stays, since a threshold, an exemption or a sign-off may name it.
 fn revoke_token(admin: Staff<Text>, edit tx: Tx, id: Int) {
   tx.must_change("update {access.editable_accounts(admin)} set token_hash = null where id = {id}")
 }

@@ -1,7 +1,7 @@
 import ./samples { Sketch, company }
 
-// The ticket's words: the person is recorded as holding the missing votes, or the only vote of a
-// company that has none, and control is found in the usual way.
+// A slow model of a best case: the person is recorded as holding the missing votes, or the only
+// vote of a company that has none, and control is found in the usual way.
 fn by_recording(person: Size, votes: Votes) -> VotingPower {
   filled = List.filled_by(votes.tables.size, at => {
     table = votes.tables[at]

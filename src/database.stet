@@ -72,10 +72,8 @@ pub Migrations is db.Schema {
         """,
     ),
 
-    // Two classes have the same name if they have the same key. It ignores what `search_key` in
-    // names.stet does, and white space and invisible characters too. Those go before the accents
-    // are put together, since one can stand between a letter and its accent. The key is a hash,
-    // because a normalized name can be too long for an index.
+    // The column and the trigger are still in use, but `widen_class_name_key` has replaced this
+    // function. Today's rule for a class's name is explained there.
     db.step(
       "add_class_name_key",
       """
@@ -159,8 +157,19 @@ pub Migrations is db.Schema {
         """,
     ),
 
-    // The key ignores every character that's invisible in names.stet. Taking one out can bring two
-    // accents together, so it then normalizes again to put them in order.
+    // Two classes of a company have the same name if they have the same `name_key`, and the rules
+    // `class_named_once` and `class_renamed_apart` refuse the second. The key ignores white space,
+    // invisible characters, case, how accents were typed, and forms such as ﬁ for fi. The accents
+    // themselves count. It's made in these steps:
+    // 1. Take the letters apart from their accents, and drop the white space and the invisible
+    //    characters, since one of those can stand between a letter and its accent.
+    // 2. Normalize again, since that can have brought two accents together in the wrong order.
+    // 3. Go through capitals to small letters, so that σ and ς are one, as are ß and ss. Normalize
+    //    after each change of case, since it can leave an accent apart.
+    // 4. Hash the result, since a normalized name can be too long for an index.
+    //
+    // It has to keep up with `is_invisible` and `search_key` in names.stet. To change it, add a
+    // step that replaces the function and one that refills the keys, and move this comment there.
     db.step(
       "widen_class_name_key",
       """

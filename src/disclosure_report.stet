@@ -257,6 +257,9 @@ fn list_people(
   claim lists(result, group, found, powers, reasons)
 
   order = stakes.largest_first(found.people, person => not reasons[person].is_empty())
+
+  // This is a loop for the prover's sake. If a `map` makes the entries, it can no longer prove
+  // Fraction's claim that a denominator is above zero.
   var entries = List<Entry>()
   for at, person in order {
     invariant entries.size == at

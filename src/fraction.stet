@@ -10,6 +10,8 @@ pub type Fraction { pub readonly numerator: Nat, pub readonly denominator: Nat }
 pub Fraction is Shown, FromText {
   fn text(self) -> Text { "{@numerator}/{@denominator}" }
 
+  // No route reads a fraction. But JSON only writes a type as its text if that type is FromText,
+  // which requires this.
   fn read(text: Str) -> Fraction? {
     (top, bottom) = text.cut('/')
     denominator = try Nat.parse_decimal(try bottom)

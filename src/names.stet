@@ -13,7 +13,7 @@ pub fn is_blank(text: Str) -> Bool {
   text.chars.all(char => char.is_space() or is_invisible(char))
 }
 
-// A class's `name_key`, in database.stet, has to ignore the same characters.
+// `widen_class_name_key`, in database.stet, has to ignore the same characters.
 fn is_invisible(char: Char) -> Bool {
   char is '\u{0}'..='\u{1f}' | '\u{7f}'..='\u{9f}' or unicode.is_default_ignorable(char)
 }
@@ -42,7 +42,7 @@ type SearchKey {}
 // All spellings of a name have one key. It goes through capitals, since small letters such as σ and
 // ς can share one. The accents come apart first, since an iota subscript only has a capital on its
 // own. A change of case can leave an accent apart, so it normalizes after each. That's far slower
-// than `lower`, so ASCII skips it. A class's `name_key`, in database.stet, has to ignore all that
+// than `lower`, so ASCII skips it. `widen_class_name_key`, in database.stet, has to ignore all that
 // this does.
 fn search_key(text: sql.Fragment<Spelling>) -> sql.Fragment<SearchKey> {
   """

@@ -21,8 +21,8 @@ pub type Extract {
   holdings: List<HoldingRow>,
 }
 
-// Fails with 404 if there's no such company. It reads one snapshot, so a report never mixes the
-// register before a change with the register after it.
+// Fails with 404 if there's no such company. `tx` has to be a snapshot, since this runs several
+// queries, and a report mustn't mix the register before a change with the register after it.
 pub fn extract(caller: SignedIn<Text>, edit tx: Tx, customer_id: Int) -> Extract {
   plan_for_lookups(edit tx)
 

@@ -10,7 +10,7 @@ from pathlib import Path
 
 sys.path.insert(0, str(Path(__file__).resolve().parent.parent / "test"))
 import groups
-from service import Client, new_account, new_analyst, running, sql
+from service import Client, new_account, new_analyst, running
 
 # Each group, and the digits in its counts of shares.
 GROUPS = {
@@ -39,7 +39,7 @@ with running():
     for name in sys.argv[1:] or GROUPS:
         print(name)
         path = f"/companies/{groups.enter(new_analyst(), *GROUPS[name])[0]}"
-        sql("analyze company, person, share_class, holding")
+        groups.analyze()
 
         timed = TimedClient(reviewer.token)
         owners = timed.must("GET", f"{path}/owners?chains=0")

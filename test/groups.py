@@ -5,7 +5,7 @@ company's position in that list, or PERSON for someone new.
 """
 import random
 
-from service import disclosed_ids
+from service import disclosed_ids, sql
 
 PERSON = None
 rng = random.Random(1)
@@ -80,6 +80,27 @@ def enter(ann, group, digits=15):
             shares = most - rng.randrange(most // 100)
             ann.add(f"/share-classes/{share_class}/holdings", holder=party, shares=shares)
     return companies
+
+
+def add_crowd(company, size, kind):
+    """Writes a company with this id straight to the database, for crowds too large to `enter`.
+
+    Its holders have one share each, and are each a "person" or each a "company". Returns their ids.
+    """
+    holders = f"generate_series({company + 1}, {company + size}) n"
+    sql(f"""
+        insert into company values ({company}, 'Widely held');
+        insert into share_class values ({company}, {company}, 'A', {size}, 1, 1);
+        insert into {kind} select n, 'Holder' from {holders};
+        insert into holding (share_class_id, holder_{kind}_id, shares)
+          select {company}, n, 1 from {holders};
+        """)
+    return list(range(company + 1, company + size + 1))
+
+
+def analyze():
+    """Brings Postgres's statistics up to date, as it would in time by itself."""
+    sql("analyze company, person, share_class, holding")
 
 
 def check_sign_off(rex, reader, report):

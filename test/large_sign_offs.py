@@ -4,21 +4,11 @@ import json
 import shutil
 from concurrent.futures import ThreadPoolExecutor
 
+from groups import add_crowd, analyze
 from service import Client, new_account, running, skip, sql
 
-
-def enter_crowd(company, size):
-    """Each person holds one of the company's shares. Returns their ids."""
-    people = range(company * 10**6, company * 10**6 + size)
-    ids = f"generate_series({people[0]}, {people[-1]}) n"
-    sql(f"""
-        insert into company values ({company}, 'Acme');
-        insert into share_class values ({company}, {company}, 'A', {size}, 1, 1);
-        insert into person select n, 'Person' from {ids};
-        insert into holding (share_class_id, holder_person_id, shares) select {company}, n, 1 from {ids};
-        analyze company, person, share_class, holding;
-        """)
-    return list(people)
+# The ids of two companies. Their holders have the ids that follow.
+CROWDED, AT_THE_LIMIT = 1_000_000, 2_000_000
 
 
 def check_reads(rex, sign_off, expected, count):
@@ -31,12 +21,14 @@ def check_reads(rex, sign_off, expected, count):
 
 
 def sign_off_a_crowd(rex):
-    status, signed = rex.send("POST", "/companies/1/sign-offs", {"people": enter_crowd(1, 300_000)})
+    people = add_crowd(CROWDED, 300_000, "person")
+    analyze()
+    status, signed = rex.send("POST", f"/companies/{CROWDED}/sign-offs", {"people": people})
     assert status == 201, (status, signed)
     check_reads(rex, 1, signed, 20)
 
     # Everyone loses a reason, which makes the changes twice as large as the sign-off.
-    sql("update share_class set votes_per_share = 0 where id = 1")
+    sql(f"update share_class set votes_per_share = 0 where company_id = {CROWDED}")
     changed = rex.must("GET", "/sign-offs/1/changes")["changed"]
     assert [item["then"] for item in changed] == [[e] for e in json.loads(signed)["report"]["disclose"]]
 
@@ -49,25 +41,27 @@ def read_every_size(rex):
         report = '"' + "é€𝄞ab" * count + "." * rest + '"'
         sign_off = int(sql(f"""
             insert into sign_off (company_id, signed_by, signed_at, report)
-            values (1, 1, '2027-01-06T09:00Z', '"' || repeat(U&'\\00e9\\20ac\\+01d11eab', {count}) || '{"." * rest}"')
+            values ({CROWDED}, 1, '2027-01-06T09:00Z',
+              '"' || repeat(U&'\\00e9\\20ac\\+01d11eab', {count}) || '{"." * rest}"')
             returning id
             """))
-        summary = f'"id":{sign_off},"signed_by":1,"signed_at":"2027-01-06T09:00:00.000Z","note":null'
-        check_reads(rex, sign_off, f'{{{summary},"report":{report}}}'.encode(), 4)
-        assert rex.must("GET", "/companies/1/sign-offs")["items"][-1]["id"] == sign_off
+        signature = f'"id":{sign_off},"signed_by":1,"signed_at":"2027-01-06T09:00:00.000Z","note":null'
+        check_reads(rex, sign_off, f'{{{signature},"report":{report}}}'.encode(), 4)
+        assert rex.must("GET", f"/companies/{CROWDED}/sign-offs")["items"][-1]["id"] == sign_off
 
 
 def sign_off_at_the_limit(rex):
     """Long names make the report almost large enough, and the company's own makes up the rest."""
-    path, body = "/companies/2", {"people": enter_crowd(2, 72_000)}
-    sql(f"update person set name = repeat(chr(119070), 200) where id >= {body['people'][0]}")
+    path, body = f"/companies/{AT_THE_LIMIT}", {"people": add_crowd(AT_THE_LIMIT, 72_000, "person")}
+    analyze()
+    sql(f"update person set name = repeat(chr(119070), 200) where id > {AT_THE_LIMIT}")
     room = 64 * 2**20 - len(rex.send("GET", f"{path}/disclosure")[1])
-    sql(f"update company set name = name || repeat('.', {room + 1}) where id = 2")
+    sql(f"update company set name = name || repeat('.', {room + 1}) where id = {AT_THE_LIMIT}")
     status, refusal = rex.call("POST", f"{path}/sign-offs", body)
     assert status == 507 and "64 MiB" in refusal["error"], (status, refusal)
     assert rex.must("GET", f"{path}/sign-offs")["items"] == []
 
-    sql("update company set name = left(name, -1) where id = 2")
+    sql(f"update company set name = left(name, -1) where id = {AT_THE_LIMIT}")
     status, signed = rex.send("POST", f"{path}/sign-offs", body)
     assert status == 201, (status, signed)
     sign_off = rex.must("GET", f"{path}/sign-offs")["items"][0]["id"]

@@ -7,6 +7,7 @@ It counts the pages that Postgres touches, since a time would depend on the mach
 import shutil
 import time
 
+from groups import add_crowd
 from service import ADMIN_TOKEN, Client, exact, new_analyst, running, skip, sql
 
 TABLES = ["company", "person", "share_class", "holding"]
@@ -36,18 +37,6 @@ def add_tower(first, size):
         insert into holding (share_class_id, holder_company_id, shares)
           select n, n + 1, 100 from generate_series({first}, {last - 1}) n;
         insert into holding (share_class_id, holder_person_id, shares) values ({last}, {last}, 100);
-        """)
-
-
-def add_crowd(first, size, kind):
-    """One company has this many direct holders, who are each a person or each a company."""
-    holders = f"generate_series({first + 1}, {first + size}) n"
-    sql(f"""
-        insert into company values ({first}, 'Widely held');
-        insert into share_class values ({first}, {first}, 'A', {size}, 1, 1);
-        insert into {kind} select n, 'Holder' from {holders};
-        insert into holding (share_class_id, holder_{kind}_id, shares)
-          select {first}, n, 1 from {holders};
         """)
 
 

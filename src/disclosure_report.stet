@@ -38,8 +38,12 @@ pub fn read_enquiry(caller: SignedIn<Text>, edit tx: Tx, customer_id: Int) -> En
 pub fn Enquiry.report(self) -> Report {
   group = @extract.structure(:capital)
   is_exempt = group.companies.map(company => @exempt_ids.has(company.id))
-  report(group, @extract.structure(:votes).tables, is_exempt, @threshold)
+  report(group, @vote_tables(), is_exempt, @threshold)
 }
+
+// Returning just the tables frees the rest of the Structure, which is another copy of every name.
+// Near a request's memory limit, there's no room for that beside the report.
+fn Enquiry.vote_tables(self) -> List<CapTable> { @extract.structure(:votes).tables }
 
 pub data Report is Json {
   company: Party,

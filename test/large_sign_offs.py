@@ -55,7 +55,9 @@ def sign_off_at_the_limit(rex):
     path, body = f"/companies/{AT_THE_LIMIT}", {"people": add_crowd(AT_THE_LIMIT, 72_000, "person")}
     analyze()
     sql(f"update person set name = repeat(chr(119070), 200) where id > {AT_THE_LIMIT}")
-    room = 64 * 2**20 - len(rex.send("GET", f"{path}/disclosure")[1])
+    status, report = rex.send("GET", f"{path}/disclosure")
+    assert status == 200, (status, report)
+    room = 64 * 2**20 - len(report)
     sql(f"update company set name = name || repeat('.', {room + 1}) where id = {AT_THE_LIMIT}")
     status, refusal = rex.call("POST", f"{path}/sign-offs", body)
     assert status == 507 and "64 MiB" in refusal["error"], (status, refusal)

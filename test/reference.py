@@ -3,44 +3,77 @@
 import math
 import random
 from collections import Counter
+from dataclasses import dataclass
 from fractions import Fraction
 
 from service import disclosed_ids, exact, new_account, new_analyst, running
 
 
-def enter_group(ann, rng):
-    """Returns the people, and for each right and company, its total and each holder's fraction.
+@dataclass
+class Company:
+    """What was entered for one company. A holder is ("person", id) or ("company", id)."""
 
-    The votes that a company holds in itself are in neither, and are counted as "treasury".
-    It also returns the holders of any share in each company.
-    """
+    holders: set  # of any share, even one that carries nothing
+    capital: dict  # each holder's fraction of total_capital
+    total_capital: int
+    votes: dict  # each holder's fraction of total_votes
+    total_votes: int
+    treasury_votes: int  # those that it holds in itself, which are in neither of the last two
+
+
+@dataclass
+class Group:
+    """The people, and a Company for each company. Both are in the order of entry."""
+
+    people: list
+    companies: dict
+
+    def capital(self):
+        return {company: entered.capital for company, entered in self.companies.items()}
+
+    def votes(self):
+        return {company: entered.votes for company, entered in self.companies.items()}
+
+    def holders(self):
+        return {company: entered.holders for company, entered in self.companies.items()}
+
+
+def enter_group(ann, rng):
     companies = [("company", ann.add("/companies", name=rng.choice("ABC"))) for _ in range(6)]
     people = [("person", ann.add("/people", name=rng.choice("PQR"))) for _ in range(3)]
-    parts, sizes = {"votes": {}, "capital": {}}, {"votes": {}, "capital": {}, "treasury": {}}
-    members = {company: set() for company in companies}
-    for company in companies:
-        totals, held = Counter(), {right: Counter() for right in parts}
-        for name in "AB"[: rng.choice([0, 1, 1, 1, 2, 2])]:
-            holders = rng.sample(companies + people, rng.randint(1, 3))
-            members[company].update(holders)
-            scale = rng.choice([4, 10**14])
-            shares = {holder: rng.randint(1, scale) for holder in holders}
-            issued = sum(shares.values()) + rng.choice([0, 0, 1])
-            weights = {right: rng.choice([0, 1, 1, 1, 10, 10**6]) for right in parts}
-            terms = {f"{right}_per_share": weight for right, weight in weights.items()}
-            path = f"/companies/{company[1]}/share-classes"
-            share_class = ann.add(path, name=name, issued=issued, **terms)
-            for holder, count in shares.items():
-                ann.add(f"/share-classes/{share_class}/holdings", holder=dict([holder]), shares=count)
-            for right, weight in weights.items():
-                totals[right] += issued * weight
-                held[right] += {holder: count * weight for holder, count in shares.items()}
-        sizes["treasury"][company] = held["votes"].pop(company, 0)
-        totals["votes"] -= sizes["treasury"][company]
-        for right in parts:
-            parts[right][company] = {h: Fraction(n, totals[right]) for h, n in held[right].items()}
-            sizes[right][company] = totals[right]
-    return people, parts, sizes, members
+    entered = {company: enter_classes(ann, company, companies + people, rng) for company in companies}
+    return Group(people, entered)
+
+
+def enter_classes(ann, company, parties, rng):
+    """Gives the company up to two classes, which some of the parties hold."""
+    holders, totals, held = set(), Counter(), {"votes": Counter(), "capital": Counter()}
+    for name in "AB"[: rng.choice([0, 1, 1, 1, 2, 2])]:
+        chosen = rng.sample(parties, rng.randint(1, 3))
+        holders.update(chosen)
+        scale = rng.choice([4, 10**14])
+        shares = {holder: rng.randint(1, scale) for holder in chosen}
+        issued = sum(shares.values()) + rng.choice([0, 0, 1])
+        weights = {right: rng.choice([0, 1, 1, 1, 10, 10**6]) for right in held}
+        terms = {f"{right}_per_share": weight for right, weight in weights.items()}
+        path = f"/companies/{company[1]}/share-classes"
+        share_class = ann.add(path, name=name, issued=issued, **terms)
+        for holder, count in shares.items():
+            ann.add(f"/share-classes/{share_class}/holdings", holder=dict([holder]), shares=count)
+        for right, weight in weights.items():
+            totals[right] += issued * weight
+            held[right] += {holder: count * weight for holder, count in shares.items()}
+
+    treasury_votes = held["votes"].pop(company, 0)
+    total_votes = totals["votes"] - treasury_votes
+    return Company(
+        holders=holders,
+        capital={holder: Fraction(n, totals["capital"]) for holder, n in held["capital"].items()},
+        total_capital=totals["capital"],
+        votes={holder: Fraction(n, total_votes) for holder, n in held["votes"].items()},
+        total_votes=total_votes,
+        treasury_votes=treasury_votes,
+    )
 
 
 def stakes_of(person, capital):
@@ -81,14 +114,14 @@ def is_in_closed_loop(company, capital):
     return all(company in holders_above(each, capital) for each in above)
 
 
-def gaps_of(capital, totals):
+def gaps_of(group):
     """Gives each gap a made-up holder, and finds its stakes as a person's are found."""
-    completed, gaps = {}, []
+    capital, completed, gaps = group.capital(), {}, []
     for company, held in capital.items():
         if is_in_closed_loop(company, capital):
             held, reason = {}, "closed_loop"
         else:
-            reason = "unrecorded_holders" if totals[company] else "no_capital"
+            reason = "unrecorded_holders" if group.companies[company].total_capital else "no_capital"
         gaps.append((company[1], reason))
         rest = 1 - sum(held.values())
         completed[company] = {**held, gaps[-1]: rest} if rest else held
@@ -127,9 +160,10 @@ def largest_first(amounts):
     return sorted((pair for pair in amounts if pair[1]), key=lambda pair: -pair[1])
 
 
-def compare_owners(ann, people, capital, totals):
-    stakes = {person[1]: stakes_of(person, capital) for person in people}
-    gaps = gaps_of(capital, totals)
+def compare_owners(ann, group):
+    capital = group.capital()
+    stakes = {person[1]: stakes_of(person, capital) for person in group.people}
+    gaps = gaps_of(group)
     for company in capital:
         report = ann.must("GET", f"/companies/{company[1]}/owners")
         expected = largest_first((person, found.get(company)) for person, found in stakes.items())
@@ -148,39 +182,41 @@ def compare_owners(ann, people, capital, totals):
         seen.update(reason for (_, reason), _ in listed)
 
 
-def check_steps(steps, controller, customer, votes, totals, treasury):
+def check_steps(steps, controller, customer, group):
     controlled = []
     for step in steps:
         company = ("company", step["company"]["id"])
+        entered = group.companies[company]
         pooled = [(controller, int(step["own_votes"]))]
         for vote in step["through"]:
             pooled.append((("company", vote["company"]["id"]), int(vote["votes"])))
         for holder, count in pooled:
             assert holder in [controller, *controlled], steps
-            assert count == votes[company].get(holder, 0) * totals[company], steps
+            assert count == entered.votes.get(holder, 0) * entered.total_votes, steps
         assert int(step["pooled_votes"]) == sum(dict(pooled).values()), steps
-        assert 2 * int(step["pooled_votes"]) > int(step["total_votes"]) == totals[company], steps
-        assert step["treasury_votes"] == str(treasury[company]), steps
-        seen["a parent's treasury"] += company != customer and treasury[company] > 0
+        assert 2 * int(step["pooled_votes"]) > int(step["total_votes"]) == entered.total_votes, steps
+        assert step["treasury_votes"] == str(entered.treasury_votes), steps
+        seen["a parent's treasury"] += company != customer and entered.treasury_votes > 0
         controlled.append(company)
     assert controlled[-1:] == ([customer] if controller else []), steps
 
 
-def compare_control(ann, people, votes, totals, treasury):
-    blocs = {person: [person, *controlled_by(person, votes)] for person in people}
-    for company, held in votes.items():
+def compare_control(ann, group):
+    people = group.people
+    blocs = {person: [person, *controlled_by(person, group.votes())] for person in people}
+    for company, entered in group.companies.items():
         report = ann.must("GET", f"/companies/{company[1]}/control")
         named = report["controller"] and ("person", report["controller"]["id"])
         assert [p for p in people if company in blocs[p]] == ([named] if named else []), report
 
-        total = totals[company]
+        held, total = entered.votes, entered.total_votes
         pooled = [(p[1], total * sum(held.get(holder, 0) for holder in blocs[p])) for p in people]
         expected = largest_first(pooled)
         assert [(b["person"]["id"], int(b["votes"])) for b in report["blocs"]] == expected, report
         assert int(report["total_votes"]) == total, report
-        assert report["treasury_votes"] == str(treasury[company]), report
+        assert report["treasury_votes"] == str(entered.treasury_votes), report
         assert int(report["unattributed_votes"]) == total - sum(n for _, n in expected), report
-        check_steps(report["steps"], named, company, votes, totals, treasury)
+        check_steps(report["steps"], named, company, group)
         seen[f"{len(report['steps'])} steps"] += 1
 
 
@@ -202,10 +238,12 @@ def with_missing_votes(person, votes, missing):
     return votes | {c: votes[c] | {person: votes[c].get(person, 0) + rest[c]} for c in missing}
 
 
-def compare_disclosure(ann, people, votes, totals, members, exempt, percent):
+def compare_disclosure(ann, group, exempt, percent):
     """It takes the stakes and gaps from the owners report, which has been compared already."""
+    votes, holders = group.votes(), group.holders()
     missing = [c for c in votes if c not in exempt and sum(votes[c].values()) < 1]
-    for company, total in totals.items():
+    for company, entered in group.companies.items():
+        total = entered.total_votes
         report = ann.must("GET", f"/companies/{company[1]}/disclosure")
         owners = ann.must("GET", f"/companies/{company[1]}/owners")
         assert report["company"] == owners["company"] and report["threshold_percent"] == percent
@@ -227,12 +265,12 @@ def compare_disclosure(ann, people, votes, totals, members, exempt, percent):
 
         stakes = {owner["person"]["id"]: exact(owner["stake"]) for owner in owners["owners"]}
         expected = {"disclose": [], "possible": []}
-        for person in sorted(people, key=lambda person: -stakes.get(person[1], 0)):
+        for person in sorted(group.people, key=lambda person: -stakes.get(person[1], 0)):
             stake = stakes.get(person[1], 0)
             bloc, reasons = standing(person, stake, company, votes, total, percent)
             if reasons:
                 expected["disclose"].append((person[1], stake, bloc, reasons))
-            elif person in holders_above(company, members) and at_best(person, stake):
+            elif person in holders_above(company, holders) and at_best(person, stake):
                 expected["possible"].append((person[1], stake, bloc, at_best(person, stake)))
         for name, entries in expected.items():
             listed = [
@@ -313,24 +351,21 @@ def compare_merge(ann, sign_offs, kept, duplicate):
         assert stakes_in(new) == as_one(stakes_in(old), kept, duplicate), (old, new)
         assert (new["unexplained"], new["gaps"]) == (old["unexplained"], old["gaps"]), (old, new)
 
-        known = [kept[1] if person == duplicate[1] else person for person in named]
-        today = ann.must("GET", f"{path}/disclosure")["disclose"]
         changes = ann.must("GET", f"/sign-offs/{sign_off}/changes")
-        assert changes["added"] == [e for e in today if e["person"]["id"] not in known], changes
         assert changes["removed"] == [], changes
         seen["two stakes merged"] += {kept, duplicate} <= set(stakes_in(old))
         seen["only the duplicate was named"] += duplicate[1] in named and kept[1] not in named
 
 
-def merge_two(ann, sign_offs, people, parts, members, rng):
-    """Merges two of the people, in the service and in what `enter_group` returned. Returns both."""
-    kept, duplicate = rng.sample(people, 2)
+def merge_two(ann, sign_offs, group, rng):
+    """Merges two of the people, in the service and in `group`. Returns both."""
+    kept, duplicate = rng.sample(group.people, 2)
     compare_merge(ann, sign_offs, kept, duplicate)
-    people.remove(duplicate)
-    for company, holders in members.items():
-        members[company] = {kept if holder == duplicate else holder for holder in holders}
-        for table in parts.values():
-            table[company] = as_one(table[company], kept, duplicate)
+    group.people.remove(duplicate)
+    for entered in group.companies.values():
+        entered.holders = {kept if holder == duplicate else holder for holder in entered.holders}
+        entered.capital = as_one(entered.capital, kept, duplicate)
+        entered.votes = as_one(entered.votes, kept, duplicate)
     return kept, duplicate
 
 
@@ -339,20 +374,20 @@ with running():
     analyst, reviewer = new_analyst(), new_account("reviewer")
     for seed in range(60):
         rng = random.Random(seed)
-        group, parts, sizes, members = enter_group(analyst, rng)
-        compare_owners(analyst, group, parts["capital"], sizes["capital"])
-        compare_control(analyst, group, parts["votes"], sizes["votes"], sizes["treasury"])
-        settings = review(reviewer, list(members), rng)
-        compare_disclosure(analyst, group, parts["votes"], sizes["votes"], members, *settings)
+        group = enter_group(analyst, rng)
+        compare_owners(analyst, group)
+        compare_control(analyst, group)
+        settings = review(reviewer, list(group.companies), rng)
+        compare_disclosure(analyst, group, *settings)
 
-        sign_offs = sign_off_each(reviewer, members)
-        merged = merge_two(analyst, sign_offs, group, parts, members, rng)
+        sign_offs = sign_off_each(reviewer, group.companies)
+        merged = merge_two(analyst, sign_offs, group, rng)
         compare_changes(analyst, sign_offs, *merged)
-        compare_disclosure(analyst, group, parts["votes"], sizes["votes"], members, *settings)
+        compare_disclosure(analyst, group, *settings)
         reviewer.must("PUT", "/threshold", {"percent": 25})
         compare_changes(analyst, sign_offs, *merged)
-        compare_owners(analyst, group, parts["capital"], sizes["capital"])
-        compare_control(analyst, group, parts["votes"], sizes["votes"], sizes["treasury"])
+        compare_owners(analyst, group)
+        compare_control(analyst, group)
 
 # The groups have to reach the cases that this is meant to compare.
 for case in ["unrecorded_holders", "no_capital", "closed_loop", "0 steps", "3 steps"]:

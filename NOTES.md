@@ -40,7 +40,6 @@
 - Chains that tie come in the same order each time that the same report is asked for.
 
 **A reviewer's decisions**
-- There's one threshold for the whole service. It's 25% until a reviewer sets it.
 - Each threshold is kept with who set it and when, and the routes show the last.
 - Setting an exemption again replaces its reason, `set_by` and `set_at`. Ending one that isn't there gets 404, and deleting a company ends its exemption.
 - A sign-off's report is of the register as it was when the request began to be worked on. `signed_at` is when it was saved, which for a large group is some seconds later.

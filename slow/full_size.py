@@ -22,6 +22,7 @@ GROUPS = {
     "all of 60": (groups.all_hold_all(60), 15),
     "all of 100": (groups.all_hold_all(100), 15),
     "fan": (groups.fan(5001), 7),
+    "web": (groups.web(200), 9),
 }
 
 

@@ -60,6 +60,11 @@ def all_hold_all_above(size):
     return [[1, PERSON]] + [[*range(1, size), PERSON]] * (size - 1)
 
 
+def web(size):
+    others = [[each for each in range(size) if each != at] for at in range(size)]
+    return [[*rng.sample(choices, 4), PERSON, PERSON] for choices in others]
+
+
 def enter(ann, group, digits=15):
     """Enters what a shape returned, and returns the companies' ids.
 

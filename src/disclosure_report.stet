@@ -148,6 +148,10 @@ fn split_gaps(found: Stakes, is_exempt: [Bool]) -> Split {
   with_gaps = found.companies_with_gaps()
   excused_at = with_gaps.filter(company => is_exempt[company])
   open_at = with_gaps.filter(company => not is_exempt[company])
+
+  // The prover needs a long search to find this by itself.
+  prove excused_at.sum(at => value_at(found.gaps, at)) + open_at.sum(at => value_at(found.gaps, at))
+    == with_gaps.sum(at => value_at(found.gaps, at))
   Split {
     excused: found.sum_of_gaps(excused_at),
     open: found.sum_of_gaps(open_at),
